@@ -1,0 +1,30 @@
+// Positions and directions on the navigator's flat grid. Every length is in whole millimetres.
+
+// How a length is read and written.
+pub type Metres = Decimal(3)
+
+pub data Position { east: Int, north: Int }
+
+// A straight stretch of water, including both of its ends, which may be the same.
+pub data Segment { from: Position, to: Position }
+
+// Returns 1 if `position` is to the left of the segment's line, -1 if it's to the right, and 0 if
+// it's on it.
+pub fn Segment.side_of(self, position: Position) -> Int {
+  left = i128(@to.east - @from.east) * (position.north - @from.north)
+  right = i128(@to.north - @from.north) * (position.east - @from.east)
+  Int((left - right).sign())
+}
+
+pub fn Segment.west(self) -> Int { min(@from.east, @to.east) }
+pub fn Segment.east(self) -> Int { max(@from.east, @to.east) }
+pub fn Segment.south(self) -> Int { min(@from.north, @to.north) }
+pub fn Segment.north(self) -> Int { max(@from.north, @to.north) }
+
+// Whether the two segments cross or touch.
+pub fn Segment.meets(self, other: Segment) -> Bool {
+  if @east() < other.west() or other.east() < @west() { return false }
+  if @north() < other.south() or other.north() < @south() { return false }
+
+  @side_of(other.from) * @side_of(other.to) <= 0 and other.side_of(@from) * other.side_of(@to) <= 0
+}

@@ -1,0 +1,62 @@
+// Polygons whose edges never cross or touch, so that there's no doubt about what's inside.
+import ./geometry { Position, Segment }
+
+pub type Polygon { pub readonly corners: List<Position> } where corners.size >= 3
+
+pub type Flaw = too_few_corners | edges_meet(Segment, Segment)
+
+// Takes the corners in either order. One that's repeated at once, or to close the ring, counts
+// once.
+pub fn Polygon.new(take corners: List<Position>) -> Polygon {
+  corners.dedup()
+  if corners.size > 1 and corners[0] == corners[corners.size - 1] { _ = corners.pop() }
+  if corners.size < 3 { fail Flaw.too_few_corners }
+
+  polygon = Polygon { corners }
+  check_edges_stay_apart(polygon.edges())
+  polygon
+}
+
+pub fn Polygon.edges(self) -> List<Segment> {
+  count = @corners.size
+  List.filled_by(count, at => Segment { from: @corners[at], to: @corners[(at + 1) % count] })
+}
+
+// Sweeps from west to east, so that a long coastline doesn't compare every pair of edges.
+fn check_edges_stay_apart(edges: [Segment]) {
+  order = List.filled_by(edges.size, at => at).sorted_by(at => edges[at].west())
+  for rank, one in order {
+    for other in order[rank + 1..] {
+      if edges[other].west() > edges[one].east() { break }
+      if edges_clash(edges, one, other) { fail Flaw.edges_meet(edges[one], edges[other]) }
+    }
+  }
+}
+
+// Neighbouring edges may share their corner, and nothing else.
+fn edges_clash(edges: [Segment], one: Int, other: Int) -> Bool {
+  if (one + 1) % edges.size == other { return doubles_back(edges[one], edges[other]) }
+  if (other + 1) % edges.size == one { return doubles_back(edges[other], edges[one]) }
+  edges[one].meets(edges[other])
+}
+
+fn doubles_back(edge: Segment, next: Segment) -> Bool {
+  edge.meets(Segment { from: next.to, to: next.to })
+    or next.meets(Segment { from: edge.from, to: edge.from })
+}
+
+// Counts the edges that are due east of `position`. On an edge, the answer may go either way.
+pub fn Polygon.surrounds(self, position: Position) -> Bool {
+  var is_inside = false, previous = @corners[@corners.size - 1]
+  for corner in @corners {
+    edge = Segment { from: previous, to: corner }
+    if edge.south() <= position.north < edge.north() {
+      runs_north = corner.north > previous.north
+      if (edge.side_of(position) > 0) == runs_north { is_inside = not is_inside }
+    }
+
+    previous = corner
+  }
+
+  is_inside
+}
