@@ -5,6 +5,10 @@ pub type Metres = Decimal(3)
 
 pub data Position { east: Int, north: Int }
 
+pub Position is Shown {
+  fn text(self) -> Text { "[{Metres.units(@east)}, {Metres.units(@north)}]" }
+}
+
 // A straight stretch of water, including both of its ends, which may be the same.
 pub data Segment { from: Position, to: Position }
 
