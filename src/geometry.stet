@@ -32,3 +32,27 @@ pub fn Segment.meets(self, other: Segment) -> Bool {
 
   @side_of(other.from) * @side_of(other.to) <= 0 and other.side_of(@from) * other.side_of(@to) <= 0
 }
+
+// A Direction's parts are counted in fractions this fine, which are true to a few microns from one
+// side of the largest grid to the other.
+pub const direction_unit = 1_000_000_000_000_000
+
+// A vector whose length is a hair under one, and never over.
+pub data Direction { east: Int, north: Int }
+  where i128(east) * east + i128(north) * north <= i128(direction_unit) * direction_unit
+
+// Returns none if both parts are zero.
+pub fn Direction.toward(east: F64, north: F64) -> Direction? {
+  scale = F64(direction_unit - 2) / east.hypot(north)  // The 2 leaves room for rounding errors.
+  Direction {
+    east: try (east * scale).trunc().to_int(),
+    north: try (north * scale).trunc().to_int(),
+  }
+}
+
+pub fn Direction.to_starboard(self) -> Direction { Direction { east: @north, north: -@east } }
+
+// How far `position` is in this direction from [0, 0], in millimetres times `direction_unit`.
+pub fn Direction.measure(self, position: Position) -> i128 {
+  i128(@east) * position.east + i128(@north) * position.north
+}
