@@ -1,0 +1,89 @@
+// Shapes turned into the grid's frame, and the parts of a line that they cover.
+import ./geometry { Segment }
+import ./grid { Grid, Offset }
+
+// The offsets along a line from `low` to `high`, including both.
+pub data Span { low: Int, high: Int } where low <= high
+
+pub data Edge { from: Offset, to: Offset }
+
+// All that's inside a ring of edges, or within `reach` of one of them.
+pub data Outline { edges: List<Edge>, reach: Int }
+
+pub fn Outline.new(grid: Grid, edges: [Segment], reach: Int) -> Outline {
+  Outline {
+    edges: edges.map(edge => Edge { from: grid.offset_of(edge.from), to: grid.offset_of(edge.to) }),
+    reach,
+  }
+}
+
+// What this covers of the line at `across`, as separate spans in order.
+pub fn Outline.spans(self, across: Int) -> List<Span> {
+  var spans = List<Span>(), crossings = List<F64>()
+  for edge in @edges {
+    port = min(edge.from.across, edge.to.across)
+    starboard = max(edge.from.across, edge.to.across)
+    if across < port - @reach or across > starboard + @reach { continue }
+
+    // Leaving out one end counts a corner once if the ring passes through the line there.
+    if port <= across < starboard { crossings.push(edge.along_at(F64(across))) }
+    if edge.span_within(F64(@reach), across) is some(span) { spans.push(span) }
+  }
+
+  crossings.sort_by(along => along)
+  for pair in crossings.chunks(2) { spans.push(span_around(pair[0], pair[1])) }
+  merged(spans)
+}
+
+// Where an edge that isn't parallel to the lines meets the one at `across`.
+pub fn Edge.along_at(self, across: F64) -> F64 {
+  share = (across - F64(@from.across)) / F64(@to.across - @from.across)
+  F64(@from.along) + share * F64(@to.along - @from.along)
+}
+
+// The water near an edge is convex. It's bounded by a circle around each end, and by a copy of the
+// edge on either side, so the span runs between the outermost places where the line meets those.
+fn Edge.span_within(self, reach: F64, across: Int) -> Span? {
+  var meetings = List<F64>()
+  for end in [@from, @to] {
+    aside = F64(across - end.across).abs()
+    if aside > reach { continue }
+    half_chord = ((reach - aside) * (reach + aside)).sqrt()
+    meetings.extend([F64(end.along) - half_chord, F64(end.along) + half_chord])
+  }
+
+  if @from.across != @to.across {
+    forward = F64(@to.along - @from.along)
+    sideways = F64(@to.across - @from.across)
+    scale = reach / forward.hypot(sideways)
+    for shift in [-scale, scale] {
+      share = (F64(across - @from.across) - shift * forward) / sideways
+      if 0.0 <= share <= 1.0 {
+        meetings.push(F64(@from.along) + share * forward - shift * sideways)
+      }
+    }
+  }
+
+  span_around(try meetings.min_by(along => along), try meetings.max_by(along => along))
+}
+
+fn span_around(low: F64, high: F64) -> Span {
+  Span {
+    low: low.floor().to_int() else panic("an offset is in range"),
+    high: high.ceil().to_int() else panic("an offset is in range"),
+  }
+}
+
+fn merged(take spans: List<Span>) -> List<Span> {
+  spans.sort_by(span => span.low)
+  var joined = List<Span>()
+  for span in spans {
+    if edit joined.last() is some(last) and span.low <= last.high {
+      last.high = max(last.high, span.high)
+    } else {
+      joined.push(span)
+    }
+  }
+
+  joined
+}
