@@ -1,0 +1,59 @@
+import ./samples { strip }
+
+fn metres(low: Int, high: Int) -> Span { Span { low: low * 1000, high: high * 1000 } }
+
+// Points are 25 m apart, and both an approach and the shortest line are 100 m.
+fn course(closed: [(Int, Int)]) -> Course {
+  obstacles = List.filled_by(closed.size, zone => Obstacle {
+    zone,
+    span: metres(closed[zone].0, closed[zone].1),
+  })
+
+  Course { grid: Grid(strip([])), obstacles, below: 100_000, above: 0, min_length: 100_000 }
+}
+
+fn Course.fates(self, inside: Span = metres(0, 1000)) -> List<(Int, Int, Loss?)> {
+  @divide(inside).map(stretch => (stretch.low, stretch.high, stretch.loss))
+}
+
+test "open water is sailed if it's long enough" {
+  expect course([]).fates(metres(1, 125)) == [(1002, 1006, none)]
+  expect course([]).fates(metres(1, 124)) == [(1002, 1005, :too_short)]
+  expect course([]).fates(metres(1, 24)) == []
+}
+
+test "a line stops at an obstacle, and resumes after a whole approach" {
+  expect course([(400, 500)]).fates() == [
+    (1001, 1016, none),
+    (1017, 1021, :in_zone(0)),
+    (1022, 1025, :no_approach(0)),
+    (1026, 1041, none),
+  ]
+}
+
+test "sailed the other way, the approach is on the other side" {
+  expect Course { ..course([(400, 500)]), below: 0, above: 100_000 }.fates() == [
+    (1001, 1012, none),
+    (1013, 1016, :no_approach(0)),
+    (1017, 1021, :in_zone(0)),
+    (1022, 1041, none),
+  ]
+}
+
+test "an obstacle outside the boundary can block an approach" {
+  expect course([(-90, -60)]).fates() == [(1001, 1002, :no_approach(0)), (1003, 1041, none)]
+}
+
+test "a piece is measured after it has made room for its approach" {
+  expect course([(700, 2000), (0, 500)]).fates() == [
+    (1001, 1021, :in_zone(1)),
+    (1022, 1025, :no_approach(1)),
+    (1026, 1028, :too_short),
+    (1029, 1041, :in_zone(0)),
+  ]
+}
+
+test "an obstacle between two points breaks the line, though no point is lost" {
+  expect Course { ..course([(505, 506)]), below: 1000 }.fates()
+    == [(1001, 1021, none), (1022, 1041, none)]
+}
