@@ -1,0 +1,96 @@
+// An exact check that a track keeps out of a zone. It works in the survey's own coordinates, so it
+// doesn't depend on the rotation and the square roots that placed the track.
+import ./geometry { Direction, Position, Segment, direction_unit }
+import ./survey { Zone }
+
+part clearance_lemmas
+
+// A place on each of two segments, `one` and `other` steps along them, out of `steps` in all.
+spec data Places { one: Int, other: Int, steps: Int }
+
+spec fn Places.are_on_segments(self) -> Bool {
+  @steps > 0 and 0 <= @one <= @steps and 0 <= @other <= @steps
+}
+
+// These two distances between the places are multiplied by `steps`, to keep them whole.
+spec fn Places.east_apart(self, one: Segment, other: Segment) -> Int {
+  blend(one.from.east, one.to.east, @one, @steps)
+    - blend(other.from.east, other.to.east, @other, @steps)
+}
+
+spec fn Places.north_apart(self, one: Segment, other: Segment) -> Int {
+  blend(one.from.north, one.to.north, @one, @steps)
+    - blend(other.from.north, other.to.north, @other, @steps)
+}
+
+spec fn blend(from: Int, to: Int, step: Int, steps: Int) -> Int {
+  from * (steps - step) + to * step
+}
+
+spec fn is_longer(east: Int, north: Int, length: Int) -> Bool {
+  east * east + north * north > length * length
+}
+
+spec fn Places.are_beyond(self, one: Segment, other: Segment, distance: Int) -> Bool {
+  is_longer(@east_apart(one, other), @north_apart(one, other), distance * @steps)
+}
+
+// Every place on one segment is more than `distance` from every place on the other.
+spec fn stay_apart(one: Segment, other: Segment, distance: Int) -> Bool {
+  every places: Places {
+    if places.are_on_segments() { places.are_beyond(one, other, distance) }
+  }
+}
+
+// A line's points are rounded to the millimetre, and so are its track's ends, which leaves each
+// point less than this far from the track.
+const rounding_room = 2
+
+// A track that starts outside a zone, and never comes near an edge, is outside all the way.
+pub spec fn keeps_out(track: Segment, zone: Zone) -> Bool {
+  not (zone.shape is :polygon(polygon) and polygon.surrounds(track.from))
+    and every edge in zone.edges() { stay_apart(track, edge, zone.reach() + rounding_room) }
+}
+
+pub fn is_clear(track: Segment, zone: Zone) -> Bool {
+  claim if result { keeps_out(track, zone) }
+
+  if zone.shape is :polygon(polygon) and polygon.surrounds(track.from) { return false }
+  zone.edges().all(edge => are_apart(track, edge, zone.reach() + rounding_room))
+}
+
+// The shortest way between two segments is square to one of them, or runs from an end to an end.
+fn are_apart(one: Segment, other: Segment, distance: Size) -> Bool {
+  claim if result { stay_apart(one, other, distance) }
+
+  for segment in [one, other] {
+    along = direction(segment.from, segment.to) else continue
+    if is_gap_along(along.to_starboard(), one, other, distance) { return true }
+  }
+
+  for from in [one.from, one.to] {
+    for to in [other.from, other.to] {
+      if is_gap_along(direction(from, to) else continue, one, other, distance) { return true }
+    }
+  }
+
+  false
+}
+
+fn direction(from: Position, to: Position) -> Direction? {
+  Direction.toward(F64(to.east - from.east), F64(to.north - from.north))
+}
+
+// Whether the shadows of the two segments on `axis` are more than `distance` apart.
+fn is_gap_along(axis: Direction, one: Segment, other: Segment, distance: Size) -> Bool {
+  claim if result { stay_apart(one, other, distance) }
+
+  (one_from, one_to) = (axis.measure(one.from), axis.measure(one.to))
+  (other_from, other_to) = (axis.measure(other.from), axis.measure(other.to))
+  gap = i128(distance) * direction_unit
+  is_gap = min(one_from, one_to) - max(other_from, other_to) > gap
+    or min(other_from, other_to) - max(one_from, one_to) > gap
+
+  proof if is_gap { shadows_keep_apart(axis, one, other, distance) }
+  is_gap
+}

@@ -1,0 +1,94 @@
+// Why two segments are at least as far apart as their shadows on any axis.
+part of clearance
+
+spec fn shadow(axis: Direction, east: Int, north: Int) -> Int {
+  axis.east * east + axis.north * north
+}
+
+spec fn shadow_start(axis: Direction, segment: Segment) -> Int {
+  min(
+    shadow(axis, segment.from.east, segment.from.north),
+    shadow(axis, segment.to.east, segment.to.north),
+  )
+}
+
+spec fn shadow_end(axis: Direction, segment: Segment) -> Int {
+  max(
+    shadow(axis, segment.from.east, segment.from.north),
+    shadow(axis, segment.to.east, segment.to.north),
+  )
+}
+
+spec fn shadow_gap(axis: Direction, one: Segment, other: Segment) -> Int {
+  max(
+    shadow_start(axis, one) - shadow_end(axis, other),
+    shadow_start(axis, other) - shadow_end(axis, one),
+  )
+}
+
+proof fn shadows_keep_apart(axis: Direction, one: Segment, other: Segment, distance: Int) {
+  require distance >= 0, shadow_gap(axis, one, other) > distance * direction_unit
+
+  claim stay_apart(one, other, distance)
+
+  prove every places: Places {
+    if places.are_on_segments() { places.are_beyond(one, other, distance) }
+  } by {
+    spec east = places.east_apart(one, other)
+    spec north = places.north_apart(one, other)
+    places_span_the_gap(axis, one, other, places)
+    mul_monotonic(distance * direction_unit + 1, shadow_gap(axis, one, other), places.steps)
+    is_as_long_as_its_shadow(axis, east, north, distance * places.steps)
+  }
+}
+
+proof fn places_span_the_gap(axis: Direction, one: Segment, other: Segment, places: Places) {
+  require places.are_on_segments()
+
+  claim shadow(axis, places.east_apart(one, other), places.north_apart(one, other)).abs()
+    >= shadow_gap(axis, one, other) * places.steps
+
+  shadow_is_between_ends(axis, one, places.one, places.steps)
+  shadow_is_between_ends(axis, other, places.other, places.steps)
+}
+
+proof fn shadow_is_between_ends(axis: Direction, segment: Segment, step: Int, steps: Int) {
+  require 0 <= step <= steps
+
+  spec east = blend(segment.from.east, segment.to.east, step, steps)
+  spec north = blend(segment.from.north, segment.to.north, step, steps)
+  claim shadow_start(axis, segment) * steps <= shadow(axis, east, north)
+  claim shadow(axis, east, north) <= shadow_end(axis, segment) * steps
+
+  spec from = shadow(axis, segment.from.east, segment.from.north)
+  spec to = shadow(axis, segment.to.east, segment.to.north)
+  prove shadow(axis, east, north) == blend(from, to, step, steps)
+}
+
+// The Cauchy-Schwarz inequality.
+proof fn is_as_long_as_its_shadow(axis: Direction, east: Int, north: Int, length: Int) {
+  require length >= 0, shadow(axis, east, north).abs() > length * direction_unit
+
+  claim is_longer(east, north, length)
+
+  spec along = shadow(axis, east, north)
+  spec across = axis.east * north - axis.north * east
+  spec axis_squared = axis.east * axis.east + axis.north * axis.north
+  spec squared = east * east + north * north
+  prove along * along + across * across == axis_squared * squared
+  square_is_not_negative(across)
+  square_is_not_negative(east)
+  square_is_not_negative(north)
+  mul_monotonic(axis_squared, direction_unit * direction_unit, squared)
+  square_grows(length * direction_unit, along)
+}
+
+proof fn square_is_not_negative(number: Int) { claim number * number >= 0 }
+
+proof fn square_grows(small: Int, large: Int) {
+  require 0 <= small < large.abs()
+
+  claim small * small < large * large
+
+  product_grows(small + 1, small + 1, large.abs(), large.abs())
+}
