@@ -2,7 +2,7 @@
 import ./geometry { Segment }
 import ./grid { Grid, Offset }
 
-// The offsets along a line from `low` to `high`, including both.
+// The offsets from `low` to `high`, including both.
 pub data Span { low: Int, high: Int } where low <= high
 
 pub data Edge { from: Offset, to: Offset }
@@ -15,6 +15,12 @@ pub fn Outline.new(grid: Grid, edges: [Segment], reach: Int) -> Outline {
     edges: edges.map(edge => Edge { from: grid.offset_of(edge.from), to: grid.offset_of(edge.to) }),
     reach,
   }
+}
+
+// The offsets across the grid that this reaches.
+pub fn Outline.width(self) -> Span {
+  corners = @edges.map(edge => edge.from.across).sorted()
+  Span { low: corners[0] - @reach, high: corners[corners.size - 1] + @reach }
 }
 
 // What this covers of the line at `across`, as separate spans in order.

@@ -1,4 +1,5 @@
 // Surveys for other tests to start from. These helpers take whole metres.
+import random
 import ./geometry { Position }
 import ./polygon { Polygon }
 import ./survey { Survey, Zone }
@@ -31,4 +32,44 @@ pub fn strip(zones: [Zone]) -> Survey {
     min_line_length: 100_000,
     zones,
   }
+}
+
+// A ragged boundary among overlapping zones. Half of these surveys have every length on a 25 m
+// lattice and a square heading, so that lines meet corners and follow edges exactly.
+pub fn random_survey(seed: u32) -> Survey {
+  var rng = random.new(seed)
+  step = if rng.below(2) == 0 { 25 } else { 1 }
+  Survey {
+    name: "Random",
+    boundary: ring(star(edit rng, 0, 0, 900, step)),
+    origin: if rng.below(2) == 0 { at(0, 0) } else { none },
+    heading: if step == 1 { rng.float() * 360.0 } else { F64(rng.below(4) * 90) },
+    alternate: rng.below(2) == 0,
+    line_spacing: (2 + rng.below(6)) * 25_000,
+    point_spacing: (1 + rng.below(4)) * 25_000,
+    cable_length: (1 + rng.below(300)).round_up(step) * 1000,
+    min_line_length: (1 + rng.below(300)).round_up(step) * 1000,
+    zones: List.filled_by(rng.below(6), _ => random_zone(edit rng, step)),
+  }
+}
+
+fn random_zone(edit rng: random.Rng, step: Int) -> Zone {
+  east = rng.below(1600).round_up(step) - 800
+  north = rng.below(1600).round_up(step) - 800
+  margin = rng.below(2) * rng.below(80).round_up(step)
+  if rng.below(2) == 0 { return reef(star(edit rng, east, north, 300, step), margin) }
+  circle(east, north, rng.below(2) * rng.below(150).round_up(step), margin)
+}
+
+fn star(edit rng: random.Rng, east: Int, north: Int, size: Int, step: Int) -> List<(Int, Int)> {
+  count = 3 + rng.below(8)
+  List.filled_by(count, corner => {
+    angle = (F64(corner) * 360.0 / F64(count)).to_radians()
+    radius = F64(size) * (0.3 + 0.7 * rng.float())
+    (east + snapped(radius * angle.sin(), step), north + snapped(radius * angle.cos(), step))
+  })
+}
+
+fn snapped(length: F64, step: Int) -> Int {
+  step * ((length / F64(step)).round().to_int() else panic("a sample is small"))
 }
