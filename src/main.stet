@@ -10,6 +10,7 @@ import ./survey_file
 data Options {
   survey: cli.File,  // the JSON file that describes the survey
   folder: cli.File,  // the folder to write the plan to
+  replace: Bool,     // replace the plan that's in the folder
 }
 
 Options is cli.Cli { survey as "SURVEY", folder as "FOLDER" }
@@ -30,7 +31,10 @@ fn main() -> u8 {
   survey = survey_file.parse(source) catch e { return report(:bad_input, e.message) }
 
   plan = Plan(survey)
-  output.save(plan, options.folder.path()) catch e { return report(:not_saved, "{e}") }
+  output.save(plan, options.folder.path(), options.replace) catch e {
+    return report(:not_saved, "{e}")
+  }
+
   if plan.lines.is_empty() { return report(:no_lines, "no usable line fits this survey") }
 
   Console.print(

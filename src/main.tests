@@ -1,5 +1,7 @@
 // These tests run the real main on a simulated machine.
-import server/scenarios { CommandResult, check_all_or_nothing, read_file, run_command }
+import server/scenarios {
+  CommandResult, check_all_or_nothing, check_concurrent, read_file, run_command, write_file,
+}
 
 const open_water = `{"name": "Strip", "heading": 0, "line_spacing": 100, "point_spacing": 25,`
   + ` "cable_length": 100, "boundary": [[0, 0], [200, 0], [200, 500], [0, 500]], "zones": []}`
@@ -51,4 +53,44 @@ test "a plan with no lines is saved, but isn't a success" with scenarios {
 
 test "whatever fails, a new plan is whole or missing" with scenarios {
   with_tool(() => check_all_or_nothing("rig.json plan"))
+}
+
+test "a plan is only replaced on request, and then none of its lines is left" with scenarios {
+  with_tool(() => {
+    expect run_command("open.json plan --replace").exit_code == 0
+    expect run_command("rig.json plan") == CommandResult {
+      exit_code: 3,
+      stderr: "preplot: the folder already holds a plan, which --replace would replace\n",
+    }
+
+    expect read_file("plan/points/L1002_P1001.csv") is not none
+
+    expect run_command("rig.json plan --replace").exit_code == 0
+    expect read_file("plan/points/L1002_P1001.csv") is none
+    expect read_file("plan/points/L1002_P1008.csv") is not none
+  })
+}
+
+test "a folder with anything else in it is never replaced" with scenarios {
+  name = each("survey.json", "points/L1001_P1001_checked.csv", "logs/bridge.csv")
+  with_tool(() => {
+    expect run_command("open.json plan").exit_code == 0
+    write_file("plan/{name}", "mine")
+    refused = run_command("rig.json plan --replace")
+    expect refused.exit_code == 3 and refused.stderr.ends_with("which isn't part of a plan\n")
+    expect read_file("plan/{name}") == "mine"
+  })
+}
+
+test "whatever fails, a replaced plan is all old or all new" with scenarios {
+  with_tool(() => {
+    expect run_command("open.json plan").exit_code == 0
+    check_all_or_nothing("rig.json plan --replace")
+  })
+}
+
+test "two runs at once never mix their plans" with scenarios {
+  with_tool(() => check_concurrent("open.json plan --replace", "rig.json plan --replace", busy: [
+    "busy",
+  ]))
 }

@@ -1,5 +1,6 @@
 // Saves a plan's files as one folder, which appears whole or not at all.
 import file_trees
+import io
 import system
 import ./listings
 import ./plan { Plan }
@@ -7,12 +8,26 @@ import ./plan { Plan }
 const bridge_file = "bridge.csv"
 const points_folder = "points"
 
-pub fn save(plan: Plan, folder: Path) {
+pub type Refusal = has_plan | has_other_file(Text)
+
+pub Refusal is Shown {
+  fn text(self) -> LogLine {
+    match self {
+      :has_plan => "the folder already holds a plan, which --replace would replace"
+      :has_other_file(name) => "the folder holds {name}, which isn't part of a plan"
+    }
+  }
+}
+
+// The whole folder is swapped, so that a line which a new obstacle has closed can't be left behind.
+pub fn save(plan: Plan, folder: Path, may_replace: Bool) {
+  check_is_free(folder, may_replace)
   options = system.TreeOptions {
     max_total_bytes: Size.largest(),
     max_entries: Size.largest(),
     mode: 0o666,
     allow_empty_target: true,
+    replace_target: may_replace,
   }
 
   file_trees.save_tree_with(folder, options, (edit tree) => {
@@ -25,4 +40,29 @@ pub fn save(plan: Plan, folder: Path) {
       )
     }
   })
+}
+
+// Replacing a folder deletes all that's in it, so it mustn't hold anything of the user's own.
+fn check_is_free(folder: Path, may_replace: Bool) {
+  if not io.exists(folder) { return }
+  entries = io.walk(folder, below => below == points_folder)
+  if entries.first_where(entry => not is_part_of_plan(entry)) is some(entry) {
+    fail Refusal.has_other_file(entry.name)
+  }
+
+  if not entries.is_empty() and not may_replace { fail Refusal.has_plan }
+}
+
+fn is_part_of_plan(entry: io.WalkEntry) -> Bool {
+  match entry.stat.kind {
+    :folder => entry.name == points_folder
+    :file => entry.name == bridge_file or is_point_file(entry.name)
+    else => false
+  }
+}
+
+fn is_point_file(name: Str) -> Bool {
+  stem = name.strip_prefix("{points_folder}/L")?.strip_suffix(".csv") else return false
+  (line, point) = stem.cut_text("_P")
+  line.to_int() is not none and point?.to_int() is not none
 }

@@ -28,6 +28,10 @@ expect_text out 'Strip: 3 lines, 123 points'
 expect_text plan/points/L1002_P1001.csv '1002,1041,150.000,1000.000'
 
 expect_exit 3 "$PROGRAM" strip.json plan
+expect_text err 'already holds a plan'
+expect_exit 0 "$PROGRAM" --replace strip.json plan/
+expect_exit 3 "$PROGRAM" strip.json . --replace
+expect_text err "isn't part of a plan"
 
 expect_exit 2 "$PROGRAM" missing.json other
 expect_text err 'no such file or folder'
