@@ -1,0 +1,84 @@
+// How much of the boundary a plan covers. Each point stands for the cell around it, which is one
+// line spacing wide and one point spacing long, and only what's inside the boundary counts.
+import ./outline { Edge, Outline }
+import ./plan { Gap, Plan }
+import ./stretches { Loss }
+
+const square_millimetres_per_square_metre = 1e6
+
+// Some points, and the square metres that they stand for.
+pub data Tally { points: Int, area: F64 }
+
+pub data Coverage { boundary_area: F64, covered: Tally, gaps: List<(Gap, Tally)> }
+
+pub fn Coverage.new(plan: Plan) -> Coverage {
+  edges = Outline(plan.grid, plan.survey.boundary.edges(), reach: 0).edges
+  Coverage {
+    boundary_area: area_inside(edges),
+    covered: total(plan.lines.map(line => tally(plan, edges, line.line, line.low, line.high))),
+    gaps: plan.gaps.map(gap => (gap, tally(plan, edges, gap.line, gap.low, gap.high))),
+  }
+}
+
+pub fn Coverage.lost(self, is_counted: fn(Loss) -> Bool) -> Tally {
+  total(@gaps.filter_map(((gap, lost)) => if is_counted(gap.loss) { lost } else { none }))
+}
+
+// The slivers along the boundary, whose nearest point is outside it.
+pub fn Coverage.fringe(self) -> Tally {
+  // If there are none, floating-point error could leave a hair less than nothing.
+  Tally { points: 0, area: max(@boundary_area - @covered.area - @lost(_ => true).area, 0.0) }
+}
+
+pub fn Coverage.uncovered(self) -> Tally { total([@lost(_ => true), @fringe()]) }
+
+pub fn Coverage.whole(self) -> Tally {
+  Tally { points: @covered.points + @uncovered().points, area: @boundary_area }
+}
+
+fn total(tallies: [Tally]) -> Tally {
+  Tally { points: tallies.sum(part => part.points), area: tallies.sum(part => part.area) }
+}
+
+// A rectangle in the grid's frame.
+data Cells { rear: F64, front: F64, port: F64, starboard: F64 }
+
+fn tally(plan: Plan, edges: [Edge], line: Int, low: Int, high: Int) -> Tally {
+  grid = plan.grid
+  cells = Cells {
+    rear: F64(grid.point_offset(low)) - F64(grid.point_spacing) / 2.0,
+    front: F64(grid.point_offset(high)) + F64(grid.point_spacing) / 2.0,
+    port: F64(grid.line_offset(line)) - F64(grid.line_spacing) / 2.0,
+    starboard: F64(grid.line_offset(line)) + F64(grid.line_spacing) / 2.0,
+  }
+
+  area = edges.sum(edge => cells.area_behind(edge)).abs()
+  Tally { points: high - low + 1, area: area / square_millimetres_per_square_metre }
+}
+
+fn area_inside(edges: [Edge]) -> F64 {
+  doubled =
+    edges.sum(edge => F64(edge.from.along + edge.to.along) * F64(edge.to.across - edge.from.across))
+  doubled.abs() / 2.0 / square_millimetres_per_square_metre
+}
+
+// This is negative for an edge that runs to port, so that over a whole ring, all that's outside
+// cancels out.
+fn Cells.area_behind(self, edge: Edge) -> F64 {
+  from = F64(edge.from.across).clamp(@port, @starboard)
+  to = F64(edge.to.across).clamp(@port, @starboard)
+  if from == to { return 0.0 }
+
+  (start, end) = (edge.along_at(from), edge.along_at(to))
+  depth =
+    mean_above_zero(start - @rear, end - @rear) - mean_above_zero(start - @front, end - @front)
+  depth * (to - from)
+}
+
+// The mean of a value that moves steadily from `start` to `end`, with what's negative counted as 0.
+fn mean_above_zero(start: F64, end: F64) -> F64 {
+  (low, high) = (min(start, end), max(start, end))
+  if low >= 0.0 { return (low + high) / 2.0 }
+  if high <= 0.0 { return 0.0 }
+  high * high / (high - low) / 2.0
+}
