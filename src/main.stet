@@ -2,6 +2,8 @@
 import cli
 import io
 import system
+import ./account
+import ./coverage { Coverage }
 import ./output
 import ./plan { Plan }
 import ./survey_file
@@ -31,14 +33,13 @@ fn main() -> u8 {
   survey = survey_file.parse(source) catch e { return report(:bad_input, e.message) }
 
   plan = Plan(survey)
-  output.save(plan, options.folder.path(), options.replace) catch e {
+  coverage = Coverage(plan)
+  output.save(plan, coverage, options.folder.path(), options.replace) catch e {
     return report(:not_saved, "{e}")
   }
 
   if plan.lines.is_empty() { return report(:no_lines, "no usable line fits this survey") }
 
-  Console.print(
-    "{survey.name}: {plan.lines.size.with_noun("line")}, {plan.point_count().with_noun("point")}"
-  )
+  Console.print(account.summary(plan, coverage))
   0
 }

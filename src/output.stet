@@ -2,10 +2,13 @@
 import file_trees
 import io
 import system
+import ./account
+import ./coverage { Coverage }
 import ./listings
 import ./plan { Plan }
 
 const bridge_file = "bridge.csv"
+const account_file = "coverage.txt"
 const points_folder = "points"
 
 pub type Refusal = has_plan | has_other_file(Text)
@@ -20,7 +23,7 @@ pub Refusal is Shown {
 }
 
 // The whole folder is swapped, so that a line which a new obstacle has closed can't be left behind.
-pub fn save(plan: Plan, folder: Path, may_replace: Bool) {
+pub fn save(plan: Plan, coverage: Coverage, folder: Path, may_replace: Bool) {
   check_is_free(folder, may_replace)
   options = system.TreeOptions {
     max_total_bytes: Size.largest(),
@@ -32,6 +35,7 @@ pub fn save(plan: Plan, folder: Path, may_replace: Bool) {
 
   file_trees.save_tree_with(folder, options, (edit tree) => {
     tree.add_file(bridge_file, add => add(listings.bridge_list(plan)))
+    tree.add_file(account_file, add => add(account.text(plan, coverage)))
     tree.add_folder(points_folder)
     for line in plan.lines {
       tree.add_file(
@@ -56,7 +60,7 @@ fn check_is_free(folder: Path, may_replace: Bool) {
 fn is_part_of_plan(entry: io.WalkEntry) -> Bool {
   match entry.stat.kind {
     :folder => entry.name == points_folder
-    :file => entry.name == bridge_file or is_point_file(entry.name)
+    :file => [bridge_file, account_file].has(entry.name) or is_point_file(entry.name)
     else => false
   }
 }

@@ -38,8 +38,6 @@ pub fn Plan.new(survey: Survey) -> Plan {
   Plan { survey, grid, lines, gaps }
 }
 
-pub fn Plan.point_count(self) -> Int { @lines.sum(line => line.point_count()) }
-
 fn is_clear(track: Segment, zones: [Zone]) -> Bool {
   zones.all(zone => clearance.is_clear(track, zone))
 }

@@ -1,0 +1,97 @@
+// The written account of the area that a plan leaves uncovered.
+import unicode
+import ./coverage { Coverage, Tally }
+import ./geometry { Metres }
+import ./grid { origin_number }
+import ./plan { Plan }
+import ./stretches { Loss }
+import ./survey { Zone }
+
+pub fn text(plan: Plan, coverage: Coverage) -> Text {
+  zones = plan.survey.zones
+  var sections: List<Text> = [introduction(plan, coverage), totals(coverage)]
+  if not zones.is_empty() { sections.push(losses_by_zone(zones, coverage)) }
+  if not coverage.gaps.is_empty() { sections.push(gap_list(zones, coverage)) }
+  sections.join("\n")
+}
+
+pub fn summary(plan: Plan, coverage: Coverage) -> Text {
+  lines = plan.lines.size.with_noun("line")
+  points = coverage.covered.points.with_noun("point")
+  uncovered = coverage.uncovered()
+  "{plan.survey.name}: {lines}, {points}, {area(uncovered)} m² uncovered ({share(uncovered, coverage)})"
+}
+
+fn introduction(plan: Plan, coverage: Coverage) -> Text {
+  survey = plan.survey
+  sailed = plan.lines.sum(line => line.length(plan.grid))
+  approaches = plan.lines.sum(line => line.approach)
+  """
+    {summary(plan, coverage)}
+
+    Line {origin_number}, point {origin_number} is at {plan.grid.origin}, and the heading is {survey.heading}°.
+    Lines are {length(survey.line_spacing)} apart, and points {length(survey.point_spacing)}.
+    The ship sails {length(sailed)} of lines, and {length(approaches)} of approaches.
+
+    """
+}
+
+fn totals(coverage: Coverage) -> Text {
+  parts: List<(Text, Tally)> = [
+    ("Inside the boundary", coverage.whole()),
+    ("Covered", coverage.covered),
+    ("Uncovered", coverage.uncovered()),
+    ("  in a zone or its margin", coverage.lost(loss => loss is :in_zone(_))),
+    ("  no room for an approach", coverage.lost(loss => loss is :no_approach(_))),
+    ("  too short to use", coverage.lost(loss => loss is :too_short)),
+    ("  fringe of the boundary", coverage.fringe()),
+  ]
+
+  var rows: List<List<Text>> = [["Area", "Points", "m²", "Share"]]
+  for (title, tally) in parts {
+    rows.push([title, tally.points.with_commas(), area(tally), share(tally, coverage)])
+  }
+
+  unicode.format_table(rows, [:left, :right, :right, :right])
+}
+
+fn losses_by_zone(zones: [Zone], coverage: Coverage) -> Text {
+  var rows: List<List<Text>> = [["Zone", "m² in zone", "m² for approaches"]]
+  for index, zone in zones {
+    inside = coverage.lost(loss => loss == :in_zone(index))
+    approaches = coverage.lost(loss => loss == :no_approach(index))
+    rows.push([zone.name, area(inside), area(approaches)])
+  }
+
+  unicode.format_table(rows, [:left, :right, :right])
+}
+
+fn gap_list(zones: [Zone], coverage: Coverage) -> Text {
+  var rows: List<List<Text>> = [["Line", "From", "To", "Points", "m²", "Reason"]]
+  for (gap, lost) in coverage.gaps {
+    numbers = [gap.line, gap.low, gap.high, lost.points].map(number => "{number}")
+    rows.push(numbers + [area(lost), reason(zones, gap.loss)])
+  }
+
+  unicode.format_table(rows, [:right, :right, :right, :right, :right])
+}
+
+pub fn reason(zones: [Zone], loss: Loss) -> Text {
+  match loss {
+    :in_zone(zone) => "in {zones[zone].name} or its margin"
+    :no_approach(zone) => "approach blocked by {zones[zone].name}"
+    :too_short => "too short to use"
+  }
+}
+
+fn length(millimetres: Int) -> Text {
+  "{Metres.units(millimetres).text().without_trailing_zeros().with_commas()} m"
+}
+
+fn area(tally: Tally) -> Text { tally.area.to_fixed(0).with_commas() }
+
+fn share(tally: Tally, coverage: Coverage) -> Text {
+  // A boundary that's under a millimetre wide can be rounded to no area at all.
+  if coverage.boundary_area == 0.0 { return "-" }
+  "{(100.0 * tally.area / coverage.boundary_area).to_fixed(2)}%"
+}

@@ -1,0 +1,37 @@
+import ./samples { at, circle, strip }
+import ./survey { Survey }
+
+test "the account gives each kind of loss, each zone's part and each gap" {
+  plan = Plan(Survey { ..strip([circle(120, 125, radius: 20, margin: 30)]), origin: at(20, 0) })
+  expect text(plan, Coverage(plan)) == """
+    Strip: 3 lines, 111 points, 58,750 m² uncovered (19.58%)
+
+    Line 1001, point 1001 is at [20.000, 0.000], and the heading is 0°.
+    Lines are 100 m apart, and points 25 m.
+    The ship sails 2,700 m of lines, and 300 m of approaches.
+
+    Area                       Points       m²    Share
+    Inside the boundary           123  300,000  100.00%
+    Covered                       111  241,250   80.42%
+    Uncovered                      12   58,750   19.58%
+      in a zone or its margin       5   12,500    4.17%
+      no room for an approach       4   10,000    3.33%
+      too short to use              3    6,250    2.08%
+      fringe of the boundary        0   30,000   10.00%
+
+    Zone  m² in zone  m² for approaches
+    Rig       12,500             10,000
+
+    Line  From    To  Points      m²  Reason
+    1002  1001  1003       3   6,250  too short to use
+    1002  1004  1008       5  12,500  in Rig or its margin
+    1002  1009  1012       4  10,000  approach blocked by Rig
+
+    """
+}
+
+test "a survey with no zones or gaps has no empty tables" {
+  plan = Plan(strip([]))
+  written = text(plan, Coverage(plan))
+  expect not written.contains("Zone") and not written.contains("Reason")
+}
