@@ -84,7 +84,7 @@ pub fn reason(zones: [Zone], loss: Loss) -> Text {
   }
 }
 
-fn length(millimetres: Int) -> Text {
+pub fn length(millimetres: Int) -> Text {
   "{Metres.units(millimetres).text().without_trailing_zeros().with_commas()} m"
 }
 

@@ -29,6 +29,7 @@ test "a survey becomes a bridge list and a point file for each line" with scenar
     expect run_command("rig.json plan")
       == CommandResult { stdout: "Strip: 2 lines, 35 points, 16,250 m² uncovered (16.25%)\n" }
     expect read_file("plan/coverage.txt")?.contains("approach blocked by Rig") == true
+    expect read_file("plan/map.svg")?.contains("L1002_P1008") == true
     expect read_file("plan/bridge.csv")?.contains("\nL1002_P1008,1002,0.000,1008,1021,14,") == true
     expect read_file("plan/points/L1001_P1001.csv")?.count("\n1001,") == 21
     expect read_file("plan/points/L1002_P1008.csv")?.count("\n1002,") == 14

@@ -3,12 +3,14 @@ import file_trees
 import io
 import system
 import ./account
+import ./chart
 import ./coverage { Coverage }
 import ./listings
 import ./plan { Plan }
 
 const bridge_file = "bridge.csv"
 const account_file = "coverage.txt"
+const map_file = "map.svg"
 const points_folder = "points"
 
 pub type Refusal = has_plan | has_other_file(Text)
@@ -36,6 +38,7 @@ pub fn save(plan: Plan, coverage: Coverage, folder: Path, may_replace: Bool) {
   file_trees.save_tree_with(folder, options, (edit tree) => {
     tree.add_file(bridge_file, add => add(listings.bridge_list(plan)))
     tree.add_file(account_file, add => add(account.text(plan, coverage)))
+    tree.add_file(map_file, add => add(chart.svg(plan).text()))
     tree.add_folder(points_folder)
     for line in plan.lines {
       tree.add_file(
@@ -60,7 +63,7 @@ fn check_is_free(folder: Path, may_replace: Bool) {
 fn is_part_of_plan(entry: io.WalkEntry) -> Bool {
   match entry.stat.kind {
     :folder => entry.name == points_folder
-    :file => [bridge_file, account_file].has(entry.name) or is_point_file(entry.name)
+    :file => [bridge_file, account_file, map_file].has(entry.name) or is_point_file(entry.name)
     else => false
   }
 }

@@ -1,0 +1,177 @@
+// Draws a plan as an SVG map, with grid north at the top.
+import markup
+import ./account
+import ./geometry { Position }
+import ./grid { Offset }
+import ./plan { Gap, Plan, SailLine }
+import ./survey { Zone }
+
+// These are in pixels. The map is a square, between its title and its key.
+const map_size = 1000.0
+const padding = 50.0
+const label_height = 14.0
+
+table Ink  | colour: Str | meaning: Str {
+  line     | "#14538c"   | "Sail line"
+  approach | "#2fa37c"   | "Approach"
+  zone     | "#c0392b"   | "Exclusion zone"
+  margin   | "#f0b3ab"   | "Margin"
+  gap      | "#fbdf94"   | "Uncovered"
+  boundary | "#222222"   | "Boundary"
+}
+
+data View { centre: Position, pixels_per_millimetre: F64 }
+
+// Shows the boundary and all the water that an approach might need, and so every zone that matters.
+fn View.new(plan: Plan) -> View {
+  cable = plan.survey.cable_length
+  var shown = copy plan.survey.boundary.corners
+  for corner in plan.survey.boundary.corners {
+    offset = plan.grid.offset_of(corner)
+    for shift in [-cable, if plan.survey.alternate { cable } else { 0 }] {
+      shown.push(plan.grid.position_of(Offset { ..offset, along: offset.along + shift }))
+    }
+  }
+
+  (west, east) = extremes(shown.map(position => position.east))
+  (south, north) = extremes(shown.map(position => position.north))
+  View {
+    centre: Position { east: (west + east) / 2, north: (south + north) / 2 },
+    pixels_per_millimetre: (map_size - 2.0 * padding) / F64(max(east - west, north - south)),
+  }
+}
+
+fn extremes(values: [Int]) -> (Int, Int) {
+  sorted = values.sorted()
+  (sorted[0], sorted[sorted.size - 1])
+}
+
+fn View.pixels(self, length: Int) -> F64 { F64(length) * @pixels_per_millimetre }
+
+fn View.x(self, position: Position) -> Text {
+  (map_size / 2.0 + @pixels(position.east - @centre.east)).to_fixed(2)
+}
+
+fn View.y(self, position: Position) -> Text {
+  (map_size / 2.0 - @pixels(position.north - @centre.north)).to_fixed(2)
+}
+
+fn View.points(self, positions: [Position]) -> Text {
+  positions.map(position => "{@x(position)},{@y(position)}").join(" ")
+}
+
+pub fn svg(plan: Plan) -> Html {
+  view = View(plan)
+  boundary = view.points(plan.survey.boundary.corners)
+  line_width = (view.pixels(plan.grid.line_spacing) / 4.0).clamp(0.05, 1.5).to_fixed(2)
+  """
+    <svg xmlns="http://www.w3.org/2000/svg" viewBox="0 0 1000 1100" font-family="sans-serif" font-size="14">
+    <rect width="1000" height="1100" fill="#ffffff"/>
+    <text x="20" y="33" font-size="22">{plan.survey.name}</text>
+    <svg y="50" width="1000" height="1000">
+    <rect width="1000" height="1000" fill="#eaf3f9"/>
+    <polygon points="{boundary}" fill="#ffffff"/>
+    <g fill="{Ink.gap.colour}">{plan.gaps.map(gap => view.gap(plan, gap))}</g>
+    <g fill="{Ink.margin.colour}" stroke="{Ink.margin.colour}" stroke-linejoin="round">
+    {plan.survey.zones.map(zone => view.zone(zone, zone.margin))}</g>
+    <g fill="{Ink.zone.colour}" stroke="{Ink.zone.colour}" stroke-linejoin="round">
+    {plan.survey.zones.map(zone => view.zone(zone, 0))}</g>
+    <polygon points="{boundary}" fill="none" stroke="{Ink.boundary.colour}" stroke-width="1.5"/>
+    <g fill="none" stroke="{Ink.approach.colour}" stroke-width="{line_width}" stroke-dasharray="5 3">
+    {plan.lines.map(line => view.approach(plan, line))}</g>
+    <g fill="none" stroke="{Ink.line.colour}" stroke-width="{line_width}">
+    {plan.lines.map(line => view.line(plan, line))}</g>
+    <g font-size="11" fill="{Ink.line.colour}">{view.labels(plan)}</g>
+    {view.scale_bar()}
+    <polygon points="970,15 978,45 970,38 962,45"/><text x="970" y="62" text-anchor="middle">N</text>
+    </svg>
+    {Ink.all.map(key_entry)}</svg>
+
+    """
+}
+
+fn View.gap(self, plan: Plan, gap: Gap) -> Html {
+  grid = plan.grid
+  rear = grid.point_offset(gap.low) - grid.point_spacing / 2
+  front = grid.point_offset(gap.high) + grid.point_spacing / 2
+  port = grid.line_offset(gap.line) - grid.line_spacing / 2
+  starboard = port + grid.line_spacing
+  corners = [(rear, port), (front, port), (front, starboard), (rear, starboard)].map(
+    ((along, across)) => grid.position_of(Offset { along, across })
+  )
+  title =
+    "Line {gap.line}, points {gap.low} to {gap.high}: {account.reason(plan.survey.zones, gap.loss)}"
+  "<polygon points='{@points(corners)}'><title>{title}</title></polygon>\n"
+}
+
+// A round stroke is exactly a margin. It's at least a pixel wide, so that no zone is too small to
+// see.
+fn View.zone(self, zone: Zone, margin: Int) -> Html {
+  title: Html = "<title>{zone.name}</title>"
+  match zone.shape {
+    :circle(centre, radius) => {
+      drawn = max(@pixels(radius + margin), 1.0).to_fixed(2)
+      "<circle cx='{@x(centre)}' cy='{@y(centre)}' r='{drawn}' stroke='none'>{title}</circle>\n"
+    }
+    :polygon(polygon) => {
+      width = max(@pixels(2 * margin), 1.0).to_fixed(2)
+      "<polygon points='{@points(polygon.corners)}' stroke-width='{width}'>{title}</polygon>\n"
+    }
+  }
+}
+
+fn View.approach(self, plan: Plan, line: SailLine) -> Html {
+  ends = [line.track(plan.grid).from, plan.grid.point_position(line.line, line.first_point())]
+  "<polyline points='{@points(ends)}'><title>Approach to {line.name()}</title></polyline>\n"
+}
+
+fn View.line(self, plan: Plan, line: SailLine) -> Html {
+  ends = [line.low, line.high].map(point => plan.grid.point_position(line.line, point))
+  "<polyline points='{@points(ends)}'><title>{line.name()}</title></polyline>\n"
+}
+
+// Numbers as many lines as there's room for.
+fn View.labels(self, plan: Plan) -> List<Html> {
+  var labels = List<Html>(), last_labelled: Int? = none
+  for line in plan.lines {
+    across = plan.grid.line_offset(line.line)
+    if last_labelled is some(previous) and @pixels(across - previous) < label_height { continue }
+    last_labelled = across
+    labels.push(@label(plan, line))
+  }
+
+  labels
+}
+
+// A number continues its line backward along the heading, and is turned to read left to right.
+fn View.label(self, plan: Plan, line: SailLine) -> Html {
+  track = line.track(plan.grid)
+  rear = if line.is_reversed { track.to } else { track.from }
+  heading = plan.survey.heading
+  (angle, anchor, x) = if heading <= 180.0 {
+    (heading - 90.0, "end", -4)
+  } else {
+    (heading - 270.0, "start", 4)
+  }
+
+  transform = "translate({@x(rear)} {@y(rear)}) rotate({angle.to_fixed(2)})"
+  "<text transform='{transform}' x='{x}' y='4' text-anchor='{anchor}'>{line.line}</text>\n"
+}
+
+fn View.scale_bar(self) -> Html {
+  var length = 1
+  while @pixels(length * 10) <= map_size / 3.0 { length *= 10 }
+  """
+    <rect x="20" y="980" width="{@pixels(length).to_fixed(2)}" height="4"/>
+    <text x="20" y="973">{account.length(length)}</text>
+    """
+}
+
+fn key_entry(ink: Ink) -> Html {
+  x = 20 + Int(ink) * 165
+  """
+    <rect x="{x}" y="1070" width="24" height="10" fill="{ink.colour}"/>
+    <text x="{x + 32}" y="1080">{ink.meaning}</text>
+
+    """
+}
