@@ -1,7 +1,10 @@
 // These tests run the real main on a simulated machine.
+import random
 import server/scenarios {
   CommandResult, check_all_or_nothing, check_concurrent, read_file, run_command, write_file,
 }
+import ./chart
+import ./geometry { Metres }
 
 const open_water = `{"name": "Strip", "heading": 0, "line_spacing": 100, "point_spacing": 25,`
   + ` "cable_length": 100, "boundary": [[0, 0], [200, 0], [200, 500], [0, 500]], "zones": []}`
@@ -96,4 +99,43 @@ test "two runs at once never mix their plans" with scenarios {
   with_tool(() => check_concurrent("open.json plan --replace", "rig.json plan --replace", busy: [
     "busy",
   ]))
+}
+
+fn random_length(edit rng: random.Rng, low: Int, high: Int) -> Metres {
+  Metres.units(low + rng.below(high - low + 1))
+}
+
+fn random_pair(edit rng: random.Rng, size: Int) -> Text {
+  "[{random_length(edit rng, -size, size)}, {random_length(edit rng, -size, size)}]"
+}
+
+fn random_triangle(edit rng: random.Rng, size: Int) -> Text {
+  "[{List.filled_by(3, _ => random_pair(edit rng, size)).join(", ")}]"
+}
+
+// Plan panics if a track fails its exact check, so this tries the planner's rounding too.
+test "surveys from millimetres to the largest grid are planned without a panic" (seed: u32) {
+  var rng = random.new(seed)
+  for digits in 1..=11 {
+    size = Int(10).pow(digits)
+    source = """
+      \{"name": "Any", "heading": {rng.float() * 360.0}, "alternate": true,
+      "origin": {random_pair(edit rng, 100_000_000_000)},
+      "line_spacing": {random_length(edit rng, size / 10, size / 5)},
+      "point_spacing": {random_length(edit rng, 1, 3)},
+      "cable_length": {random_length(edit rng, 1, size)}, "min_line_length": 0.001,
+      "boundary": {random_triangle(edit rng, size)},
+      "zones": [
+        \{"name": "A", "margin": 0, "polygon": {random_triangle(edit rng, size)}},
+        \{"name": "B", "margin": {random_length(edit rng, 0, size / 4)},
+          "polygon": {random_triangle(edit rng, size / 4)}}]}
+      """
+    plan = Plan(survey_file.parse(source) catch e {
+      expect e.message.contains("three different corners") or e.message.contains("touches itself")
+      continue
+    })
+
+    expect not account.text(plan, Coverage(plan)).contains("NaN")
+    expect not chart.svg(plan).text().contains("NaN")
+  }
 }

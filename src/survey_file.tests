@@ -43,3 +43,10 @@ test "a polygon that's not a simple ring is refused" {
     == "the boundary crosses or touches itself, at the edges that leave [0.000, 0.000] and "
       + "[900.000, 0.000]"
 }
+
+test "a damaged file is read or refused, and never panics" (position: u16, new_byte: u8?) {
+  var source = copy sample.bytes
+  at = Int(position) % source.size
+  if new_byte is some(byte) { source[at] = byte } else { source.truncate(at) }
+  _ = parse(source) catch e { expect not e.message.is_empty() }
+}
