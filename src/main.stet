@@ -35,7 +35,7 @@ fn main() -> u8 {
   plan = Plan(survey)
   coverage = Coverage(plan)
   output.save(plan, coverage, options.folder.path(), options.replace) catch e {
-    return report(:not_saved, "{e}")
+    return report(:not_saved, "can't save to {options.folder.path()}: {e}")
   }
 
   if plan.lines.is_empty() { return report(:no_lines, "no usable line fits this survey") }

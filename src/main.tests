@@ -66,7 +66,7 @@ test "a plan is only replaced on request, and then none of its lines is left" wi
     expect run_command("open.json plan --replace").exit_code == 0
     expect run_command("rig.json plan") == CommandResult {
       exit_code: 3,
-      stderr: "preplot: the folder already holds a plan, which --replace would replace\n",
+      stderr: "preplot: can't save to plan: it already holds a plan, which --replace would replace\n",
     }
 
     expect read_file("plan/points/L1002_P1001.csv") is not none

@@ -18,8 +18,8 @@ pub type Refusal = has_plan | has_other_file(Text)
 pub Refusal is Shown {
   fn text(self) -> LogLine {
     match self {
-      :has_plan => "the folder already holds a plan, which --replace would replace"
-      :has_other_file(name) => "the folder holds {name}, which isn't part of a plan"
+      :has_plan => "it already holds a plan, which --replace would replace"
+      :has_other_file(name) => "it holds {name}, which isn't part of a plan"
     }
   }
 }
