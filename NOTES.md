@@ -18,3 +18,16 @@
 4. Every line is long enough to use, and has a whole straight approach.
 5. Every grid point inside the boundary is either sailed once, or reported as lost for a true reason.
 6. An output folder holds one whole plan, and never a line that's left over from another.
+
+## Other rules that a user would notice
+- Touching a margin counts as entering it. Lines are planned about 1 cm beyond it, for rounding.
+- A point within about 1 cm of the boundary is inside, so a line along an edge is kept whole.
+- A line ends wherever it leaves the boundary or meets a margin, even between two of its points.
+  Across a narrow notch, the next piece's approach may run back over the piece before.
+- Numbers go below 1001, and below 0, to port of a given origin and behind it.
+- A point covers the cell around it, one line spacing by one point spacing, as far as that's inside
+  the boundary. So a small zone that lies between two lines costs no area.
+- The "fringe" is water inside the boundary whose nearest point is outside. The map doesn't shade it.
+- A point that two zones would each have cost is charged to just one of them.
+- Areas are measured with corners rounded to the millimetre along and across the heading, and each
+  figure is then rounded by itself, so a total can be out by a few square metres.
