@@ -37,7 +37,6 @@ proof fn shadows_keep_apart(axis: Direction, one: Segment, other: Segment, dista
     spec east = places.east_apart(one, other)
     spec north = places.north_apart(one, other)
     places_span_the_gap(axis, one, other, places)
-    mul_monotonic(distance * direction_unit + 1, shadow_gap(axis, one, other), places.steps)
     is_as_long_as_its_shadow(axis, east, north, distance * places.steps)
   }
 }
@@ -59,10 +58,6 @@ proof fn shadow_is_between_ends(axis: Direction, segment: Segment, step: Int, st
   spec north = blend(segment.from.north, segment.to.north, step, steps)
   claim shadow_start(axis, segment) * steps <= shadow(axis, east, north)
   claim shadow(axis, east, north) <= shadow_end(axis, segment) * steps
-
-  spec from = shadow(axis, segment.from.east, segment.from.north)
-  spec to = shadow(axis, segment.to.east, segment.to.north)
-  prove shadow(axis, east, north) == blend(from, to, step, steps)
 }
 
 // The Cauchy-Schwarz inequality.
@@ -75,10 +70,10 @@ proof fn is_as_long_as_its_shadow(axis: Direction, east: Int, north: Int, length
   spec across = axis.east * north - axis.north * east
   spec axis_squared = axis.east * axis.east + axis.north * axis.north
   spec squared = east * east + north * north
+
+  // This is Pythagoras' theorem, along the axis and across it.
   prove along * along + across * across == axis_squared * squared
   square_is_not_negative(across)
-  square_is_not_negative(east)
-  square_is_not_negative(north)
   mul_monotonic(axis_squared, direction_unit * direction_unit, squared)
   square_grows(length * direction_unit, along)
 }
@@ -89,6 +84,4 @@ proof fn square_grows(small: Int, large: Int) {
   require 0 <= small < large.abs()
 
   claim small * small < large * large
-
-  product_grows(small + 1, small + 1, large.abs(), large.abs())
 }
