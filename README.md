@@ -60,7 +60,8 @@ Proved, for any run that doesn't panic:
 Checked on every run, before anything is written:
 - No line or approach enters a zone or its margin. If one did, the program would panic. The check
   is in exact arithmetic, and is proved to pass only a track that stays beyond the margin of every
-  edge and circle. Its test for a track that's wholly inside a polygon is only tested.
+  edge and circle. That it spots a track wholly inside a polygon, and that the track it's given
+  runs through the line's approach and points, are only tested.
 
 Only tested:
 - Reading the survey, turning the grid to the heading, the areas and the map.

@@ -48,8 +48,13 @@ const rounding_room = 2
 
 // A track that starts outside a zone, and never comes near an edge, is outside all the way.
 pub spec fn keeps_out(track: Segment, zone: Zone) -> Bool {
-  not (zone.shape is :polygon(polygon) and polygon.surrounds(track.from))
-    and every edge in zone.edges() { stay_apart(track, edge, zone.reach() + rounding_room) }
+  margin = zone.margin + rounding_room
+  match zone.shape {
+    :circle(centre, radius) =>
+      stay_apart(track, Segment { from: centre, to: centre }, radius + margin)
+    :polygon(polygon) => not polygon.surrounds(track.from)
+      and every edge in polygon.edges() { stay_apart(track, edge, margin) }
+  }
 }
 
 pub fn is_clear(track: Segment, zone: Zone) -> Bool {

@@ -18,6 +18,11 @@ pub fn Polygon.new(take corners: List<Position>) -> Polygon {
 }
 
 pub fn Polygon.edges(self) -> List<Segment> {
+  // The ring leaves every corner, and has no opening.
+  claim result.size == @corners.size and every at, edge in result { edge.from == @corners[at] }
+  claim every at in 1..result.size { result[at - 1].to == result[at].from }
+  claim result[result.size - 1].to == result[0].from
+
   count = @corners.size
   List.filled_by(count, at => Segment { from: @corners[at], to: @corners[(at + 1) % count] })
 }
