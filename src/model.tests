@@ -63,8 +63,39 @@ fn locate(survey: Survey, origin: Position, line: Int, point: Int, ahead: F64 = 
   }
 }
 
-// Line and point numbers.
-pub data Verdicts { inside: Set<(Int, Int)>, in_zone: Set<(Int, Int)>, sailed: Set<(Int, Int)> }
+fn is_inside(spot: Place, corners: [Position], tolerance: F64) -> Bool {
+  is_wound_by(spot, corners) or passes_within(spot, spot, corners, tolerance)
+}
+
+// Halves the way until each part is plainly inside, follows one side, or is under a millimetre.
+fn stays_inside(from: Place, to: Place, corners: [Position], tolerance: F64) -> Bool {
+  if not [from, to].all(end => is_inside(end, corners, tolerance)) { return false }
+  if not passes_within(from, to, corners, 0.001) and is_wound_by(from, corners) { return true }
+  for (a, b) in sides(corners) {
+    if [from, to].all(end => distance_to_side(end, a, b) <= tolerance) { return true }
+  }
+
+  if (to.x - from.x).hypot(to.y - from.y) < 0.001 { return true }
+  middle = Place { x: (from.x + to.x) / 2.0, y: (from.y + to.y) / 2.0 }
+  stays_inside(from, middle, corners, tolerance) and stays_inside(middle, to, corners, tolerance)
+}
+
+fn zones_entered(from: Place, to: Place, zones: [Zone], extra: F64) -> List<Int> {
+  List.filled_by(zones.size, at => at).filter(at => enters(from, to, zones[at], extra))
+}
+
+pub type Fate = sailed | too_short | no_approach | in_zone
+
+// What becomes of one point. It `is_joined` if it's in one piece with the point numbered below it,
+// whether that piece is sailed or too short.
+pub data Verdict { line: Int, point: Int, fate: Fate, is_joined: Bool }
+
+// The pairs are line and point numbers.
+pub data Verdicts {
+  points: List<Verdict>,                 // Those inside the boundary, in order.
+  culprits: Map<(Int, Int), List<Int>>,  // The zones that could be blamed for each.
+  in_zone: Set<(Int, Int)>,              // Inside the boundary or not.
+}
 
 // The planner's tolerances are 10 mm, give or take 4 mm of rounding. A strict model settles every
 // such doubt against sailing, and a lenient one in favour.
@@ -73,33 +104,48 @@ pub fn judge(survey: Survey, origin: Position, is_strict: Bool) -> Verdicts {
   corners = survey.boundary.corners
   (lines, points) = (2_000_000 / survey.line_spacing, 2_000_000 / survey.point_spacing)
 
-  var verdicts = Verdicts { inside: Set(), in_zone: Set(), sailed: Set() }
+  var verdicts = Verdicts { points: [], culprits: Map(), in_zone: Set() }
   for line in 1001 - lines..=1001 + lines {
     approach = metres(survey.cable_length)
       * if survey.alternate and line % 2 == 0 { 1.0 } else { -1.0 }
-    var run = List<(Int, Int)>()
+    var run_size = 0
     for point in 1001 - points..=1001 + points {
       here = locate(survey, origin, line, point)
       if here.x.hypot(here.y) > 1000.0 { continue }  // No sample's boundary reaches this far.
 
+      covering = zones_entered(here, here, survey.zones, extra)
+      if not covering.is_empty() { verdicts.in_zone.add((line, point)) }
+      if not is_inside(here, corners, tolerance) { continue }
+
       previous = locate(survey, origin, line, point - 1)
       start = locate(survey, origin, line, point, approach)
-      is_inside = is_wound_by(here, corners) or passes_within(here, here, corners, tolerance)
-      if is_inside { verdicts.inside.add((line, point)) }
-      if survey.zones.any(zone => enters(here, here, zone, extra)) {
-        verdicts.in_zone.add((line, point))
+      blocking = zones_entered(start, here, survey.zones, extra)
+      if not blocking.is_empty() {
+        fate: Fate = if covering.is_empty() { :no_approach } else { :in_zone }
+        verdicts.points.push(Verdict { line, point, fate, is_joined: false })
+        verdicts.culprits[(line, point)] = if covering.is_empty() { blocking } else { covering }
+        run_size = 0
+        continue
       }
 
-      is_usable = is_inside and not survey.zones.any(zone => enters(start, here, zone, extra))
-      is_cut_off = survey.zones.any(zone => enters(previous, here, zone, extra))
-        or (is_strict and passes_within(previous, here, corners, 0.001))
-      if is_cut_off or not is_usable { run.clear() }
-      if is_usable { run.push((line, point)) }
-      if (run.size - 1) * survey.point_spacing >= survey.min_line_length {
-        verdicts.sailed.extend(run)
+      is_joined = run_size > 0
+        and zones_entered(previous, here, survey.zones, extra).is_empty()
+        and stays_inside(previous, here, corners, tolerance)
+      run_size = if is_joined { run_size + 1 } else { 1 }
+      verdicts.points.push(Verdict { line, point, fate: :too_short, is_joined })
+      if (run_size - 1) * survey.point_spacing >= survey.min_line_length {
+        run_start = verdicts.points.size - run_size
+        for edit verdict in verdicts.points[run_start..] { verdict.fate = :sailed }
       }
     }
   }
 
   verdicts
 }
+
+// Line and point numbers.
+pub fn Verdicts.numbers(self, is_wanted: fn(Fate) -> Bool) -> Set<(Int, Int)> {
+  Set.of(@points.filter(each => is_wanted(each.fate)).map(each => (each.line, each.point)))
+}
+
+pub fn Verdicts.on(self, line: Int) -> List<Verdict> { @points.filter(each => each.line == line) }

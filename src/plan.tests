@@ -1,4 +1,4 @@
-import ./model
+import ./model { Fate, Verdict }
 import ./samples { at, circle, random_survey, reef, ring, strip }
 
 fn Plan.ranges(self) -> List<(Int, Int, Int)> {
@@ -47,6 +47,27 @@ test "a zone that swallows the boundary leaves no lines" {
   expect Plan(strip([reef([(-9000, -900), (9000, -900), (0, 9000)], margin: 0)])).lines.is_empty()
 }
 
+fn verdicts(line: Int, low: Int, high: Int, fate: Fate) -> List<Verdict> {
+  numbers(line, low, high).map(((_, point)) => Verdict {
+    line,
+    point,
+    fate,
+    is_joined: point > low and fate is :sailed | :too_short,
+  })
+}
+
+table fate_of(loss: Loss) -> Fate {
+  :in_zone(_)     => :in_zone
+  :no_approach(_) => :no_approach
+  :too_short      => :too_short
+}
+
+fn Plan.verdicts_on(self, line: Int) -> List<Verdict> {
+  all_verdicts = @lines.flat_map(piece => verdicts(piece.line, piece.low, piece.high, :sailed))
+    + @gaps.flat_map(gap => verdicts(gap.line, gap.low, gap.high, fate_of(gap.loss)))
+  all_verdicts.filter(verdict => verdict.line == line).sorted_by(verdict => verdict.point)
+}
+
 test "the plan agrees with a point-by-point model" (seed: u32) {
   set_time_limit(120s)
   plan = Plan(random_survey(seed))
@@ -54,15 +75,43 @@ test "the plan agrees with a point-by-point model" (seed: u32) {
   lenient = model.judge(plan.survey, plan.grid.origin, is_strict: false)
 
   sailed = Set.of(plan.sailed())
-  expect sailed.has_all(strict.sailed) and lenient.sailed.has_all(sailed)
+  expect sailed.has_all(strict.numbers(fate => fate == :sailed))
+  expect lenient.numbers(fate => fate == :sailed).has_all(sailed)
 
   listed = plan.sailed() + lost(plan.gaps)
   inside = Set.of(listed)
   expect inside.size == listed.size
-  expect inside.has_all(strict.inside) and lenient.inside.has_all(inside)
+  expect inside.has_all(strict.numbers(_ => true)) and lenient.numbers(_ => true).has_all(inside)
 
   in_zone = Set.of(lost(plan.gaps.filter(gap => gap.loss is :in_zone(_))))
   expect in_zone.has_all(lenient.in_zone.intersection(inside)) and strict.in_zone.has_all(in_zone)
+
+  // Unless a few millimetres decide it, a line has the model's very pieces, reasons and culprits.
+  for line in Set.of(lenient.points.map(verdict => verdict.line)) {
+    if strict.on(line) != lenient.on(line) { continue }
+    expect plan.verdicts_on(line) == strict.on(line)
+    for gap in plan.gaps.filter(gap => gap.line == line) {
+      if gap.loss is :in_zone(zone) | :no_approach(zone) {
+        expect lost([gap]).all(number => strict.culprits[number].has(zone))
+      }
+    }
+  }
+}
+
+// Otherwise the exact comparison above could be skipping what matters.
+test "the model is rarely in doubt, and the samples have every fate" {
+  var line_count = 0, doubt_count = 0, fates = Set<Fate>()
+  for seed in 0..20 {
+    survey = random_survey(u32(seed))
+    strict = model.judge(survey, Grid(survey).origin, is_strict: true)
+    lenient = model.judge(survey, Grid(survey).origin, is_strict: false)
+    lines = Set.of(lenient.points.map(verdict => verdict.line))
+    line_count += lines.size
+    doubt_count += lines.count(line => strict.on(line) != lenient.on(line))
+    fates.extend(strict.points.map(verdict => verdict.fate))
+  }
+
+  expect doubt_count * 50 < line_count and fates.size == Fate.all.size
 }
 
 test "one more zone only takes points away, and turns no line around" (seed: u32) {
