@@ -1,8 +1,20 @@
-import ./samples { random_survey, strip }
+import ./model
+import ./samples { at, random_survey, strip }
 import ./survey { Survey }
 
 fn rows(text: Str) -> List<List<Text>> {
   text.lines()[1..].map(row => row.split(',').map(cell => Text(cell)))
+}
+
+fn whole(cell: Str) -> Int { cell.to_int() else panic("a cell holds a whole number") }
+
+fn thousandths(cell: Str) -> Int {
+  expect cell.cut('.').1?.size == 3
+  whole(cell.replace(".", ""))
+}
+
+fn position_in(cells: [Text]) -> Position {
+  Position { east: thousandths(cells[0]), north: thousandths(cells[1]) }
 }
 
 test "a line that's sailed back is listed in sailing order" {
@@ -21,6 +33,20 @@ test "a line that's sailed back is listed in sailing order" {
   ]
 }
 
+test "the bridge list names its columns" {
+  expect bridge_list(Plan(strip([]))).lines()[0]
+    == "name,line,heading,first_point,last_point,points,length,"
+      + "approach_east,approach_north,first_east,first_north,last_east,last_north"
+}
+
+test "numbers and positions below zero keep their signs, and even lines still turn back" {
+  plan = Plan(Survey { ..strip([]), alternate: true, origin: at(250_050, 500_000) })
+  expect bridge_list(plan).lines()[1..3] == [
+    "L-1499_P-18999,-1499,0.000,-18999,-18959,41,1000.000,50.000,-100.000,50.000,0.000,50.000,1000.000",
+    "L-1498_P-18959,-1498,180.000,-18959,-18999,41,1000.000,150.000,1100.000,150.000,1000.000,150.000,0.000",
+  ]
+}
+
 test "a reversed heading wraps around north" {
   plan = Plan(Survey { ..strip([]), alternate: true, heading: 270.0 })
   expect rows(bridge_list(plan))[..2].map(row => row[2]) == ["270.000", "90.000"]
@@ -32,10 +58,38 @@ test "the text of the bridge list agrees with that of each point file" (seed: u3
   expect entries.size == plan.lines.size
   expect Set.of(entries.map(entry => entry[0])).size == entries.size
 
-  for at, entry in entries {
-    listed = rows(point_file(plan.grid, plan.lines[at]))
+  for index, entry in entries {
+    listed = rows(point_file(plan.grid, plan.lines[index]))
     expect listed[0] == [entry[1], entry[3], entry[9], entry[10]]
     expect listed[listed.size - 1] == [entry[1], entry[4], entry[11], entry[12]]
     expect "{listed.size}" == entry[5]
+  }
+}
+
+test "each row's position, and each heading, length and approach, are the model's" (seed: u32) {
+  survey = random_survey(seed)
+  plan = Plan(survey)
+  origin = plan.grid.origin
+  for index, entry in rows(bridge_list(plan)) {
+    (line, first, last) = (whole(entry[1]), whole(entry[3]), whole(entry[4]))
+    step = if survey.alternate and line % 2 == 0 { -1 } else { 1 }
+    expect entry.size == 13 and entry[0] == "L{line}_P{first}"
+
+    heading = thousandths(entry[2])
+    turn = (F64(heading) / 1000.0 - survey.heading).abs()
+    expect 0 <= heading <= 360_000
+    expect (turn - if step == 1 { 0.0 } else { 180.0 }).abs() < 0.000501
+
+    length = thousandths(entry[6])
+    expect length == (last - first) * step * survey.point_spacing
+    expect length >= survey.min_line_length
+
+    behind = F64(-step * survey.cable_length) / 1000.0
+    expect model.is_at(position_in(entry[7..9]), survey, origin, line, first, behind)
+
+    for sailed, row in rows(point_file(plan.grid, plan.lines[index])) {
+      expect row.size == 4 and (whole(row[0]), whole(row[1])) == (line, first + sailed * step)
+      expect model.is_at(position_in(row[2..]), survey, origin, line, whole(row[1]))
+    }
   }
 }

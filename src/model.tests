@@ -63,6 +63,19 @@ fn locate(survey: Survey, origin: Position, line: Int, point: Int, ahead: F64 = 
   }
 }
 
+// Whether a position is, to within its rounding, `ahead` metres along the heading from a point.
+pub fn is_at(
+  position: Position,
+  survey: Survey,
+  origin: Position,
+  line: Int,
+  point: Int,
+  ahead: F64 = 0.0,
+) -> Bool {
+  (given, exact) = (place(position), locate(survey, origin, line, point, ahead))
+  max((given.x - exact.x).abs(), (given.y - exact.y).abs()) < 0.000501
+}
+
 fn is_inside(spot: Place, corners: [Position], tolerance: F64) -> Bool {
   is_wound_by(spot, corners) or passes_within(spot, spot, corners, tolerance)
 }
