@@ -1,4 +1,4 @@
-import ./samples { at, circle, strip }
+import ./samples { at, circle, random_survey, strip }
 import ./survey { Survey }
 
 test "the account gives each kind of loss, each zone's part and each gap" {
@@ -34,4 +34,46 @@ test "a survey with no zones or gaps has no empty tables" {
   plan = Plan(strip([]))
   written = text(plan, Coverage(plan))
   expect not written.contains("Zone") and not written.contains("Reason")
+}
+
+test "every gap is listed with its own reason and zone, and the counts add up" (seed: u32) {
+  plan = Plan(random_survey(seed))
+  rows = text(plan, Coverage(plan)).lines().map(row => row.words().list().join(" "))
+  listed = rows[(rows.find("Line From To Points m² Reason") else rows.size - 1) + 1..]
+  expect listed.size == plan.gaps.size
+
+  var counts = Map<Text, Int>()
+  for index, gap in plan.gaps {
+    (title, why): (Text, Text) = match gap.loss {
+      :in_zone(zone) => ("in a zone or its margin", "in Zone {zone} or its margin")
+      :no_approach(zone) => ("no room for an approach", "approach blocked by Zone {zone}")
+      :too_short => ("too short to use", "too short to use")
+    }
+
+    count = gap.high - gap.low + 1
+    expect listed[index].starts_with("{gap.line} {gap.low} {gap.high} {count} ")
+    expect listed[index].ends_with(" {why}")
+    for total in [title, "Uncovered", "Inside the boundary"] {
+      counts.get_or_insert(total, 0) += count
+    }
+  }
+
+  for line in plan.lines {
+    for total in ["Covered", "Inside the boundary"] {
+      counts.get_or_insert(total, 0) += line.high - line.low + 1
+    }
+  }
+
+  for title, count in counts {
+    expect rows.any(row => row.starts_with("{title} {count.with_commas()} "))
+  }
+}
+
+test "each zone is charged with its own losses" {
+  buoy = Zone { ..circle(250, -30, radius: 0, margin: 10), name: "Buoy" }
+  plan = Plan(strip([circle(150, 450, radius: 20, margin: 30), buoy]))
+  expect text(plan, Coverage(plan)).contains("""
+    Rig       12,500             10,000
+    Buoy           0              8,750
+    """)
 }

@@ -1,10 +1,15 @@
 // These tests run the real main on a simulated machine.
+import file_details
 import random
 import server/scenarios {
-  CommandResult, check_all_or_nothing, check_concurrent, read_file, run_command, write_file,
+  CommandResult, check_all_or_nothing, check_concurrent, main_host, read_file, run_command,
+  write_file,
 }
 import ./chart
-import ./geometry { Metres }
+import ./geometry { Metres, Position }
+import ./grid { Grid }
+import ./samples { random_survey, to_json }
+import ./survey { Survey }
 
 const open_water = `{"name": "Strip", "heading": 0, "line_spacing": 100, "point_spacing": 25,`
   + ` "cable_length": 100, "boundary": [[0, 0], [200, 0], [200, 500], [0, 500]], "zones": []}`
@@ -87,6 +92,59 @@ test "a folder with anything else in it is never replaced" with scenarios {
     expect read_file("plan/{name}") == "mine"
   })
 }
+
+test "a link is the user's own, even with a plan's name" with scenarios {
+  with_tool(() => {
+    expect run_command("open.json plan").exit_code == 0
+    main_host().run_function(() => {
+      file_details.make_symlink("../../rig.json", "plan/points/L1_P1.csv") catch e { panic("{e}") }
+    })
+
+    refused = run_command("rig.json plan --replace")
+    expect refused.exit_code == 3 and refused.stderr.ends_with("which isn't part of a plan\n")
+  })
+}
+
+fn saved_rows(name: Str) -> List<List<Text>> {
+  text = read_file("plan/{name}") else panic("{name} wasn't saved")
+  text.lines()[1..].map(row => row.split(',').map(cell => Text(cell)))
+}
+
+// Plans a survey over whatever plan is there, and returns the rows of all its point files, once
+// they've been compared with its bridge list.
+fn replan(survey: Survey) -> List<List<Text>> {
+  write_file("survey.json", to_json(survey))
+  exit_code = run_command("survey.json plan --replace").exit_code
+  bridge = saved_rows("bridge.csv")
+  expect exit_code == if bridge.is_empty() { 1 } else { 0 }
+
+  names = main_host().run_function(() => io.list_names("plan/points") catch e { panic("{e}") })
+  expect names == bridge.map(entry => "{entry[0]}.csv").sorted()
+
+  bridge.flat_map(entry => {
+    rows = saved_rows("points/{entry[0]}.csv")
+    expect rows[0] == [entry[1], entry[3], entry[9], entry[10]]
+    expect rows[rows.size - 1] == [entry[1], entry[4], entry[11], entry[12]]
+    expect "{rows.size}" == entry[5]
+    rows
+  })
+}
+
+test "when zones are added, the saved files agree and each surviving row is unchanged" (seed: u32)
+    with scenarios {
+  set_time_limit(120s)
+  drawn = random_survey(seed)
+
+  // Every number is below zero with the far origin, and so every file's name has a minus sign.
+  survey = Survey { ..drawn, origin: drawn.origin.map(_ => far_origin(drawn)) }
+  with_tool(() => {
+    before = replan(Survey { ..survey, zones: [] })
+    after = replan(survey)
+    expect Set.of(before).has_all(Set.of(after)) and Set.of(after).size == after.size
+  })
+}
+
+fn far_origin(survey: Survey) -> Position { Grid(survey).point_position(3001, 3001) }
 
 test "whatever fails, a replaced plan is all old or all new" with scenarios {
   with_tool(() => {

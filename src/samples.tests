@@ -1,6 +1,6 @@
 // Surveys for other tests to start from. These helpers take whole metres.
 import random
-import ./geometry { Position }
+import ./geometry { Metres, Position }
 import ./polygon { Polygon }
 import ./survey { Survey, Zone }
 
@@ -49,7 +49,10 @@ pub fn random_survey(seed: u32) -> Survey {
     point_spacing: (1 + rng.below(4)) * 25_000,
     cable_length: (1 + rng.below(300)).round_up(step) * 1000,
     min_line_length: (1 + rng.below(300)).round_up(step) * 1000,
-    zones: List.filled_by(rng.below(6), _ => random_zone(edit rng, step)),
+    zones: List.filled_by(rng.below(6), index => Zone {
+      ..random_zone(edit rng, step),
+      name: "Zone {index}",
+    }),
   }
 }
 
@@ -72,4 +75,28 @@ fn star(edit rng: random.Rng, east: Int, north: Int, size: Int, step: Int) -> Li
 
 fn snapped(length: F64, step: Int) -> Int {
   step * ((length / F64(step)).round().to_int() else panic("a sample is small"))
+}
+
+// The file that a navigator would write for a survey.
+pub fn to_json(survey: Survey) -> Text {
+  origin = survey.origin.map(position => "\"origin\": {position},") else ""
+  """
+    \{"name": "{survey.name}", "boundary": {survey.boundary.corners}, {origin}
+    "heading": {survey.heading}, "alternate": {survey.alternate},
+    "line_spacing": {Metres.units(survey.line_spacing)},
+    "point_spacing": {Metres.units(survey.point_spacing)},
+    "cable_length": {Metres.units(survey.cable_length)},
+    "min_line_length": {Metres.units(survey.min_line_length)},
+    "zones": [{survey.zones.map(zone_to_json).join(", ")}]}
+    """
+}
+
+fn zone_to_json(zone: Zone) -> Text {
+  shape = match zone.shape {
+    :circle(centre, radius) =>
+      "\"circle\": \{\"centre\": {centre}, \"radius\": {Metres.units(radius)}}"
+    :polygon(polygon) => "\"polygon\": {polygon.corners}"
+  }
+
+  "\{\"name\": \"{zone.name}\", \"margin\": {Metres.units(zone.margin)}, {shape}}"
 }

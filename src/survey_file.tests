@@ -1,3 +1,5 @@
+import ./samples { at, random_survey, to_json }
+
 const sample = `{"name": "Bank", "heading": 30.5, "line_spacing": 100, "point_spacing": 3.125,`
   + ` "cable_length": 600, "boundary": [[0, 0], [900, 0], [900, 900], [0, 900]], "zones": [`
   + `{"name": "Rig", "margin": 50, "circle": {"centre": [400, -0.25], "radius": 20}},`
@@ -16,6 +18,17 @@ test "metres are read as exact millimetres" {
   expect bank.zones.map(zone => zone.reach()) == [70_000, 0]
 }
 
+test "every field and every zone is read as it was written" (seed: u32) {
+  drawn = random_survey(seed)
+  survey = Survey { ..drawn, origin: drawn.origin.map(_ => at(7, -9)) }
+  expect parse(to_json(survey)) == survey
+}
+
+test "a survey needn't give an origin, zones or whether lines alternate" {
+  bare = parse(sample.cut_text(`, "zones"`).0 + "}")
+  expect bare.origin is none and bare.zones.is_empty() and not bare.alternate
+}
+
 test "the shortest line is as long as the cable, unless the survey says otherwise" {
   expect parse(sample).min_line_length == 600_000
   expect parse(sample.replace("600,", `600, "min_line_length": 75,`)).min_line_length == 75_000
@@ -32,6 +45,7 @@ test "a value that's out of range is named" {
 
 test "a slip can't drop a zone or its margin" {
   expect complaint(`"zones"`, `"zone"`).contains("zone")
+  expect complaint("}]}", `}], "zones": []}`) == `"zones": appears twice`
   expect complaint(`"margin": 50,`, "") == `"zones[0].margin": is needed`
   expect complaint(`"margin": 50,`, `"margin": 50, "polygon": [],`)
     == `zone "Rig" needs either a circle or a polygon`
