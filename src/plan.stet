@@ -26,6 +26,16 @@ pub type Plan {
     every zone in @survey.zones { clearance.keeps_out(line.track(@grid), zone) }
   }
 
+  // Every line is long enough to use, has a whole approach, and is sailed the right way.
+  claim @grid.point_spacing == @survey.point_spacing
+  claim every line in @lines { line.is_as_asked(@survey) }
+
+spec fn SailLine.is_as_asked(self, survey: Survey) -> Bool {
+  (@high - @low) * survey.point_spacing >= survey.min_line_length
+    and @approach == survey.cable_length
+    and @is_reversed == (survey.alternate and @line.floor_mod(2) == 0)
+}
+
 pub fn Plan.new(survey: Survey) -> Plan {
   claim identical(result.survey, survey) and result.grid == Grid(survey)
 
@@ -43,12 +53,17 @@ fn is_clear(track: Segment, zones: [Zone]) -> Bool {
 }
 
 fn lay_out(survey: Survey, grid: Grid) -> (List<SailLine>, List<Gap>) {
+  proved require grid.point_spacing == survey.point_spacing
+  claim every line in result.0 { line.is_as_asked(survey) }
+
   boundary = Outline(grid, survey.boundary.edges(), boundary_tolerance)
   zones = survey.zones.map(zone => Outline(grid, zone.edges(), zone.reach() + margin_allowance))
   width = boundary.width()
 
   var lines = List<SailLine>(), gaps = List<Gap>()
   for line in grid.last_line_by(width.low)..=grid.last_line_by(width.high) {
+    invariant every piece in lines { piece.is_as_asked(survey) }
+
     across = grid.line_offset(line)
     is_reversed = survey.alternate and line % 2 == 0
     approach = survey.cable_length
@@ -60,7 +75,9 @@ fn lay_out(survey: Survey, grid: Grid) -> (List<SailLine>, List<Gap>) {
       min_length: survey.min_line_length,
     }
 
-    for stretch in boundary.spans(across).flat_map(inside => course.divide(inside)) {
+    for stretch in course.divide_all(boundary.spans(across)) {
+      invariant every piece in lines { piece.is_as_asked(survey) }
+
       (low, high) = (stretch.low, stretch.high)
       match stretch.loss {
         none => lines.push(SailLine { line, low, high, is_reversed, approach })

@@ -33,7 +33,7 @@ spec fn Course.is_open(self, low: Int, high: Int) -> Bool {
 }
 
 // A stretch that's sailed is open and long enough, and one that's lost is lost for its reason.
-spec fn Course.is_justified(self, stretch: Stretch) -> Bool {
+pub spec fn Course.is_justified(self, stretch: Stretch) -> Bool {
   Stretch { low, high, loss } = stretch
   match loss {
     none => @is_open(low, high) and @offset(high) - @offset(low) >= @min_length
@@ -49,8 +49,17 @@ spec fn Course.is_justified(self, stretch: Stretch) -> Bool {
   }
 }
 
+// Divides each of the line's passes through the boundary.
+pub fn Course.divide_all(self, passes: [Span]) -> List<Stretch> {
+  claim every stretch in result { stretch.low <= stretch.high and @is_justified(stretch) }
+
+  var stretches = List<Stretch>()
+  for inside in passes { stretches.append(@divide(inside)) }
+  stretches
+}
+
 // Divides the points in `inside`, which is one pass of the line through the boundary.
-pub fn Course.divide(self, inside: Span) -> List<Stretch> {
+fn Course.divide(self, inside: Span) -> List<Stretch> {
   claim every stretch in result { stretch.low <= stretch.high and @is_justified(stretch) }
 
   // The stretches hold every point that's inside, once each, and no others.
