@@ -5,6 +5,15 @@ import ./grid { Grid, Offset }
 // The offsets from `low` to `high`, including both.
 pub data Span { low: Int, high: Int } where low <= high
 
+pub spec fn Span.holds(self, along: Int) -> Bool { @low <= along <= @high }
+
+// Each span ends before any later one begins.
+pub spec fn are_separate(spans: [Span]) -> Bool {
+  every later in 0..spans.size {
+    every earlier in 0..later { spans[earlier].high < spans[later].low }
+  }
+}
+
 pub data Edge { from: Offset, to: Offset }
 
 // All that's inside a ring of edges, or within `reach` of one of them.
@@ -19,14 +28,35 @@ pub fn Outline.new(grid: Grid, edges: [Segment], reach: Int) -> Outline {
 
 // The offsets across the grid that this reaches.
 pub fn Outline.width(self) -> Span {
-  corners = @edges.map(edge => edge.from.across).sorted()
-  Span { low: corners[0] - @reach, high: corners[corners.size - 1] + @reach }
+  claim every across: Int {
+    if @reaches(across) { result.holds(across) }
+  }
+
+  var port = @edges[0].from.across, starboard = port
+  for edge in @edges {
+    port = min(port, min(edge.from.across, edge.to.across))
+    starboard = max(starboard, max(edge.from.across, edge.to.across))
+  }
+
+  Span { low: port - @reach, high: starboard + @reach }
 }
 
-// What this covers of the line at `across`, as separate spans in order.
+pub spec fn Outline.reaches(self, across: Int) -> Bool {
+  any edge in @edges {
+    min(edge.from.across, edge.to.across) - @reach <= across
+      and across <= max(edge.from.across, edge.to.across) + @reach
+  }
+}
+
+// What this covers of the line at `across`.
 pub fn Outline.spans(self, across: Int) -> List<Span> {
+  claim are_separate(result)
+  claim @reaches(across) or result.is_empty()
+
   var spans = List<Span>(), crossings = List<F64>()
   for edge in @edges {
+    invariant @reaches(across) or (spans.is_empty() and crossings.is_empty())
+
     port = min(edge.from.across, edge.to.across)
     starboard = max(edge.from.across, edge.to.across)
     if across < port - @reach or across > starboard + @reach { continue }
@@ -37,7 +67,13 @@ pub fn Outline.spans(self, across: Int) -> List<Span> {
   }
 
   crossings.sort_by(along => along)
-  for pair in crossings.chunks(2) { spans.push(span_around(pair[0], pair[1])) }
+  spec found = spans.size
+  for pair in crossings.chunks(2) {
+    invariant if crossings.is_empty() { spans.size == found }
+
+    spans.push(span_around(pair[0], pair[1]))
+  }
+
   merged(spans)
 }
 
@@ -81,6 +117,8 @@ fn span_around(low: F64, high: F64) -> Span {
 }
 
 fn merged(take spans: List<Span>) -> List<Span> {
+  claim are_separate(result) and result.size <= (old spans).size
+
   spans.sort_by(span => span.low)
   var joined = List<Span>()
   for span in spans {

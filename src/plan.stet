@@ -1,10 +1,12 @@
 // Fills a survey's boundary with sail lines, and keeps a record of the points that are lost.
 import ./clearance
 import ./geometry { Position, Segment }
-import ./grid { Grid, Offset, boundary_tolerance }
-import ./outline { Outline }
-import ./stretches { Course, Loss, Obstacle }
+import ./grid { Grid, Offset, boundary_tolerance, origin_number }
+import ./outline { Outline, Span }
+import ./stretches { Course, Loss, Obstacle, times_held }
 import ./survey { Survey, Zone }
+
+part plan_rules
 
 // Lines are planned this many millimetres beyond a margin, which is more than all the rounding on
 // the way into the grid's frame and back.
@@ -30,11 +32,14 @@ pub type Plan {
   claim @grid.point_spacing == @survey.point_spacing
   claim every line in @lines { line.is_as_asked(@survey) }
 
-spec fn SailLine.is_as_asked(self, survey: Survey) -> Bool {
-  (@high - @low) * survey.point_spacing >= survey.min_line_length
-    and @approach == survey.cable_length
-    and @is_reversed == (survey.alternate and @line.floor_mod(2) == 0)
-}
+  // No point is sailed twice, lost twice, or both sailed and lost.
+  claim every line: Int {
+    every point: Int { times_listed(@lines, @gaps, line, point) <= 1 }
+  }
+
+  // A point is sailed or lost just if it's in a pass through the boundary.
+  // - Finding those passes is only tested.
+  claim fills(@lines, @gaps, @grid, boundary_outline(@survey, @grid))
 
 pub fn Plan.new(survey: Survey) -> Plan {
   claim identical(result.survey, survey) and result.grid == Grid(survey)
@@ -55,14 +60,32 @@ fn is_clear(track: Segment, zones: [Zone]) -> Bool {
 fn lay_out(survey: Survey, grid: Grid) -> (List<SailLine>, List<Gap>) {
   proved require grid.point_spacing == survey.point_spacing
   claim every line in result.0 { line.is_as_asked(survey) }
+  claim every line: Int {
+    every point: Int { times_listed(result.0, result.1, line, point) <= 1 }
+  }
 
-  boundary = Outline(grid, survey.boundary.edges(), boundary_tolerance)
+  claim fills(result.0, result.1, grid, boundary_outline(survey, grid))
+
+  boundary = boundary_outline(survey, grid)
   zones = survey.zones.map(zone => Outline(grid, zone.edges(), zone.reach() + margin_allowance))
   width = boundary.width()
 
   var lines = List<SailLine>(), gaps = List<Gap>()
-  for line in grid.last_line_by(width.low)..=grid.last_line_by(width.high) {
+  first = grid.last_line_by(width.low)
+  last = grid.last_line_by(width.high)
+  for line in first..last + 1 {
     invariant every piece in lines { piece.is_as_asked(survey) }
+    invariant every other: Int {
+      every point: Int {
+        times_listed(lines, gaps, other, point) <= if first <= other < line { 1 } else { 0 }
+      }
+    }
+
+    invariant every done in first..line {
+      if grid.line_offset(done) returns offset and boundary.spans(offset) returns passes {
+        lists_just(lines, gaps, grid, done, passes)
+      }
+    }
 
     across = grid.line_offset(line)
     is_reversed = survey.alternate and line % 2 == 0
@@ -75,8 +98,17 @@ fn lay_out(survey: Survey, grid: Grid) -> (List<SailLine>, List<Gap>) {
       min_length: survey.min_line_length,
     }
 
-    for stretch in course.divide_all(boundary.spans(across)) {
+    spec (lines_before, gaps_before) = (lines, gaps)
+    stretches = course.divide_all(boundary.spans(across))
+    for at, stretch in stretches {
       invariant every piece in lines { piece.is_as_asked(survey) }
+      invariant every other: Int {
+        every point: Int {
+          times_listed(lines, gaps, other, point)
+            == times_listed(lines_before, gaps_before, other, point)
+              + if other == line { times_held(stretches[..at], point) } else { 0 }
+        }
+      }
 
       (low, high) = (stretch.low, stretch.high)
       match stretch.loss {
@@ -86,7 +118,15 @@ fn lay_out(survey: Survey, grid: Grid) -> (List<SailLine>, List<Gap>) {
     }
   }
 
+  prove every line: Int {
+    if not first <= line <= last { not width.holds((line - origin_number) * grid.line_spacing) }
+  }
+
   (lines, gaps)
+}
+
+fn boundary_outline(survey: Survey, grid: Grid) -> Outline {
+  Outline(grid, survey.boundary.edges(), boundary_tolerance)
 }
 
 fn obstacles_at(across: Int, zones: [Outline]) -> List<Obstacle> {

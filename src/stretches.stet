@@ -1,6 +1,6 @@
 // Divides one line's points into stretches that are sailed, and stretches that are lost.
 import ./grid { Grid, origin_number }
-import ./outline { Span }
+import ./outline { Span, are_separate }
 import ./survey { Length }
 
 // A part of the line that's closed by the survey's zone with this index.
@@ -10,6 +10,10 @@ pub type Loss = in_zone(zone: Size) | no_approach(zone: Size) | too_short
 
 // The points numbered `low` to `high`, which are sailed if there's no loss.
 pub data Stretch { low: Int, high: Int, loss: Loss? }
+
+pub spec fn times_held(stretches: [Stretch], point: Int) -> Int {
+  stretches.count(stretch => stretch.low <= point <= stretch.high)
+}
 
 // One line of the grid. Its approaches need open water `below` a stretch's lowest point or `above`
 // its highest, depending on which way it's sailed.
@@ -51,10 +55,23 @@ pub spec fn Course.is_justified(self, stretch: Stretch) -> Bool {
 
 // Divides each of the line's passes through the boundary.
 pub fn Course.divide_all(self, passes: [Span]) -> List<Stretch> {
+  proved require are_separate(passes)
   claim every stretch in result { stretch.low <= stretch.high and @is_justified(stretch) }
+  claim every point: Int {
+    times_held(result, point)
+      == if any inside in passes { inside.holds(@offset(point)) } { 1 } else { 0 }
+  }
 
   var stretches = List<Stretch>()
-  for inside in passes { stretches.append(@divide(inside)) }
+  for at, inside in passes {
+    invariant every point: Int {
+      times_held(stretches, point)
+        == if any done in passes[..at] { done.holds(@offset(point)) } { 1 } else { 0 }
+    }
+
+    stretches.append(@divide(inside))
+  }
+
   stretches
 }
 
@@ -74,6 +91,10 @@ fn Course.divide(self, inside: Span) -> List<Stretch> {
     }
   }
 
+  claim every point: Int {
+    times_held(result, point) == if inside.holds(@offset(point)) { 1 } else { 0 }
+  }
+
   // A line is only broken where sailing on to the next point would touch an obstacle.
   claim every at in 1..result.size { not @is_open(result[at - 1].high, result[at].low) }
 
@@ -81,6 +102,10 @@ fn Course.divide(self, inside: Span) -> List<Stretch> {
   last = @grid.last_point_by(inside.high)
   var stretches = List<Stretch>(), next = first
   while next <= last {
+    invariant every point: Int {
+      times_held(stretches, point) == if first <= point < next { 1 } else { 0 }
+    }
+
     stretch = @stretch_from(next, last)
     stretches.push(stretch)
     next = stretch.high + 1
