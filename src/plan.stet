@@ -3,7 +3,7 @@ import ./clearance
 import ./geometry { Position, Segment }
 import ./grid { Grid, Offset, boundary_tolerance, origin_number }
 import ./outline { Outline, Span }
-import ./stretches { Course, Loss, Obstacle, times_held }
+import ./stretches { Course, Loss, Obstacle, Stretch, times_held }
 import ./survey { Survey, Zone }
 
 part plan_rules
@@ -39,13 +39,17 @@ pub type Plan {
 
   // A point is sailed or lost just if it's in a pass through the boundary.
   // - Finding those passes is only tested.
-  claim fills(@lines, @gaps, @grid, boundary_outline(@survey, @grid))
+  claim fills(@lines, @gaps, Frame(@survey, @grid))
+
+  // What's lost is lost for its reason, and a line only ends at the boundary or for a zone.
+  // - Finding the parts of a line that a zone closes is only tested.
+  claim are_explained(@lines, @gaps, Frame(@survey, @grid))
 
 pub fn Plan.new(survey: Survey) -> Plan {
   claim identical(result.survey, survey) and result.grid == Grid(survey)
 
   grid = Grid(survey)
-  (lines, gaps) = lay_out(survey, grid)
+  (lines, gaps) = Frame(survey, grid).lay_out()
   if not lines.all(line => is_clear(line.track(grid), survey.zones)) {
     panic("a line was planned through an exclusion zone")
   }
@@ -57,79 +61,127 @@ fn is_clear(track: Segment, zones: [Zone]) -> Bool {
   zones.all(zone => clearance.is_clear(track, zone))
 }
 
-fn lay_out(survey: Survey, grid: Grid) -> (List<SailLine>, List<Gap>) {
-  proved require grid.point_spacing == survey.point_spacing
-  claim every line in result.0 { line.is_as_asked(survey) }
+// A survey with its boundary and zones turned to the grid.
+data Frame { survey: read Survey, grid: Grid, boundary: Outline, zones: List<Outline> }
+
+fn Frame.new(survey: Survey, grid: Grid) -> Frame {
+  // A loss names a zone by its index, so none may be dropped or moved.
+  claim result.zones.size == survey.zones.size
+  claim every at, zone in survey.zones {
+    result.zones[at].edges == Outline(grid, zone.edges(), reach: 0).edges
+  }
+
+  Frame {
+    survey,
+    grid,
+    boundary: Outline(grid, survey.boundary.edges(), boundary_tolerance),
+    zones: survey.zones.map(zone => Outline(grid, zone.edges(), zone.reach() + margin_allowance)),
+  }
+}
+
+fn Frame.lay_out(self) -> (List<SailLine>, List<Gap>) {
+  proved require @grid.point_spacing == @survey.point_spacing
+  claim every line in result.0 { line.is_as_asked(@survey) }
   claim every line: Int {
     every point: Int { times_listed(result.0, result.1, line, point) <= 1 }
   }
 
-  claim fills(result.0, result.1, grid, boundary_outline(survey, grid))
+  claim fills(result.0, result.1, self) and are_explained(result.0, result.1, self)
 
-  boundary = boundary_outline(survey, grid)
-  zones = survey.zones.map(zone => Outline(grid, zone.edges(), zone.reach() + margin_allowance))
-  width = boundary.width()
-
+  width = @boundary.width()
+  first = @grid.last_line_by(width.low)
+  last = @grid.last_line_by(width.high)
   var lines = List<SailLine>(), gaps = List<Gap>()
-  first = grid.last_line_by(width.low)
-  last = grid.last_line_by(width.high)
   for line in first..last + 1 {
-    invariant every piece in lines { piece.is_as_asked(survey) }
+    invariant every piece in lines { piece.is_as_asked(@survey) }
+    invariant are_explained(lines, gaps, self)
     invariant every other: Int {
       every point: Int {
         times_listed(lines, gaps, other, point) <= if first <= other < line { 1 } else { 0 }
       }
     }
 
-    invariant every done in first..line {
-      if grid.line_offset(done) returns offset and boundary.spans(offset) returns passes {
-        lists_just(lines, gaps, grid, done, passes)
-      }
-    }
+    invariant every done in first..line { fills_line(lines, gaps, self, done) }
 
-    across = grid.line_offset(line)
-    is_reversed = survey.alternate and line % 2 == 0
-    approach = survey.cable_length
-    course = Course {
-      grid,
-      obstacles: obstacles_at(across, zones),
-      below: if is_reversed { 0 } else { approach },
-      above: if is_reversed { approach } else { 0 },
-      min_length: survey.min_line_length,
-    }
-
-    spec (lines_before, gaps_before) = (lines, gaps)
-    stretches = course.divide_all(boundary.spans(across))
-    for at, stretch in stretches {
-      invariant every piece in lines { piece.is_as_asked(survey) }
-      invariant every other: Int {
-        every point: Int {
-          times_listed(lines, gaps, other, point)
-            == times_listed(lines_before, gaps_before, other, point)
-              + if other == line { times_held(stretches[..at], point) } else { 0 }
-        }
-      }
-
-      (low, high) = (stretch.low, stretch.high)
-      match stretch.loss {
-        none => lines.push(SailLine { line, low, high, is_reversed, approach })
-        some(loss) => gaps.push(Gap { line, low, high, loss })
-      }
-    }
+    @lay_line(line, edit lines, edit gaps)
   }
 
   prove every line: Int {
-    if not first <= line <= last { not width.holds((line - origin_number) * grid.line_spacing) }
+    if not first <= line <= last { not width.holds((line - origin_number) * @grid.line_spacing) }
   }
 
   (lines, gaps)
 }
 
-fn boundary_outline(survey: Survey, grid: Grid) -> Outline {
-  Outline(grid, survey.boundary.edges(), boundary_tolerance)
+fn Frame.lay_line(self, line: Int, edit lines: List<SailLine>, edit gaps: List<Gap>) {
+  proved require @grid.point_spacing == @survey.point_spacing
+  proved require every piece in lines { piece.is_as_asked(@survey) }
+  proved require are_explained(lines, gaps, self)
+  proved require every point: Int { times_listed(lines, gaps, line, point) == 0 }
+  claim every piece in lines { piece.is_as_asked(@survey) }
+  claim are_explained(lines, gaps, self) and fills_line(lines, gaps, self, line)
+  claim every other: Int {
+    every point: Int {
+      if other == line {
+        times_listed(lines, gaps, other, point) <= 1
+      } else {
+        times_listed(lines, gaps, other, point) == times_listed(old lines, old gaps, other, point)
+      }
+    }
+  }
+
+  is_reversed = @is_reversed(line)
+  approach = @survey.cable_length
+  stretches = @course(line).divide_all(@boundary.spans(@grid.line_offset(line)))
+  for at, stretch in stretches {
+    invariant every piece in lines { piece.is_as_asked(@survey) }
+    invariant are_explained(lines, gaps, self)
+    invariant every other: Int {
+      every point: Int {
+        times_listed(lines, gaps, other, point)
+          == times_listed(old lines, old gaps, other, point)
+            + if other == line { times_held(stretches[..at], point) } else { 0 }
+      }
+    }
+
+    (low, high) = (stretch.low, stretch.high)
+    match stretch.loss {
+      none => lines.push(SailLine { line, low, high, is_reversed, approach })
+      some(loss) => gaps.push(Gap { line, low, high, loss })
+    }
+  }
+}
+
+fn Frame.is_reversed(self, line: Int) -> Bool { @survey.alternate and line % 2 == 0 }
+
+fn Frame.course(self, line: Int) -> Course {
+  claim result.grid == @grid and result.min_length == @survey.min_line_length
+
+  // Room for one whole approach is left on the side that the ship comes from.
+  claim (result.below, result.above)
+    == if runs_back(@survey, line) { (0, @survey.cable_length) } else { (@survey.cable_length, 0) }
+
+  // An obstacle is charged to the zone that it's a part of.
+  claim every obstacle in result.obstacles {
+    obstacle.zone < @zones.size
+      and @zones[obstacle.zone].spans(@grid.line_offset(line)).has(obstacle.span)
+  }
+
+  approach = @survey.cable_length
+  Course {
+    grid: @grid,
+    obstacles: obstacles_at(@grid.line_offset(line), @zones),
+    below: if @is_reversed(line) { 0 } else { approach },
+    above: if @is_reversed(line) { approach } else { 0 },
+    min_length: @survey.min_line_length,
+  }
 }
 
 fn obstacles_at(across: Int, zones: [Outline]) -> List<Obstacle> {
+  claim every obstacle in result {
+    obstacle.zone < zones.size and zones[obstacle.zone].spans(across).has(obstacle.span)
+  }
+
   var obstacles = List<Obstacle>()
   for zone, outline in zones {
     for span in outline.spans(across) { obstacles.push(Obstacle { zone, span }) }

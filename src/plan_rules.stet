@@ -1,10 +1,12 @@
 // The terms in which a Plan's claims are stated.
 part of plan
 
+spec fn runs_back(survey: Survey, line: Int) -> Bool { survey.alternate and line.floor_mod(2) == 0 }
+
 spec fn SailLine.is_as_asked(self, survey: Survey) -> Bool {
   (@high - @low) * survey.point_spacing >= survey.min_line_length
     and @approach == survey.cable_length
-    and @is_reversed == (survey.alternate and @line.floor_mod(2) == 0)
+    and @is_reversed == runs_back(survey, @line)
 }
 
 spec fn times_listed(lines: [SailLine], gaps: [Gap], line: Int, point: Int) -> Int {
@@ -21,10 +23,27 @@ spec fn lists_just(lines: [SailLine], gaps: [Gap], grid: Grid, line: Int, passes
   }
 }
 
-spec fn fills(lines: [SailLine], gaps: [Gap], grid: Grid, boundary: Outline) -> Bool {
-  every line: Int {
-    if grid.line_offset(line) returns across and boundary.spans(across) returns passes {
-      lists_just(lines, gaps, grid, line, passes)
-    }
+spec fn fills_line(lines: [SailLine], gaps: [Gap], frame: Frame, line: Int) -> Bool {
+  if frame.grid.line_offset(line) returns across and frame.boundary.spans(across) returns passes {
+    lists_just(lines, gaps, frame.grid, line, passes)
   }
+}
+
+spec fn fills(lines: [SailLine], gaps: [Gap], frame: Frame) -> Bool {
+  every line: Int { fills_line(lines, gaps, frame, line) }
+}
+
+spec fn Frame.explains(self, line: Int, stretch: Stretch) -> Bool {
+  if @grid.line_offset(line) returns across and @boundary.spans(across) returns passes {
+    if @course(line) returns course { course.explains(stretch, passes) }
+  }
+}
+
+spec fn are_explained(lines: [SailLine], gaps: [Gap], frame: Frame) -> Bool {
+  every piece in lines {
+    frame.explains(piece.line, Stretch { low: piece.low, high: piece.high, loss: none })
+  }
+    and every gap in gaps {
+      frame.explains(gap.line, Stretch { low: gap.low, high: gap.high, loss: gap.loss })
+    }
 }

@@ -37,7 +37,7 @@ spec fn Course.is_open(self, low: Int, high: Int) -> Bool {
 }
 
 // A stretch that's sailed is open and long enough, and one that's lost is lost for its reason.
-pub spec fn Course.is_justified(self, stretch: Stretch) -> Bool {
+spec fn Course.is_justified(self, stretch: Stretch) -> Bool {
   Stretch { low, high, loss } = stretch
   match loss {
     none => @is_open(low, high) and @offset(high) - @offset(low) >= @min_length
@@ -53,10 +53,24 @@ pub spec fn Course.is_justified(self, stretch: Stretch) -> Bool {
   }
 }
 
+// A stretch lies in one pass through the boundary. At either end, sailing on to the next point
+// would leave that pass or touch an obstacle, so nothing is too short just because it was cut up.
+spec fn Course.is_whole(self, stretch: Stretch, inside: Span) -> Bool {
+  Stretch { low, high, .. } = stretch
+  inside.low <= @offset(low)
+    and @offset(high) <= inside.high
+    and (@offset(low - 1) < inside.low or not @is_open(low - 1, low))
+    and (@offset(high + 1) > inside.high or not @is_open(high, high + 1))
+}
+
+pub spec fn Course.explains(self, stretch: Stretch, passes: [Span]) -> Bool {
+  @is_justified(stretch) and any inside in passes { @is_whole(stretch, inside) }
+}
+
 // Divides each of the line's passes through the boundary.
 pub fn Course.divide_all(self, passes: [Span]) -> List<Stretch> {
   proved require are_separate(passes)
-  claim every stretch in result { stretch.low <= stretch.high and @is_justified(stretch) }
+  claim every stretch in result { stretch.low <= stretch.high and @explains(stretch, passes) }
   claim every point: Int {
     times_held(result, point)
       == if any inside in passes { inside.holds(@offset(point)) } { 1 } else { 0 }
@@ -64,6 +78,10 @@ pub fn Course.divide_all(self, passes: [Span]) -> List<Stretch> {
 
   var stretches = List<Stretch>()
   for at, inside in passes {
+    invariant every stretch in stretches {
+      stretch.low <= stretch.high and @explains(stretch, passes)
+    }
+
     invariant every point: Int {
       times_held(stretches, point)
         == if any done in passes[..at] { done.holds(@offset(point)) } { 1 } else { 0 }
@@ -97,11 +115,14 @@ fn Course.divide(self, inside: Span) -> List<Stretch> {
 
   // A line is only broken where sailing on to the next point would touch an obstacle.
   claim every at in 1..result.size { not @is_open(result[at - 1].high, result[at].low) }
+  claim every stretch in result { @is_whole(stretch, inside) }
 
   first = @grid.last_point_by(inside.low - 1) + 1
   last = @grid.last_point_by(inside.high)
   var stretches = List<Stretch>(), next = first
   while next <= last {
+    invariant every stretch in stretches { @is_whole(stretch, inside) }
+    invariant next == first or next > last or not @is_open(next - 1, next)
     invariant every point: Int {
       times_held(stretches, point) == if first <= point < next { 1 } else { 0 }
     }
