@@ -63,11 +63,28 @@ pub fn Grid.last_point_by(self, along: Int) -> Int {
   origin_number + along.floor_div(@point_spacing)
 }
 
+// Whether `position` is, to the nearest millimetre, this far along the heading and to starboard.
+pub spec fn Grid.is_at(self, position: Position, along: Int, across: Int) -> Bool {
+  rounds_to(position.east - @origin.east, along * @ahead.east + across * @ahead.north)
+    and rounds_to(position.north - @origin.north, along * @ahead.north - across * @ahead.east)
+}
+
+pub spec fn rounds_to(millimetres: Int, measured: Int) -> Bool {
+  -direction_unit <= 2 * (millimetres * direction_unit - measured) <= direction_unit
+}
+
+pub spec fn Grid.along(self, point: Int) -> Int { (point - origin_number) * @point_spacing }
+pub spec fn Grid.across(self, line: Int) -> Int { (line - origin_number) * @line_spacing }
+
 pub fn Grid.point_position(self, line: Int, point: Int) -> Position {
+  claim @is_at(result, @along(point), @across(line))
+
   @position_of(Offset { along: @point_offset(point), across: @line_offset(line) })
 }
 
 pub fn Grid.position_of(self, offset: Offset) -> Position {
+  claim @is_at(result, offset.along, offset.across)
+
   east = i128(offset.along) * @ahead.east + i128(offset.across) * @ahead.north
   north = i128(offset.along) * @ahead.north - i128(offset.across) * @ahead.east
   Position {

@@ -1,7 +1,7 @@
 // Fills a survey's boundary with sail lines, and keeps a record of the points that are lost.
 import ./clearance
 import ./geometry { Position, Segment }
-import ./grid { Grid, Offset, boundary_tolerance, origin_number }
+import ./grid { Grid, Offset, boundary_tolerance }
 import ./outline { Outline, Span }
 import ./stretches { Course, Loss, Obstacle, Stretch, times_held }
 import ./survey { Survey, Zone }
@@ -107,7 +107,7 @@ fn Frame.lay_out(self) -> (List<SailLine>, List<Gap>) {
   }
 
   prove every line: Int {
-    if not first <= line <= last { not width.holds((line - origin_number) * @grid.line_spacing) }
+    if not first <= line <= last { not width.holds(@grid.across(line)) }
   }
 
   (lines, gaps)
@@ -204,8 +204,12 @@ pub fn SailLine.last_point(self) -> Int {
 pub fn SailLine.point_count(self) -> Int { @high - @low + 1 }
 pub fn SailLine.length(self, grid: Grid) -> Int { (@high - @low) * grid.point_spacing }
 
-// From the start of the approach to the last point.
 pub fn SailLine.track(self, grid: Grid) -> Segment {
+  // It starts a whole approach before the line, on the side that the ship comes from, and ends at
+  // the line's far end.
+  claim grid.is_at(result.from, @start_along(grid), grid.across(@line))
+  claim grid.is_at(result.to, @end_along(grid), grid.across(@line))
+
   first = grid.point_offset(@first_point())
   along = if @is_reversed { first + @approach } else { first - @approach }
   Segment {

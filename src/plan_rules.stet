@@ -9,6 +9,14 @@ spec fn SailLine.is_as_asked(self, survey: Survey) -> Bool {
     and @is_reversed == runs_back(survey, @line)
 }
 
+pub spec fn SailLine.start_along(self, grid: Grid) -> Int {
+  if @is_reversed { grid.along(@high) + @approach } else { grid.along(@low) - @approach }
+}
+
+spec fn SailLine.end_along(self, grid: Grid) -> Int {
+  if @is_reversed { grid.along(@low) } else { grid.along(@high) }
+}
+
 spec fn times_listed(lines: [SailLine], gaps: [Gap], line: Int, point: Int) -> Int {
   lines.count(piece => piece.line == line and piece.low <= point <= piece.high)
     + gaps.count(gap => gap.line == line and gap.low <= point <= gap.high)
@@ -17,8 +25,7 @@ spec fn times_listed(lines: [SailLine], gaps: [Gap], line: Int, point: Int) -> I
 // Of one line's points, those in `passes` are listed once, and the rest not at all.
 spec fn lists_just(lines: [SailLine], gaps: [Gap], grid: Grid, line: Int, passes: [Span]) -> Bool {
   every point: Int {
-    along = (point - origin_number) * grid.point_spacing
-    is_inside = any inside in passes { inside.holds(along) }
+    is_inside = any inside in passes { inside.holds(grid.along(point)) }
     times_listed(lines, gaps, line, point) == if is_inside { 1 } else { 0 }
   }
 }
