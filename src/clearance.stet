@@ -1,9 +1,10 @@
 // An exact check that a track keeps out of a zone. It works in the survey's own coordinates, so it
 // doesn't depend on the rotation and the square roots that placed the track.
 import ./geometry { Direction, Position, Segment, direction_unit }
+import ./polygon { Polygon }
 import ./survey { Zone }
 
-part clearance_lemmas
+part clearance_lemmas, crossing_lemmas
 
 // A place on each of two segments, `one` and `other` steps along them, out of `steps` in all.
 spec data Places { one: Int, other: Int, steps: Int }
@@ -44,24 +45,41 @@ spec fn stay_apart(one: Segment, other: Segment, distance: Int) -> Bool {
 
 // A line's points are rounded to the millimetre, and so are its track's ends, which leaves each
 // point less than this far from the track.
-const rounding_room = 2
+pub const rounding_room = 2
 
-// A track that starts outside a zone, and never comes near an edge, is outside all the way.
-pub spec fn keeps_out(track: Segment, zone: Zone) -> Bool {
-  margin = zone.margin + rounding_room
+spec fn clears_edges(track: Segment, polygon: Polygon, distance: Int) -> Bool {
+  every at in 0..polygon.corners.size { stay_apart(track, polygon.edge_to(at), distance) }
+}
+
+// Both ends of a track are outside a zone, and all of it is more than `room` beyond the margin.
+pub spec fn keeps_out(track: Segment, zone: Zone, room: Int) -> Bool {
+  margin = zone.margin + room
   match zone.shape {
     :circle(centre, radius) =>
       stay_apart(track, Segment { from: centre, to: centre }, radius + margin)
-    :polygon(polygon) => not polygon.surrounds(track.from)
-      and every edge in polygon.edges() { stay_apart(track, edge, margin) }
+    :polygon(polygon) => not polygon.encloses(track.from)
+      and not polygon.encloses(track.to)
+      and clears_edges(track, polygon, margin)
   }
 }
 
 pub fn is_clear(track: Segment, zone: Zone) -> Bool {
-  claim if result { keeps_out(track, zone) }
+  claim if result { keeps_out(track, zone, rounding_room) }
 
   if zone.shape is :polygon(polygon) and polygon.surrounds(track.from) { return false }
-  zone.edges().all(edge => are_apart(track, edge, zone.reach() + rounding_room))
+  edges = zone.edges()
+  distance = zone.reach() + rounding_room
+  if not edges.all(edge => are_apart(track, edge, distance)) { return false }
+
+  proof if zone.shape is :polygon(polygon) {
+    prove every at in 0..edges.size { stay_apart(track, polygon.edge_to(at), distance) } by {
+      prove polygon.edge_to(at) == edges[if at == 0 { edges.size - 1 } else { at - 1 }]
+    }
+
+    ends_are_on_one_side(track, polygon, distance)
+  }
+
+  true
 }
 
 // The shortest way between two segments is square to one of them, or runs from an end to an end.

@@ -20,6 +20,17 @@ pub fn Segment.side_of(self, position: Position) -> Int {
   Int((left - right).sign())
 }
 
+// Whether a ray that runs due east from `position` crosses the segment. One that passes through an
+// end is taken to pass just north of it.
+pub spec fn Segment.is_due_east_of(self, position: Position) -> Bool {
+  from_north = @from.north - position.north
+  to_north = @to.north - position.north
+  (from_north > 0) != (to_north > 0)
+    and (@from.east - position.east) * to_north.abs()
+        + (@to.east - position.east) * from_north.abs()
+      > 0
+}
+
 pub fn Segment.west(self) -> Int { min(@from.east, @to.east) }
 pub fn Segment.east(self) -> Int { max(@from.east, @to.east) }
 pub fn Segment.south(self) -> Int { min(@from.north, @to.north) }

@@ -25,7 +25,9 @@ pub type Plan {
   pub readonly gaps: List<Gap>,
 }
   claim every line in @lines {
-    every zone in @survey.zones { clearance.keeps_out(line.track(@grid), zone) }
+    every zone in @survey.zones {
+      clearance.keeps_out(line.track(@grid), zone, clearance.rounding_room)
+    }
   }
 
   // Every line is long enough to use, has a whole approach, and is sailed the right way.

@@ -50,14 +50,38 @@ fn doubles_back(edge: Segment, next: Segment) -> Bool {
     or next.meets(Segment { from: edge.from, to: edge.from })
 }
 
-// Counts the edges that are due east of `position`. On an edge, the answer may go either way.
+// The edge that ends at the corner with this index.
+pub spec fn Polygon.edge_to(self, at: Int) -> Segment {
+  require 0 <= at < @corners.size
+
+  Segment { from: @corners[if at == 0 { @corners.size - 1 } else { at - 1 }], to: @corners[at] }
+}
+
+// Whether an odd number of the first `count` edges are due east of `position`.
+pub spec fn Polygon.has_odd_crossings(self, position: Position, count: Int) -> Bool {
+  require 0 <= count <= @corners.size
+
+  if count == 0 { return false }
+  @has_odd_crossings(position, count - 1) != @edge_to(count - 1).is_due_east_of(position)
+}
+
+// A ray from inside a ring crosses it an odd number of times. On an edge, it may go either way.
+pub spec fn Polygon.encloses(self, position: Position) -> Bool {
+  @has_odd_crossings(position, @corners.size)
+}
+
 pub fn Polygon.surrounds(self, position: Position) -> Bool {
+  claim result == @encloses(position)
+
   var is_inside = false, previous = @corners[@corners.size - 1]
-  for corner in @corners {
+  for at, corner in @corners {
+    invariant is_inside == @has_odd_crossings(position, at)
+    invariant previous == @corners[if at == 0 { @corners.size - 1 } else { at - 1 }]
+
     edge = Segment { from: previous, to: corner }
     if edge.south() <= position.north < edge.north() {
-      runs_north = corner.north > previous.north
-      if (edge.side_of(position) > 0) == runs_north { is_inside = not is_inside }
+      western_side = if corner.north > previous.north { 1 } else { -1 }
+      if edge.side_of(position) == western_side { is_inside = not is_inside }
     }
 
     previous = corner
