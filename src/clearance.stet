@@ -1,10 +1,11 @@
 // An exact check that a track keeps out of a zone. It works in the survey's own coordinates, so it
 // doesn't depend on the rotation and the square roots that placed the track.
 import ./geometry { Direction, Position, Segment, direction_unit }
+import ./grid { Grid, rounds_to }
 import ./polygon { Polygon }
 import ./survey { Zone }
 
-part clearance_lemmas, crossing_lemmas
+part clearance_lemmas, crossing_lemmas, rounding_lemmas
 
 // A place on each of two segments, `one` and `other` steps along them, out of `steps` in all.
 spec data Places { one: Int, other: Int, steps: Int }
@@ -61,6 +62,11 @@ pub spec fn keeps_out(track: Segment, zone: Zone, room: Int) -> Bool {
       and not polygon.encloses(track.to)
       and clears_edges(track, polygon, margin)
   }
+}
+
+// A position is outside a zone, and beyond its margin.
+pub spec fn is_safe(position: Position, zone: Zone) -> Bool {
+  keeps_out(Segment { from: position, to: position }, zone, room: 0)
 }
 
 pub fn is_clear(track: Segment, zone: Zone) -> Bool {

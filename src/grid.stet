@@ -65,8 +65,17 @@ pub fn Grid.last_point_by(self, along: Int) -> Int {
 
 // Whether `position` is, to the nearest millimetre, this far along the heading and to starboard.
 pub spec fn Grid.is_at(self, position: Position, along: Int, across: Int) -> Bool {
-  rounds_to(position.east - @origin.east, along * @ahead.east + across * @ahead.north)
-    and rounds_to(position.north - @origin.north, along * @ahead.north - across * @ahead.east)
+  rounds_to(position.east - @origin.east, @eastward(along, across))
+    and rounds_to(position.north - @origin.north, @northward(along, across))
+}
+
+// These two are exact distances from the origin, in millimetres times `direction_unit`.
+pub spec fn Grid.eastward(self, along: Int, across: Int) -> Int {
+  along * @ahead.east + across * @ahead.north
+}
+
+pub spec fn Grid.northward(self, along: Int, across: Int) -> Int {
+  along * @ahead.north - across * @ahead.east
 }
 
 pub spec fn rounds_to(millimetres: Int, measured: Int) -> Bool {

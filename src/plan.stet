@@ -47,6 +47,40 @@ pub type Plan {
   // - Finding the parts of a line that a zone closes is only tested.
   claim are_explained(@lines, @gaps, Frame(@survey, @grid))
 
+// No point of a line, and nowhere between its points or on the cable's length of water before its
+// first, is in a zone or its margin, even once it has been rounded to the millimetre.
+pub proof fn nothing_enters_a_zone(
+  plan: Plan,
+  line: SailLine,
+  zone: Zone,
+  along: Int,
+  position: Position,
+) {
+  spec (grid, cable) = (plan.grid, plan.survey.cable_length)
+  spec below = if line.is_reversed { 0 } else { cable }
+  spec above = if line.is_reversed { cable } else { 0 }
+
+  require plan.lines.has(line), plan.survey.zones.has(zone)
+  require grid.along(line.low) - below <= along <= grid.along(line.high) + above
+  require grid.is_at(position, along, grid.across(line.line))
+
+  claim if line.track(grid) returns _ { clearance.is_safe(position, zone) }
+
+  if line.track(grid) returns track {
+    spec (start, end) = (line.start_along(grid), line.end_along(grid))
+    clearance.rounding_stays_beside(
+      grid,
+      track,
+      start,
+      end,
+      grid.across(line.line),
+      along,
+      position,
+    )
+    clearance.beside_is_safe(position, track, (along - start).abs(), (end - start).abs(), zone)
+  }
+}
+
 pub fn Plan.new(survey: Survey) -> Plan {
   claim identical(result.survey, survey) and result.grid == Grid(survey)
 

@@ -9,7 +9,7 @@ spec fn SailLine.is_as_asked(self, survey: Survey) -> Bool {
     and @is_reversed == runs_back(survey, @line)
 }
 
-pub spec fn SailLine.start_along(self, grid: Grid) -> Int {
+spec fn SailLine.start_along(self, grid: Grid) -> Int {
   if @is_reversed { grid.along(@high) + @approach } else { grid.along(@low) - @approach }
 }
 
