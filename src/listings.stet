@@ -3,12 +3,18 @@ import ./geometry { Metres, Position }
 import ./grid { Grid }
 import ./plan { Plan, SailLine }
 
+const point_header = "line,point,east,north\n"
+
+const bridge_header = "name,line,heading,first_point,last_point,points,length,"
+  + "approach_east,approach_north,first_east,first_north,last_east,last_north\n"
+
 pub data Point { number: Int, position: Position }
 pub data BridgeEntry { first: Point, last: Point, count: Int }
 
 // The rows of a line's point file, in sailing order.
 pub fn points(grid: Grid, line: SailLine) -> List<Point> {
   // Each point is where the grid puts its number, and none is skipped.
+  claim result.size == line.high - line.low + 1
   claim every point in result {
     line.low <= point.number <= line.high
       and point.position == grid.point_position(line.line, point.number)
@@ -40,8 +46,15 @@ fn point_on(grid: Grid, line: SailLine, number: Int) -> Point {
   Point { number, position: grid.point_position(line.line, number) }
 }
 
+spec fn point_row(line: Int, point: Point) -> [u8] {
+  "{line},{point.number},{cells(point.position)}\n".bytes
+}
+
 pub fn point_file(grid: Grid, line: SailLine) -> Text {
-  var text = "line,point,east,north\n"
+  claim result.bytes
+    == point_header.bytes + points(grid, line).flat_map(point => point_row(line.line, point))
+
+  var text = Text(point_header)
   for point in points(grid, line) {
     text.add("{line.line},{point.number},{cells(point.position)}\n")
   }
@@ -50,18 +63,34 @@ pub fn point_file(grid: Grid, line: SailLine) -> Text {
 }
 
 pub fn bridge_list(plan: Plan) -> Text {
-  var text = "name,line,heading,first_point,last_point,points,length,"
-  text.add("approach_east,approach_north,first_east,first_north,last_east,last_north\n")
-  for line in plan.lines {
-    BridgeEntry { first, last, count } = bridge_entry(plan.grid, line)
-    length = Metres.units(line.length(plan.grid))
-    approach = line.track(plan.grid).from
-    text.add("{line.name()},{line.line},{heading_of(plan, line).to_fixed(3)},")
-    text.add("{first.number},{last.number},{count},{length},")
-    text.add("{cells(approach)},{cells(first.position)},{cells(last.position)}\n")
+  claim result.bytes
+    == bridge_header.bytes + plan.lines.flat_map(line => bridge_row(plan, line).bytes)
+
+  var text = Text(bridge_header)
+  for line in plan.lines { text.add(bridge_row(plan, line)) }
+  text
+}
+
+fn bridge_row(plan: Plan, line: SailLine) -> Text {
+  // The row is written from the first row, the last row and the count of the line's point file.
+  claim if points(plan.grid, line) returns rows {
+    (first, last) = (rows[0], rows[rows.size - 1])
+    result
+      == "{line.name()},{line.line},{heading_of(plan, line).to_fixed(3)},"
+        + "{first.number},{last.number},{rows.size},{Metres.units(line.length(plan.grid))},"
+        + "{cells(line.track(plan.grid).from)},{cells(first.position)},{cells(last.position)}\n"
   }
 
-  text
+  BridgeEntry { first, last, count } = bridge_entry(plan.grid, line)
+  prove if points(plan.grid, line) returns rows {
+    rows.size == count and rows[0] == first and rows[rows.size - 1] == last
+  }
+
+  length = Metres.units(line.length(plan.grid))
+  approach = line.track(plan.grid).from
+  "{line.name()},{line.line},{heading_of(plan, line).to_fixed(3)},"
+    + "{first.number},{last.number},{count},{length},"
+    + "{cells(approach)},{cells(first.position)},{cells(last.position)}\n"
 }
 
 fn heading_of(plan: Plan, line: SailLine) -> F64 {

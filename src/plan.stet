@@ -238,7 +238,12 @@ pub fn SailLine.last_point(self) -> Int {
 }
 
 pub fn SailLine.point_count(self) -> Int { @high - @low + 1 }
-pub fn SailLine.length(self, grid: Grid) -> Int { (@high - @low) * grid.point_spacing }
+
+pub fn SailLine.length(self, grid: Grid) -> Int {
+  claim result == grid.along(@high) - grid.along(@low)
+
+  (@high - @low) * grid.point_spacing
+}
 
 pub fn SailLine.track(self, grid: Grid) -> Segment {
   // It starts a whole approach before the line, on the side that the ship comes from, and ends at
