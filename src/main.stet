@@ -8,6 +8,9 @@ import ./output
 import ./plan { Plan }
 import ./survey_file
 
+// Nothing is written but the one folder that's saved whole.
+claim never uses files except [files.read, output.save]
+
 // Plans the sail lines of a seismic survey.
 data Options {
   survey: cli.File,  // the JSON file that describes the survey

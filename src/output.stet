@@ -26,6 +26,22 @@ pub Refusal is Shown {
 
 // The whole folder is swapped, so that a line which a new obstacle has closed can't be left behind.
 pub fn save(plan: Plan, coverage: Coverage, folder: Path, may_replace: Bool) {
+  // The folder is only written once it has been checked, and only replaced on request.
+  claim before file_trees.save_tree_with(target, settings, _) {
+    target == folder
+      and settings.replace_target == may_replace
+      and check_is_free(folder, may_replace) returned _
+  }
+
+  claim file_trees.save_tree_with.calls.size <= 1
+  claim if succeeds { file_trees.save_tree_with returned _ }
+  claim never uses files except [
+    files.read,
+    file_trees.save_tree_with,
+    file_trees.TreeWriter.add_file,
+    file_trees.TreeWriter.add_folder,
+  ]
+
   check_is_free(folder, may_replace)
   options = system.TreeOptions {
     max_total_bytes: Size.largest(),
