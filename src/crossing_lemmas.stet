@@ -87,18 +87,12 @@ proof fn edge_enters_across_a_ray(track: Segment, edge: Segment, distance: Int) 
   claim (edge.is_due_east_of(track.from) == edge.is_due_east_of(track.to))
     == (is_in_strip(edge.from, track) == is_in_strip(edge.to, track))
 
-  east_is_the_other_side(edge, track.from)
-  east_is_the_other_side(edge, track.to)
-  apart_both_ways(track, edge, distance)
+  // They don't cross, and neither has an end on the other.
   do_not_cross(track, edge, distance)
+  apart_both_ways(track, edge, distance)
   ends_miss(track, edge, distance)
   ends_miss(edge, track, distance)
   compare_signs(ends(track, edge), ends(edge, track))
-}
-
-proof fn east_is_the_other_side(edge: Segment, position: Position) {
-  claim edge.is_due_east_of(position)
-    == end(position, edge).is_west_of(edge.from.north, edge.to.north)
 }
 
 proof fn compare_signs(track: Ends, edge: Ends) {
@@ -133,9 +127,10 @@ proof fn do_not_cross(one: Segment, other: Segment, distance: Int) {
   if ends(one, other).straddle() and ends(other, one).straddle() {
     spec steps = side(other, one.from) - side(other, one.to)
     spec (along_one, along_other) = (side(other, one.from), -side(one, other.from))
-    prove steps == side(one, other.to) - side(one, other.from)
     spec crossing = Places { one: along_one, other: along_other, steps }
     prove crossing.east_apart(one, other) == 0 and crossing.north_apart(one, other) == 0
+
+    // They'd meet there, or if `steps` is negative, at the same place with every sign changed.
     if steps > 0 {
       never_meet(one, other, distance, crossing)
     } else {
@@ -172,8 +167,4 @@ proof fn never_meet(one: Segment, other: Segment, distance: Int, places: Places)
   require distance >= 0, stay_apart(one, other, distance), places.are_on_segments()
 
   claim places.east_apart(one, other) != 0 or places.north_apart(one, other) != 0
-
-  prove places.are_beyond(one, other, distance)
-
-  square_is_not_negative(distance * places.steps)
 }

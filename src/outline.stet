@@ -67,13 +67,7 @@ pub fn Outline.spans(self, across: Int) -> List<Span> {
   }
 
   crossings.sort_by(along => along)
-  spec found = spans.size
-  for pair in crossings.chunks(2) {
-    invariant if crossings.is_empty() { spans.size == found }
-
-    spans.push(span_around(pair[0], pair[1]))
-  }
-
+  for pair in crossings.chunks(2) { spans.push(span_around(pair[0], pair[1])) }
   merged(spans)
 }
 

@@ -129,8 +129,6 @@ fn Frame.lay_out(self) -> (List<SailLine>, List<Gap>) {
   last = @grid.last_line_by(width.high)
   var lines = List<SailLine>(), gaps = List<Gap>()
   for line in first..last + 1 {
-    invariant every piece in lines { piece.is_as_asked(@survey) }
-    invariant are_explained(lines, gaps, self)
     invariant every other: Int {
       every point: Int {
         times_listed(lines, gaps, other, point) <= if first <= other < line { 1 } else { 0 }
@@ -170,7 +168,6 @@ fn Frame.lay_line(self, line: Int, edit lines: List<SailLine>, edit gaps: List<G
   approach = @survey.cable_length
   stretches = @course(line).divide_all(@boundary.spans(@grid.line_offset(line)))
   for at, stretch in stretches {
-    invariant every piece in lines { piece.is_as_asked(@survey) }
     invariant are_explained(lines, gaps, self)
     invariant every other: Int {
       every point: Int {

@@ -84,6 +84,8 @@ pub proof fn beside_is_safe(position: Position, track: Segment, step: Int, steps
           and stay_apart(Segment { from: position, to: position }, polygon.edge_to(at), zone.margin)
       } by {
         way_stays_apart(position, track, step, steps, polygon.edge_to(at), zone.margin)
+
+        // The position is where that way ends.
         end_stays_apart(way, polygon.edge_to(at), zone.margin)
       }
 
@@ -148,10 +150,7 @@ proof fn place_stays_apart(
     steps: places.steps * steps,
   }
 
-  share_is_smaller(places.one, places.steps, step, steps)
-  mul_monotonic(places.other, places.steps, steps)
-  mul_nonnegative(places.other, steps)
-  prove finer.are_on_segments()
+  // That place has the rounding room to spare, and is off by less.
   prove finer.are_beyond(track, edge, distance + rounding_room)
 
   spec (east, north) = (places.east_apart(way, edge), places.north_apart(way, edge))
@@ -169,7 +168,6 @@ proof fn place_stays_apart(
     distance * finer.steps,
     finer.steps,
   )
-  scale_cancels(east, north, distance * places.steps, steps)
 }
 
 proof fn share_is_smaller(share: Int, whole: Int, number: Int, limit: Int) {
@@ -193,14 +191,13 @@ proof fn nudge_is_short(
   claim is_longer(east, north, length)
 
   if not is_longer(east, north, length) {
+    // The two parts add up to at most √2 times the length, and √2 is under 3/2.
+    spec doubled = 2 * (east.abs() + north.abs())
     square_is_not_negative(east.abs() - north.abs())
-    if 2 * east.abs() + 2 * north.abs() > 3 * length {
-      square_grows(3 * length, 2 * east.abs() + 2 * north.abs())
-    }
+    if doubled > 3 * length { square_grows(3 * length, doubled) }
+    prove doubled <= 3 * length
 
-    prove 2 * east.abs() + 2 * north.abs() <= 3 * length
-    mul_monotonic(2 * east.abs() + 2 * north.abs(), 3 * length, limit)
-    share_is_smaller(east.abs() + limit, east.abs() + limit, east.abs() + limit, east.abs() + limit)
+    mul_monotonic(doubled, 3 * length, limit)
     square_keeps_order(east + east_nudge, east.abs() + limit)
     square_keeps_order(north + north_nudge, north.abs() + limit)
     mul_nonnegative(length, limit)
@@ -212,15 +209,4 @@ proof fn square_keeps_order(small: Int, large: Int) {
   require small.abs() <= large
 
   claim small * small <= large * large
-}
-
-proof fn scale_cancels(east: Int, north: Int, length: Int, scale: Int) {
-  require is_longer(east * scale, north * scale, length * scale)
-
-  claim is_longer(east, north, length)
-
-  square_is_not_negative(scale)
-  if not is_longer(east, north, length) {
-    mul_monotonic(east * east + north * north, length * length, scale * scale)
-  }
 }

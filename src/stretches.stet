@@ -77,19 +77,7 @@ pub fn Course.divide_all(self, passes: [Span]) -> List<Stretch> {
   }
 
   var stretches = List<Stretch>()
-  for at, inside in passes {
-    invariant every stretch in stretches {
-      stretch.low <= stretch.high and @explains(stretch, passes)
-    }
-
-    invariant every point: Int {
-      times_held(stretches, point)
-        == if any done in passes[..at] { done.holds(@offset(point)) } { 1 } else { 0 }
-    }
-
-    stretches.append(@divide(inside))
-  }
-
+  for inside in passes { stretches.append(@divide(inside)) }
   stretches
 }
 
