@@ -31,3 +31,5 @@
 - A point that two zones would each have cost is charged to just one of them.
 - Areas are measured with corners rounded to the millimetre along and across the heading, and each
   figure is then rounded by itself, so a total can be out by a few square metres.
+- The bridge list rounds a heading to three decimals, so one just short of north reads 360.000.
+- A link is never replaced, whether it's the output folder or is inside it.

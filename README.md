@@ -48,21 +48,29 @@ last point.
 
 ## What's proved, checked and tested
 Proved, for any run that doesn't panic:
-- A line and point number name the same position whatever the zones are, and a point file's rows are
-  consecutive numbers at those positions.
-- A line's bridge entry has the same first point, last point and count as its point file's rows.
-  Writing both as text is only tested.
-- Given where a grid line is inside the boundary and where zones close it, each point is sailed or
-  lost exactly once. What's sailed is long enough, and avoids the closed parts, along with its
-  approach. What's lost has a true reason, and a line is only broken for an obstacle. Finding those
-  parts, and gathering the pieces into a plan, are only tested, against a point-by-point model.
+- A line and point number name the same position whatever the zones are. That position is the
+  grid's, to the nearest millimetre. Turning the heading into the grid's direction, and choosing
+  its origin, are only tested.
+- Every line is at least the minimum length, is sailed the right way, and has an approach of one
+  cable length on the side that the ship comes from.
+- No point is sailed twice, lost twice, or both sailed and lost.
+- Given where each grid line is inside the boundary and where each zone closes it, every point
+  inside is sailed or lost, and no other is. What's lost is too short, or is in the zone that's
+  blamed, or has its approach blocked by it. A piece only ends at the boundary or for a zone.
+  Finding those parts of a line is only tested, against a point-by-point model that also compares
+  the pieces, the reasons and the zones that are blamed.
+- A point file's text has one row for each of its line's points, in sailing order. The bridge list's
+  text has one row for each line, written from that file's first point, last point and count. The
+  headings, how a position is spelled, and saving each text under its name are only tested.
+- Nothing is written but the output folder, in one save, once it has been checked. It's only
+  replaced on request. Telling a plan's files from your own is only tested.
 
 Checked on every run, before anything is written:
-- No line or approach enters a zone or its margin. If one did, the program would panic. The check
-  is in exact arithmetic, and is proved to pass only a track that stays beyond the margin of every
-  edge and circle. That it spots a track wholly inside a polygon, and that the track it's given
-  runs through the line's approach and points, are only tested.
+- No line or approach enters a zone or its margin. If one did, the program would panic. The check is
+  in exact arithmetic. It's proved to pass only a plan in which all of each line and of its
+  approach, including every point as it's rounded, is outside every zone and beyond its margin.
+  That the planner always passes the check is only tested.
 
 Only tested:
-- Reading the survey, turning the grid to the heading, the areas and the map.
+- Reading the survey, the areas, the account's text and the map.
 - That the folder holds one whole plan after a crash, a failing disk or two runs at once.
