@@ -62,8 +62,8 @@ Proved, for any run that doesn't panic:
 - A point file's text has one row for each of its line's points, in sailing order. The bridge list's
   text has one row for each line, written from that file's first point, last point and count. The
   headings, how a position is spelled, and saving each text under its name are only tested.
-- Nothing is written but the output folder, in one save, once it has been checked. It's only
-  replaced on request. Telling a plan's files from your own is only tested.
+- Files are only written by saving the output folder as a whole, after it has been checked. That
+  check, which tells a plan's files from your own, and passing `--replace` on to it, are only tested.
 
 Checked on every run, before anything is written:
 - No line or approach enters a zone or its margin. If one did, the program would panic. The check is
