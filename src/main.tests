@@ -93,6 +93,19 @@ test "a folder with anything else in it is never replaced" with scenarios {
   })
 }
 
+test "a map of the user's own isn't taken for a plan" with scenarios {
+  command = each("rig.json plan", "rig.json plan --replace")
+  with_tool(() => {
+    write_file("plan/map.svg", "mine")
+    expect run_command(command) == CommandResult {
+      exit_code: 3,
+      stderr: "preplot: can't save to plan: it holds map.svg, which isn't part of a plan\n",
+    }
+
+    expect read_file("plan/map.svg") == "mine"
+  })
+}
+
 test "a link is the user's own, even with a plan's name" with scenarios {
   with_tool(() => {
     expect run_command("open.json plan").exit_code == 0
