@@ -106,6 +106,32 @@ test "a map of the user's own isn't taken for a plan" with scenarios {
   })
 }
 
+test "a file that no run wrote is never deleted, whatever it's called" with scenarios {
+  has_plan = each(false, true)
+  name = each(
+    "bridge.csv",
+    "coverage.txt",
+    "map.svg",
+    "points/L1001_P1001.csv",
+    "points/L1001_P1020.csv",
+    "points/L-7_P1001.csv",
+    "points/L01001_P+1001.csv",
+  )
+
+  text =
+    each("", "mine", "name,line\nL1001_P1001,1001\n", "line,point,east,north\n1,1,0.000,0.000\n")
+  with_tool(() => {
+    if has_plan { expect run_command("open.json plan").exit_code == 0 }
+
+    // Writing over one of the plan's files would only be editing the plan.
+    if read_file("plan/{name}") is none {
+      write_file("plan/{name}", text)
+      expect run_command("rig.json plan --replace").exit_code == 3
+      expect read_file("plan/{name}") == text
+    }
+  })
+}
+
 test "a link is the user's own, even with a plan's name" with scenarios {
   with_tool(() => {
     expect run_command("open.json plan").exit_code == 0
