@@ -18,6 +18,7 @@
 4. Every line is long enough to use, and has a whole straight approach.
 5. Every grid point inside the boundary is either sailed once, or reported as lost for a true reason.
 6. An output folder holds one whole plan, and never a line that's left over from another.
+7. Saving a plan deletes nothing but an earlier plan.
 
 ## Other rules that a user would notice
 - Touching a margin counts as entering it. Lines are planned about 1 cm beyond it, for rounding.

@@ -16,7 +16,8 @@ This prints `Gannet Bank: 56 lines, 33,593 points, 36,603,920 m² uncovered (9.8
 | `coverage.txt` | The area left uncovered: by reason, by zone, and gap by gap. |
 
 The folder has to be new or empty, and can't be `.`. With `--replace` it may hold an earlier plan,
-which is replaced whole, but no other files.
+which is replaced whole, but no other files. A plan is known by its `bridge.csv`, so a folder is
+refused if that's missing, or if it has a point file that isn't listed there.
 
 The exit code is 1 if the plan was saved but no line fits, 2 for a bad command line or survey, and 3
 if the plan couldn't be saved. There's no limit on its size, so check your units: a million points

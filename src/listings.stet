@@ -71,6 +71,13 @@ pub fn bridge_list(plan: Plan) -> Text {
   text
 }
 
+// The names of the lines in a bridge list, or none if the text isn't one.
+pub fn line_names(text: Str) -> List<Text>? {
+  rows = text.lines()
+  if rows.first() != bridge_header.trim_end() { return none }
+  rows[1..].map(row => Text(row.cut(',').0))
+}
+
 fn bridge_row(plan: Plan, line: SailLine) -> Text {
   // The row is written from the first row, the last row and the count of the line's point file.
   claim if points(plan.grid, line) returns rows {

@@ -82,6 +82,21 @@ test "a plan is only replaced on request, and then none of its lines is left" wi
   })
 }
 
+test "a plan can be replaced after it has lost files, or gained Windows line endings"
+    with scenarios {
+  with_tool(() => {
+    expect run_command("open.json plan").exit_code == 0
+    bridge = read_file("plan/bridge.csv") else panic("the plan was saved")
+    write_file("plan/bridge.csv", bridge.replace("\n", "\r\n"))
+    main_host().run_function(() => {
+      io.remove("plan/map.svg") catch e { panic("{e}") }
+      io.remove("plan/points/L1001_P1001.csv") catch e { panic("{e}") }
+    })
+
+    expect run_command("rig.json plan --replace").exit_code == 0
+  })
+}
+
 test "a folder with anything else in it is never replaced" with scenarios {
   name = each("survey.json", "points/L1001_P1001_checked.csv", "logs/bridge.csv")
   with_tool(() => {
@@ -193,9 +208,11 @@ test "whatever fails, a replaced plan is all old or all new" with scenarios {
 }
 
 test "two runs at once never mix their plans" with scenarios {
-  with_tool(() => check_concurrent("open.json plan --replace", "rig.json plan --replace", busy: [
-    "busy",
-  ]))
+  has_plan = each(false, true)
+  with_tool(() => {
+    if has_plan { expect run_command("open.json plan").exit_code == 0 }
+    check_concurrent("open.json plan --replace", "rig.json plan --replace", busy: ["busy"])
+  })
 }
 
 fn random_length(edit rng: random.Rng, low: Int, high: Int) -> Metres {

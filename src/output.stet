@@ -57,35 +57,39 @@ pub fn save(plan: Plan, coverage: Coverage, folder: Path, may_replace: Bool) {
     tree.add_file(map_file, add => add(chart.svg(plan).text()))
     tree.add_folder(points_folder)
     for line in plan.lines {
-      tree.add_file(
-        "{points_folder}/{line.name()}.csv",
-        add => add(listings.point_file(plan.grid, line)),
-      )
+      tree.add_file(point_file_of(line.name()), add => add(listings.point_file(plan.grid, line)))
     }
   })
 }
 
+fn point_file_of(line_name: Str) -> Text { "{points_folder}/{line_name}.csv" }
+
 // Replacing a folder deletes all that's in it, so it mustn't hold anything of the user's own.
 fn check_is_free(folder: Path, may_replace: Bool) {
   if not io.exists(folder) { return }
-  entries = io.walk(folder, below => below == points_folder)
-  if entries.first_where(entry => not is_part_of_plan(entry)) is some(entry) {
+  entries = contents(folder)
+  parts = parts_of_plan(entries)
+  if entries.first_where(entry => parts.get(entry.name) != entry.stat.kind) is some(entry) {
+    // If another run has swapped the folder meanwhile, this has compared two different plans.
+    is_unchanged = contents(folder).map(now => now.stat) == entries.map(then => then.stat)
+    if not is_unchanged { fail io.error(folder, :busy) }
     fail Refusal.has_other_file(entry.name)
   }
 
   if not entries.is_empty() and not may_replace { fail Refusal.has_plan }
 }
 
-fn is_part_of_plan(entry: io.WalkEntry) -> Bool {
-  match entry.stat.kind {
-    :folder => entry.name == points_folder
-    :file => [bridge_file, account_file, map_file].has(entry.name) or is_point_file(entry.name)
-    else => false
-  }
-}
+fn contents(folder: Path) -> List<io.WalkEntry> { io.walk(folder, below => below == points_folder) }
 
-fn is_point_file(name: Str) -> Bool {
-  stem = name.strip_prefix("{points_folder}/L")?.strip_suffix(".csv") else return false
-  (line, point) = stem.cut_text("_P")
-  line.to_int() is not none and point?.to_int() is not none
+// A plan is known by its bridge list, which also says which point files belong to it.
+fn parts_of_plan(entries: [io.WalkEntry]) -> Map<Text, system.FileKind> {
+  var parts = Map<Text, system.FileKind>()
+  bridge = entries.first_where(entry => entry.name == bridge_file and entry.stat.kind is :file)
+    else return parts
+  names = listings.line_names(io.read(bridge.path).utf8_lossy()) else return parts
+
+  parts[points_folder] = :folder
+  for file in [bridge_file, account_file, map_file] { parts[file] = :file }
+  for name in names { parts[point_file_of(name)] = :file }
+  parts
 }
