@@ -1,6 +1,7 @@
 // These tests run the real main on a simulated machine.
 import file_details
 import random
+import sim
 import server/scenarios {
   CommandResult, check_all_or_nothing, check_concurrent, main_host, read_file, run_command,
   write_file,
@@ -212,6 +213,24 @@ test "two runs at once never mix their plans" with scenarios {
   with_tool(() => {
     if has_plan { expect run_command("open.json plan").exit_code == 0 }
     check_concurrent("open.json plan --replace", "rig.json plan --replace", busy: ["busy"])
+  })
+}
+
+test "notes that are put in the folder during a run are kept" with scenarios {
+  with_tool(() => {
+    expect run_command("open.json plan").exit_code == 0
+    (run, _) = sim.pause_at_file_operation(
+      30,
+      1m,
+      () => run_command("rig.json plan --replace"),
+      _ => write_file("plan/notes.txt", "mine"),
+    )
+
+    expect read_file("plan/notes.txt") == "mine"
+    expect run == CommandResult {
+      exit_code: 3,
+      stderr: "preplot: can't save to plan: it holds notes.txt, which isn't part of a plan\n",
+    }
   })
 }
 
