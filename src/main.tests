@@ -234,6 +234,38 @@ test "notes that are put in the folder during a run are kept" with scenarios {
   })
 }
 
+// Whether the last file of rig.json's plan is anywhere on the disk yet.
+fn has_begun_last_file() -> Bool {
+  main_host().run_function(() => {
+    entries = io.walk(".", _ => true) catch e { panic("{e}") }
+    entries.any(entry => entry.name.ends_with("/L1002_P1008.csv"))
+  })
+}
+
+test "a file that arrives at any time before the plan's last one is kept" with scenarios {
+  set_time_limit(120s)
+  has_plan = each(false, true)
+  name = each("notes.txt", "points/L1001_P1020.csv")
+  operation = each(1..=60)
+  with_tool(() => {
+    if has_plan { expect run_command("open.json plan").exit_code == 0 }
+    (run, was_late) = sim.pause_at_file_operation(
+      operation,
+      1m,
+      () => run_command("rig.json plan --replace"),
+      _ => {
+        write_file("plan/{name}", "mine")
+        has_begun_last_file()
+      },
+    )
+
+    if operation == 60 { expect was_late == true }  // So no earlier operation was left out.
+    if was_late != true {
+      expect read_file("plan/{name}") == "mine" and run.exit_code == 3
+    }
+  })
+}
+
 fn random_length(edit rng: random.Rng, low: Int, high: Int) -> Metres {
   Metres.units(low + rng.below(high - low + 1))
 }
