@@ -17,7 +17,9 @@ This prints `Gannet Bank: 56 lines, 33,593 points, 36,603,920 m² uncovered (9.8
 
 The folder has to be new or empty, and can't be `.`. With `--replace` it may hold an earlier plan,
 which is replaced whole, but no other files. A plan is known by its `bridge.csv`, so a folder is
-refused if that's missing, or if it has a point file that isn't listed there.
+refused if that's missing, or if it has a point file that isn't listed there. Don't add files
+during a `--replace`: one that arrives after the new plan is written, while that's being flushed to
+disk, is deleted with the old plan.
 
 The exit code is 1 if the plan was saved but no line fits, 2 for a bad command line or survey, and 3
 if the plan couldn't be saved. There's no limit on its size, so check your units: a million points

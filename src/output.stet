@@ -59,6 +59,9 @@ pub fn save(plan: Plan, coverage: Coverage, folder: Path, may_replace: Bool) {
     for line in plan.lines {
       tree.add_file(point_file_of(line.name()), add => add(listings.point_file(plan.grid, line)))
     }
+
+    // Writing can take a long time, in which someone may have put a file in the folder.
+    check_is_free(folder, may_replace)
   })
 }
 
