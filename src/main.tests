@@ -45,6 +45,15 @@ test "a survey becomes a bridge list and a point file for each line" with scenar
   })
 }
 
+test "no name puts a character in the map that XML forbids" with scenarios {
+  (escape, forbidden) = each((`\ufffe`, "\u{fffe}"), (`\uffff`, "\u{ffff}"))
+  with_tool(() => {
+    write_file("odd.json", open_water.replace("[]", rig).replace(each("Strip", "Rig"), escape))
+    expect run_command("odd.json plan").exit_code == 0
+    expect read_file("plan/map.svg")?.contains(forbidden) == false
+  })
+}
+
 test "a survey that can't be read writes nothing" with scenarios {
   with_tool(() => {
     expect run_command("x plan")
