@@ -54,7 +54,7 @@ pub fn save(plan: Plan, coverage: Coverage, folder: Path, may_replace: Bool) {
   file_trees.save_tree_with(folder, options, (edit tree) => {
     tree.add_file(bridge_file, add => add(listings.bridge_list(plan)))
     tree.add_file(account_file, add => add(account.text(plan, coverage)))
-    tree.add_file(map_file, add => add(chart.svg(plan).text()))
+    tree.add_file(map_file, add => add(chart.svg(plan).xml()))
     tree.add_folder(points_folder)
     for line in plan.lines {
       tree.add_file(point_file_of(line.name()), add => add(listings.point_file(plan.grid, line)))
