@@ -26,8 +26,8 @@ def expect_quick(name, boundary, zones):
         }, file)
     command = [os.environ["PROGRAM"], "survey.json", "plan", "--replace"]
     code = subprocess.run(command, preexec_fn=limit_time).returncode
-    assert code >= 0, f"{name}: stopped after {MAX_SECONDS} s"
-    assert code == 0, f"{name}: exit code {code}"
+    if code != 0:
+        failures.append(f"{name}: {'out of time' if code < 0 else f'exit code {code}'}")
 
 
 def zone(corners):
@@ -38,10 +38,37 @@ def wells(count, corner_count):
     angles = [math.tau * at / corner_count for at in range(corner_count)]
     sites = [(random.uniform(0, WIDTH), random.uniform(0, HEIGHT)) for _ in range(count)]
     return [
-        zone([[round(east + 50 * math.sin(at), 3), round(north + 50 * math.cos(at), 3)] for at in angles])
+        zone([corner(east + 50 * math.sin(at), north + 50 * math.cos(at)) for at in angles])
         for east, north in sites
     ]
 
 
+def corner(east, north):
+    return [round(east, 3), round(north, 3)]
+
+
+def subdivided(ring, steps):
+    return [
+        corner(east + (to_east - east) * at / steps, north + (to_north - north) * at / steps)
+        for (east, north), (to_east, to_north) in zip(ring, ring[1:] + ring[:1])
+        for at in range(steps)
+    ]
+
+
+def coast(count):
+    """Runs across the box from corner to corner, so that the land's bounds hold every line."""
+    shares = [at / count for at in range(count + 1)]
+    return [corner(WIDTH * share + 500 * math.sin(share * 200), HEIGHT * share) for share in shares]
+
+
 random.seed(1)
+failures = []
+
+# The detail may be in many zones, in one zone or in the boundary, and its edges may run any way.
+shore = coast(100_000)
 expect_quick("Oil field", BOX, wells(4000, 100))
+expect_quick("Coast as a zone", BOX, wells(8000, 3) + [zone(shore + [[WIDTH, 0]])])
+expect_quick("Coast as the boundary", shore + [[0, HEIGHT]], wells(4000, 3))
+expect_quick("Square boundary", subdivided(BOX, 100_000), [])
+expect_quick("Wedge as a zone", BOX, [zone(subdivided([[0, 0], [9000, 0], [0, HEIGHT]], 100_000))])
+assert not failures, failures
