@@ -1,6 +1,6 @@
 // An exact check that a track keeps out of a zone. It works in the survey's own coordinates, so it
 // doesn't depend on the rotation and the square roots that placed the track.
-import ./geometry { Direction, Position, Segment, direction_unit }
+import ./geometry { Bounds, Direction, Position, Segment, direction_unit }
 import ./grid { Grid, rounds_to }
 import ./polygon { Polygon }
 import ./survey { Zone }
@@ -72,17 +72,48 @@ pub spec fn is_safe(position: Position, zone: Zone) -> Bool {
 pub fn is_clear(track: Segment, zone: Zone) -> Bool {
   claim if result { keeps_out(track, zone, rounding_room) }
 
-  if zone.shape is :polygon(polygon) and polygon.surrounds(track.from) { return false }
-  edges = zone.edges()
   distance = zone.reach() + rounding_room
-  if not edges.all(edge => are_apart(track, edge, distance)) { return false }
+  match zone.shape {
+    :circle(centre, _) => are_apart(track, Segment { from: centre, to: centre }, distance)
+    :polygon(polygon) => {
+      if polygon.surrounds(track.from) or not misses_edges(track, polygon, distance) {
+        return false
+      }
 
-  proof if zone.shape is :polygon(polygon) {
-    prove every at in 0..edges.size { stay_apart(track, polygon.edge_to(at), distance) } by {
-      prove polygon.edge_to(at) == edges[if at == 0 { edges.size - 1 } else { at - 1 }]
+      proof ends_are_on_one_side(track, polygon, distance)
+      true
+    }
+  }
+}
+
+// Every track is checked against every zone, so the cheapest tests come first.
+fn misses_edges(track: Segment, polygon: Polygon, distance: Size) -> Bool {
+  claim if result { clears_edges(track, polygon, distance) }
+
+  bounds = track.bounds()
+  if bounds.is_beyond(polygon.bounds, distance) {
+    prove every at in 0..polygon.corners.size {
+      stay_apart(track, polygon.edge_to(at), distance)
+    } by {
+      bounds_keep_apart(track, polygon.edge_to(at), bounds, polygon.bounds, distance)
     }
 
-    ends_are_on_one_side(track, polygon, distance)
+    return true
+  }
+
+  var previous = polygon.corners[polygon.corners.size - 1]
+  for at, corner in polygon.corners {
+    invariant every done in 0..at { stay_apart(track, polygon.edge_to(done), distance) }
+    invariant previous == polygon.corners[if at == 0 { polygon.corners.size - 1 } else { at - 1 }]
+
+    edge = Segment { from: previous, to: corner }
+    if bounds.is_beyond(edge.bounds(), distance) {
+      proof bounds_keep_apart(track, edge, bounds, edge.bounds(), distance)
+    } else if not are_apart(track, edge, distance) {
+      return false
+    }
+
+    previous = corner
   }
 
   true

@@ -41,6 +41,28 @@ proof fn shadows_keep_apart(axis: Direction, one: Segment, other: Segment, dista
   }
 }
 
+// The gap between two rectangles is one between shadows, on an axis that runs east or north.
+proof fn bounds_keep_apart(
+  one: Segment,
+  other: Segment,
+  around_one: Bounds,
+  around_other: Bounds,
+  distance: Int,
+) {
+  require around_one.holds(one.from), around_one.holds(one.to)
+  require around_other.holds(other.from), around_other.holds(other.to)
+  require distance >= 0, around_one.is_beyond(around_other, distance)
+
+  claim stay_apart(one, other, distance)
+
+  spec eastward = Direction { east: direction_unit, north: 0 }
+  if shadow_gap(eastward, one, other) > distance * direction_unit {
+    shadows_keep_apart(eastward, one, other, distance)
+  } else {
+    shadows_keep_apart(Direction { east: 0, north: direction_unit }, one, other, distance)
+  }
+}
+
 proof fn places_span_the_gap(axis: Direction, one: Segment, other: Segment, places: Places) {
   require places.are_on_segments()
 

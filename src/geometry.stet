@@ -31,15 +31,50 @@ pub spec fn Segment.is_due_east_of(self, position: Position) -> Bool {
       > 0
 }
 
-pub fn Segment.west(self) -> Int { min(@from.east, @to.east) }
-pub fn Segment.east(self) -> Int { max(@from.east, @to.east) }
-pub fn Segment.south(self) -> Int { min(@from.north, @to.north) }
-pub fn Segment.north(self) -> Int { max(@from.north, @to.north) }
+// A rectangle that's square to the navigator's grid, including its sides.
+pub data Bounds { west: Int, east: Int, south: Int, north: Int }
+
+pub spec fn Bounds.holds(self, position: Position) -> Bool {
+  @west <= position.east <= @east and @south <= position.north <= @north
+}
+
+pub fn Bounds.around(positions: [Position]) -> Bounds {
+  require positions.size > 0
+  claim every position in positions { result.holds(position) }
+
+  var bounds = Segment { from: positions[0], to: positions[0] }.bounds()
+  for position in positions {
+    bounds = Bounds {
+      west: min(bounds.west, position.east),
+      east: max(bounds.east, position.east),
+      south: min(bounds.south, position.north),
+      north: max(bounds.north, position.north),
+    }
+  }
+
+  bounds
+}
+
+// Whether one rectangle is more than `distance` east, west, north or south of the other.
+pub fn Bounds.is_beyond(self, other: Bounds, distance: Int) -> Bool {
+  @west - other.east > distance
+    or other.west - @east > distance
+    or @south - other.north > distance
+    or other.south - @north > distance
+}
+
+pub fn Segment.bounds(self) -> Bounds {
+  Bounds {
+    west: min(@from.east, @to.east),
+    east: max(@from.east, @to.east),
+    south: min(@from.north, @to.north),
+    north: max(@from.north, @to.north),
+  }
+}
 
 // Whether the two segments cross or touch.
 pub fn Segment.meets(self, other: Segment) -> Bool {
-  if @east() < other.west() or other.east() < @west() { return false }
-  if @north() < other.south() or other.north() < @south() { return false }
+  if @bounds().is_beyond(other.bounds(), 0) { return false }
 
   @side_of(other.from) * @side_of(other.to) <= 0 and other.side_of(@from) * other.side_of(@to) <= 0
 }

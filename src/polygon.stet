@@ -1,7 +1,9 @@
 // Polygons whose edges never cross or touch, so that there's no doubt about what's inside.
-import ./geometry { Position, Segment }
+import ./geometry { Bounds, Position, Segment }
 
-pub type Polygon { pub readonly corners: List<Position> } where corners.size >= 3
+pub type Polygon { pub readonly corners: List<Position>, pub readonly bounds: Bounds }
+  where corners.size >= 3
+  claim every corner in @corners { @bounds.holds(corner) }
 
 pub type Flaw = too_few_corners | edges_meet(Segment, Segment)
 
@@ -12,7 +14,7 @@ pub fn Polygon.new(take corners: List<Position>) -> Polygon {
   if corners.size > 1 and corners[0] == corners[corners.size - 1] { _ = corners.pop() }
   if corners.size < 3 { fail Flaw.too_few_corners }
 
-  polygon = Polygon { corners }
+  polygon = Polygon { bounds: Bounds.around(corners), corners }
   check_edges_stay_apart(polygon.edges())
   polygon
 }
@@ -29,10 +31,10 @@ pub fn Polygon.edges(self) -> List<Segment> {
 
 // Sweeps from west to east, so that a long coastline doesn't compare every pair of edges.
 fn check_edges_stay_apart(edges: [Segment]) {
-  order = List.filled_by(edges.size, at => at).sorted_by(at => edges[at].west())
+  order = List.filled_by(edges.size, at => at).sorted_by(at => edges[at].bounds().west)
   for rank, one in order {
     for other in order[rank + 1..] {
-      if edges[other].west() > edges[one].east() { break }
+      if edges[other].bounds().west > edges[one].bounds().east { break }
       if edges_clash(edges, one, other) { fail Flaw.edges_meet(edges[one], edges[other]) }
     }
   }
@@ -73,13 +75,15 @@ pub spec fn Polygon.encloses(self, position: Position) -> Bool {
 pub fn Polygon.surrounds(self, position: Position) -> Bool {
   claim result == @encloses(position)
 
+  if not @bounds.south <= position.north < @bounds.north { return false }
+
   var is_inside = false, previous = @corners[@corners.size - 1]
   for at, corner in @corners {
     invariant is_inside == @has_odd_crossings(position, at)
     invariant previous == @corners[if at == 0 { @corners.size - 1 } else { at - 1 }]
 
     edge = Segment { from: previous, to: corner }
-    if edge.south() <= position.north < edge.north() {
+    if edge.bounds().south <= position.north < edge.bounds().north {
       western_side = if corner.north > previous.north { 1 } else { -1 }
       if edge.side_of(position) == western_side { is_inside = not is_inside }
     }
