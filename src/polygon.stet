@@ -15,7 +15,8 @@ pub fn Polygon.new(take corners: List<Position>) -> Polygon {
   if corners.size < 3 { fail Flaw.too_few_corners }
 
   polygon = Polygon { bounds: Bounds.around(corners), corners }
-  check_edges_stay_apart(polygon.edges())
+  edges = polygon.edges()
+  check_within(edges, Chain(edges, 0, edges.size))
   polygon
 }
 
@@ -29,14 +30,39 @@ pub fn Polygon.edges(self) -> List<Segment> {
   List.filled_by(count, at => Segment { from: @corners[at], to: @corners[(at + 1) % count] })
 }
 
-// Sweeps from west to east, so that a long coastline doesn't compare every pair of edges.
-fn check_edges_stay_apart(edges: [Segment]) {
-  order = List.filled_by(edges.size, at => at).sorted_by(at => edges[at].bounds().west)
-  for rank, one in order {
-    for other in order[rank + 1..] {
-      if edges[other].bounds().west > edges[one].bounds().east { break }
-      if edges_clash(edges, one, other) { fail Flaw.edges_meet(edges[one], edges[other]) }
-    }
+// The edges from `first` up to `end`, and the rectangle that holds them.
+data Chain { first: Int, end: Int, bounds: Bounds }
+
+fn Chain.size(self) -> Int { @end - @first }
+
+fn Chain.new(edges: [Segment], first: Int, end: Int) -> Chain {
+  corners = edges[first..end].map(edge => edge.from) + [edges[end - 1].to]
+  Chain { first, end, bounds: Bounds.around(corners) }
+}
+
+fn Chain.halves(self, edges: [Segment]) -> [Chain; 2] {
+  middle = @first + @size() / 2
+  [Chain(edges, @first, middle), Chain(edges, middle, @end)]
+}
+
+// Halves the ring again and again, so that a long coastline doesn't compare every pair of edges.
+fn check_within(edges: [Segment], chain: Chain) {
+  if chain.size() == 1 { return }
+  [one, other] = chain.halves(edges)
+  check_within(edges, one)
+  check_within(edges, other)
+  check_between(edges, one, other)
+}
+
+fn check_between(edges: [Segment], one: Chain, other: Chain) {
+  if one.bounds.is_beyond(other.bounds, 0) { return }
+
+  if one.size() > other.size() {
+    for half in one.halves(edges) { check_between(edges, half, other) }
+  } else if other.size() > 1 {
+    for half in other.halves(edges) { check_between(edges, one, half) }
+  } else if edges_clash(edges, one.first, other.first) {
+    fail Flaw.edges_meet(edges[one.first], edges[other.first])
   }
 }
 

@@ -1,3 +1,5 @@
+import random
+
 fn ring(corners: [(Int, Int)]) -> Polygon {
   Polygon(corners.map(((east, north)) => Position { east, north }))
 }
@@ -17,6 +19,36 @@ test "edges may not cross, touch or double back" {
   expect ring([(0, 0), (8, 0), (8, 8), (4, 0), (0, 8)]) fails :edges_meet(_, _)
   expect ring([(0, 0), (4, 4), (8, 0), (8, 8), (4, 4), (0, 8)]) fails :edges_meet(_, _)
   expect ring([(0, 0), (5, 5), (9, 9)]) fails :edges_meet(_, _)
+}
+
+// Each ring is a fan around the lattice's middle, with one corner that may have strayed.
+test "a ring is refused just if comparing every pair of its edges finds a clash" (seed: u32) {
+  var rng = random.new(seed)
+  var corners = List.filled_by(3 + rng.below(30), _ => lattice_position(edit rng))
+  corners.sort_by(corner => (F64(corner.east) + 0.3).atan2(F64(corner.north) + 0.4))
+  if rng.below(2) == 0 {
+    corners[rng.below(corners.size)] = lattice_position(edit rng)
+  }
+
+  corners.dedup()
+
+  count = corners.size
+  if count < 3 or corners[0] == corners[count - 1] { return }
+  edges = List.filled_by(count, at => Segment { from: corners[at], to: corners[(at + 1) % count] })
+  var has_clash = false
+  for other in 0..count {
+    for one in 0..other { has_clash = has_clash or edges_clash(edges, one, other) }
+  }
+
+  if has_clash {
+    expect Polygon(corners) fails :edges_meet(_, _)
+  } else {
+    expect Polygon(corners).corners == corners
+  }
+}
+
+fn lattice_position(edit rng: random.Rng) -> Position {
+  Position { east: rng.below(13) - 6, north: rng.below(13) - 6 }
 }
 
 test "a U surrounds its arms and its base, but not its notch" {
