@@ -51,9 +51,9 @@ last point.
 
 ## What's proved, checked and tested
 Proved, for any run that doesn't panic:
-- A line and point number name the same position whatever the zones are. That position is the
-  grid's, to the nearest millimetre. Turning the heading into the grid's direction, and choosing
-  its origin, are only tested.
+- A line and point number name the same position whatever the zones are. That position follows
+  from the survey's spacings and origin, to the nearest millimetre. Turning the heading into a
+  direction, and choosing an origin when the survey gives none, are only tested.
 - Every line is at least the minimum length, is sailed the right way, and has an approach of one
   cable length on the side that the ship comes from.
 - No point is sailed twice, lost twice, or both sailed and lost.

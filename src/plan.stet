@@ -30,8 +30,11 @@ pub type Plan {
     }
   }
 
+  // The grid has the survey's spacings, and its origin if it gives one.
+  claim @grid.line_spacing == @survey.line_spacing and @grid.point_spacing == @survey.point_spacing
+  claim if @survey.origin is some(origin) { @grid.origin == origin }
+
   // Every line is long enough to use, has a whole approach, and is sailed the right way.
-  claim @grid.point_spacing == @survey.point_spacing
   claim every line in @lines { line.is_as_asked(@survey) }
 
   // No point is sailed twice, lost twice, or both sailed and lost.
