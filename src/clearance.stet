@@ -103,7 +103,6 @@ fn misses_edges(track: Segment, polygon: Polygon, distance: Size) -> Bool {
 
   var previous = polygon.corners[polygon.corners.size - 1]
   for at, corner in polygon.corners {
-    invariant every done in 0..at { stay_apart(track, polygon.edge_to(done), distance) }
     invariant previous == polygon.corners[if at == 0 { polygon.corners.size - 1 } else { at - 1 }]
 
     edge = Segment { from: previous, to: corner }

@@ -91,7 +91,7 @@ proof fn edge_enters_across_a_ray(track: Segment, edge: Segment, distance: Int) 
   do_not_cross(track, edge, distance)
   apart_both_ways(track, edge, distance)
   ends_miss(track, edge, distance)
-  ends_miss(edge, track, distance)
+  ends_miss(edge, track, distance)  // The same holds the other way round.
   compare_signs(ends(track, edge), ends(edge, track))
 }
 
@@ -128,6 +128,8 @@ proof fn do_not_cross(one: Segment, other: Segment, distance: Int) {
     spec steps = side(other, one.from) - side(other, one.to)
     spec (along_one, along_other) = (side(other, one.from), -side(one, other.from))
     spec crossing = Places { one: along_one, other: along_other, steps }
+
+    // That's where their two lines cross.
     prove crossing.east_apart(one, other) == 0 and crossing.north_apart(one, other) == 0
 
     // They'd meet there, or if `steps` is negative, at the same place with every sign changed.

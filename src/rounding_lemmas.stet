@@ -156,6 +156,8 @@ proof fn place_stays_apart(
   spec (east, north) = (places.east_apart(way, edge), places.north_apart(way, edge))
   spec east_error = blend(track.from.east, track.to.east, step, steps) - position.east * steps
   spec north_error = blend(track.from.north, track.to.north, step, steps) - position.north * steps
+
+  // Moving from the way to the track changes the distance by a share of the rounding error.
   prove finer.east_apart(track, edge) == east * steps + places.one * east_error
   prove finer.north_apart(track, edge) == north * steps + places.one * north_error
   share_is_smaller(places.one, places.steps, east_error, steps)
