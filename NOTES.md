@@ -10,6 +10,15 @@
 - **Does the width of the towed cables count?** No. Only the ship's track is kept out of a margin,
   so the navigator has to include half the spread in it.
 - **Which format do the point files have?** The spec names none, so they're CSV, and not P1/90 or SPS.
+- **Is a zone that lies between two lines uncovered?** No, since area is only lost with a point. A
+  pipeline's 320 m corridor between lines 400 m apart is reported as 0 m² uncovered. The alternative
+  is to count the zones' own area.
+- **Should the map shade the fringe?** It doesn't. An arm of the boundary that falls between two
+  lines is in the account's total, but has no row of its own and is white on the map.
+- **Should a plan's size be limited?** It isn't, so spacings given in kilometres can fill the disk.
+- **Should `--replace` keep the old plan?** It deletes it, with any edits to its files, and even if
+  no line fits the new survey. Keeping it beside the new one would also save a file that arrives
+  just before the swap, which is the one exception to rule 7.
 
 ## Rules that must always hold
 1. No line or approach enters an exclusion zone or its margin.
@@ -31,6 +40,9 @@
 - The "fringe" is water inside the boundary whose nearest point is outside. The map doesn't shade it.
 - A point that two zones would each have cost is charged to just one of them.
 - Areas are measured with corners rounded to the millimetre along and across the heading, and each
-  figure is then rounded by itself, so a total can be out by a few square metres.
+  figure is then rounded by itself, so a total can be out by 100 m² or so on a survey 100 km long.
 - The bridge list rounds a heading to three decimals, so one just short of north reads 360.000.
 - A link is never replaced, whether it's the output folder or is inside it.
+- The output folder is made afresh, so one that was there loses its group and any access list.
+- A run that's killed leaves `.partial-tree-of-FOLDER` beside the folder, until the next save there.
+- The map shows U+FFFD for a character in a name that XML forbids.

@@ -64,7 +64,8 @@ Proved, for any run that doesn't panic:
   the pieces, the reasons and the zones that are blamed.
 - A point file's text has one row for each of its line's points, in sailing order. The bridge list's
   text has one row for each line, written from that file's first point, last point and count. The
-  headings, how a position is spelled, and saving each text under its name are only tested.
+  column titles, each line's heading, how a position is spelled, and saving each text under its
+  name are only tested.
 - Files are only written by saving the output folder as a whole, after it has been checked. That
   check, which tells a plan's files from your own, and passing `--replace` on to it, are only tested.
 
@@ -77,3 +78,4 @@ Checked on every run, before anything is written:
 Only tested:
 - Reading the survey, the areas, the account's text and the map.
 - That the folder holds one whole plan after a crash, a failing disk or two runs at once.
+- That zones and boundaries with hundreds of thousands of corners are planned in seconds.
