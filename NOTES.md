@@ -1,24 +1,9 @@
 # Notes
 
 ## Open questions about the spec
-- **How long is an approach?** One cable length, before a line's first point. There's no run-out
-  after its last point, and the turns between lines aren't planned.
-- **What if an approach would enter a zone?** The line gives up its first points until a whole
-  approach fits. An approach is never shortened, since the cables wouldn't be straight.
-- **How short is too short?** Shorter than the cable, from first point to last, unless the survey
-  gives another minimum. That's measured after room has been made for the approach.
-- **Does the width of the towed cables count?** No. Only the ship's track is kept out of a margin,
-  so the navigator has to include half the spread in it.
-- **Which format do the point files have?** The spec names none, so they're CSV, and not P1/90 or SPS.
-- **Is a zone that lies between two lines uncovered?** No, since area is only lost with a point. A
-  pipeline's 320 m corridor between lines 400 m apart is reported as 0 m² uncovered. The alternative
-  is to count the zones' own area.
 - **Should the map shade the fringe?** It doesn't. An arm of the boundary that falls between two
   lines is in the account's total, but has no row of its own and is white on the map.
 - **Should a plan's size be limited?** It isn't, so spacings given in kilometres can fill the disk.
-- **Should `--replace` keep the old plan?** It deletes it, with any edits to its files, and even if
-  no line fits the new survey. Keeping it beside the new one would also save a file that arrives
-  just before the swap, which is the one exception to rule 7.
 
 ## Rules that must always hold
 1. No line or approach enters an exclusion zone or its margin.
@@ -27,16 +12,24 @@
 4. Every line is long enough to use, and has a whole straight approach.
 5. Every grid point inside the boundary is either sailed once, or reported as lost for a true reason.
 6. An output folder holds one whole plan, and never a line that's left over from another.
-7. Saving a plan deletes nothing but an earlier plan.
+7. Saving a plan deletes nothing but an earlier plan. README.md warns of the one exception, a file
+   that arrives during the swap.
 
 ## Other rules that a user would notice
+- An approach is never shortened, since the cables wouldn't be straight. The line gives up its first
+  points until a whole one fits. There's no run-out after its last point.
+- A line's length is measured from first point to last, after room has been made for its approach.
+- Only the ship's track is kept clear, so the navigator has to include half the spread in a margin.
+- Point files are CSV, and not P1/90 or SPS.
+- `--replace` deletes the old plan, with any edits to its files, even if no line fits the new survey,
+  since the old lines may cross a new zone.
 - Touching a margin counts as entering it. Lines are planned about 1 cm beyond it, for rounding.
 - A point within about 1 cm of the boundary is inside, so a line along an edge is kept whole.
 - A line ends wherever it leaves the boundary or meets a margin, even between two of its points.
   Across a narrow notch, the next piece's approach may run back over the piece before.
 - Numbers go below 1001, and below 0, to port of a given origin and behind it.
 - A point covers the cell around it, one line spacing by one point spacing, as far as that's inside
-  the boundary. So a small zone that lies between two lines costs no area.
+  the boundary. Area is lost only with a point, or as fringe, so a zone between two lines costs none.
 - The "fringe" is water inside the boundary whose nearest point is outside. The map doesn't shade it.
 - A point that two zones would each have cost is charged to just one of them.
 - Areas are measured with corners rounded to the millimetre along and across the heading, and each
