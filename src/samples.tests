@@ -34,6 +34,22 @@ pub fn strip(zones: [Zone]) -> Survey {
   }
 }
 
+// Five lines run east, from 1001 at 2,000 m north to 1005 at 0 m, each with points 1001 to 1401.
+pub fn block(zones: [Zone]) -> Survey {
+  Survey {
+    name: "Block",
+    boundary: ring([(0, -250), (10_000, -250), (10_000, 2250), (0, 2250)]),
+    origin: at(0, 2000),
+    heading: 90.0,
+    alternate: false,
+    line_spacing: 500_000,
+    point_spacing: 25_000,
+    cable_length: 1_000_000,
+    min_line_length: 1_000_000,
+    zones,
+  }
+}
+
 // A ragged boundary among overlapping zones. Half of these surveys have every length on a 25 m
 // lattice and a square heading, so that lines meet corners and follow edges exactly.
 pub fn random_survey(seed: u32) -> Survey {
