@@ -9,7 +9,7 @@ import server/scenarios {
 import ./chart
 import ./geometry { Metres, Position }
 import ./grid { Grid }
-import ./samples { random_survey, to_json }
+import ./samples { at, block, random_survey, reef, ring, to_json }
 import ./survey { Survey }
 
 const open_water = `{"name": "Strip", "heading": 0, "line_spacing": 100, "point_spacing": 25,`
@@ -61,6 +61,48 @@ test "a survey that can't be read writes nothing" with scenarios {
     expect run_command("bad.json plan")
       == CommandResult { exit_code: 2, stderr: "preplot: \"name\": is needed\n" }
     expect read_file("plan/bridge.csv") is none
+  })
+}
+
+fn oversized(problem: Str) -> CommandResult {
+  CommandResult {
+    exit_code: 2,
+    stderr: "preplot: this survey {problem}; check that its spacings are in metres\n",
+  }
+}
+
+fn run_survey(survey: Survey) -> CommandResult {
+  write_file("survey.json", to_json(survey))
+  run_command("survey.json plan --replace")
+}
+
+// A zone closes all but the northernmost line.
+fn field(boundary: [(Int, Int)]) -> Survey {
+  Survey {
+    ..block([reef([(-100, -100), (20_100, -100), (20_100, 3997), (-100, 3997)], margin: 0)]),
+    boundary: ring(boundary),
+    origin: at(0, 3998),
+    line_spacing: 2000,
+    point_spacing: 2000,
+    cable_length: 100_000,
+    min_line_length: 100_000,
+  }
+}
+
+test "20,000,000 points are planned and one more is refused, however few are sailed"
+    with scenarios {
+  northern_corners = [(19_998, 3997), (20_000, 3997), (20_000, 3998), (0, 3998)]
+  with_tool(() => {
+    expect run_survey(field([(0, 0), (19_998, 0)] + northern_corners))
+      == oversized("has more than 20,000,000 points")
+    expect read_file("plan/bridge.csv") is none
+
+    expect run_survey(field([(0, 0), (19_997, 0), (19_997, 1), (19_998, 1)] + northern_corners))
+      == CommandResult {
+        stdout: "Block: 1 line, 10,001 points, 79,932,005 m² uncovered (99.97%)\n",
+      }
+
+    expect read_file("plan/coverage.txt")?.contains(" 20,000,000 ") == true
   })
 }
 
