@@ -9,8 +9,8 @@ import server/scenarios {
 import ./chart
 import ./geometry { Metres, Position }
 import ./grid { Grid }
-import ./samples { at, block, random_survey, reef, ring, to_json }
-import ./survey { Survey }
+import ./samples { at, block, circle, random_survey, reef, ring, to_json }
+import ./survey { Length, Survey }
 
 const open_water = `{"name": "Strip", "heading": 0, "line_spacing": 100, "point_spacing": 25,`
   + ` "cable_length": 100, "boundary": [[0, 0], [200, 0], [200, 500], [0, 500]], "zones": []}`
@@ -103,6 +103,59 @@ test "20,000,000 points are planned and one more is refused, however few are sai
       }
 
     expect read_file("plan/coverage.txt")?.contains(" 20,000,000 ") == true
+  })
+}
+
+// A zone closes the whole of a ragged boundary, so that its plan has no point files to write.
+fn closed_survey(seed: u32, line_spacing: Length, point_spacing: Length) -> Survey {
+  zones = [circle(0, 0, radius: 5000, margin: 0)]
+  Survey { ..random_survey(seed), line_spacing, point_spacing, zones }
+}
+
+fn points_in_account(survey: Survey) -> Int { Coverage(Plan(survey)).whole().points }
+
+test "a survey is refused just if its account would have too many points" (seed: u32)
+    with scenarios {
+  set_time_limit(120s)
+  at_limit = points_in_account(closed_survey(seed, 2000, 1)) / 20_000_000
+  with_tool(() => {
+    for point_spacing in [at_limit + 1, max(at_limit, 1)] {
+      survey = closed_survey(seed, 2000, point_spacing)
+      earlier = read_file("plan/coverage.txt")
+      if points_in_account(survey) > 20_000_000 {
+        expect run_survey(survey) == oversized("has more than 20,000,000 points")
+        expect read_file("plan/coverage.txt") == earlier
+      } else {
+        expect run_survey(survey).exit_code == 1
+      }
+    }
+  })
+}
+
+// With a point every millimetre, these surveys all have too many, which is the second thing to say.
+test "a survey is too wide just if it's over 100,000 spacings across its heading" (seed: u32)
+    with scenarios {
+  drawn = random_survey(seed)
+  angle = drawn.heading.to_radians()
+  across = drawn.boundary.corners
+    .map(corner => F64(corner.east) * angle.cos() - F64(corner.north) * angle.sin())
+    .sorted_by(offset => offset)
+  width = across[across.size - 1] - across[0]
+  with_tool(() => {
+    for line_spacing in reverse 1..20 {
+      excess = width - F64(line_spacing * 100_000)
+      if 0.001 < excess < 1.0 { continue }  // Rounding the corners to the millimetre decides it.
+
+      problem = if excess >= 1.0 {
+        "is more than 100,000 lines wide"
+      } else {
+        "has more than 20,000,000 points"
+      }
+
+      expect run_survey(closed_survey(seed, line_spacing, 1)) == oversized(problem)
+    }
+
+    expect not main_host().run_function(() => io.exists("plan") catch e { panic("{e}") })
   })
 }
 
