@@ -3,7 +3,6 @@
 ## Open questions about the spec
 - **Should the map shade the fringe?** It doesn't. An arm of the boundary that falls between two
   lines is in the account's total, but has no row of its own and is white on the map.
-- **Should a plan's size be limited?** It isn't, so spacings given in kilometres can fill the disk.
 
 ## Rules that must always hold
 1. No line or approach enters an exclusion zone or its margin.
@@ -14,6 +13,8 @@
 6. An output folder holds one whole plan, and never a line that's left over from another.
 7. Saving a plan deletes nothing but an earlier plan. README.md warns of the one exception, a file
    that arrives during the swap.
+8. A refused survey writes nothing, and leaves an earlier plan as it was.
+9. The size limits only refuse. They change no line, point or account of a survey within them.
 
 ## Other rules that a user would notice
 - An approach is never shortened, since the cables wouldn't be straight. The line gives up its first
@@ -34,6 +35,7 @@
 - A point that two zones would each have cost is charged to just one of them.
 - Areas are measured with corners rounded to the millimetre along and across the heading, and each
   figure is then rounded by itself, so a total can be out by 100 m² or so on a survey 100 km long.
+- The limit on a boundary's width uses the same rounded corners, without the 1 cm of tolerance.
 - The bridge list rounds a heading to three decimals, so one just short of north reads 360.000.
 - A link is never replaced, whether it's the output folder or is inside it.
 - The output folder is made afresh, so one that was there loses its group and any access list.

@@ -22,8 +22,13 @@ during a `--replace`: one that arrives after the new plan is written, while that
 disk, is deleted with the old plan.
 
 The exit code is 1 if the plan was saved but no line fits, 2 for a bad command line or survey, and 3
-if the plan couldn't be saved. There's no limit on its size, so check your units: a million points
-take about 40 MB and a third of a second.
+if the plan couldn't be saved. A million points take about 40 MB and a third of a second.
+
+A survey is refused with exit code 2, before anything is written, if it breaks either of these
+limits. They're checked in this order, and no option lifts them.
+- The boundary, measured across the heading, can be at most 100,000 line spacings wide.
+- At most 20,000,000 grid points can be inside the boundary, as the account's "Inside the boundary"
+  row counts them. Zones make no difference.
 
 ## Describing a survey
 A survey is a JSON file, like [this one](examples/gannet-bank.json). A position is `[east, north]`.
@@ -68,6 +73,8 @@ Proved, for any run that doesn't panic:
   name are only tested.
 - Files are only written by saving the output folder as a whole, after it has been checked. That
   check, which tells a plan's files from your own, and passing `--replace` on to it, are only tested.
+- No survey is planned or saved until it has passed the check of its size. That the check refuses
+  just the surveys that are over a limit is only tested.
 
 Checked on every run, before anything is written:
 - No line or approach enters a zone or its margin. If one did, the program would panic. The check is

@@ -7,9 +7,14 @@ import ./coverage { Coverage }
 import ./output
 import ./plan { Plan }
 import ./survey_file
+import ./survey_size
 
 // Nothing is written but the one folder that's saved whole.
 claim never uses files except [files.read, output.save]
+
+// A survey is neither planned nor saved until its size has passed the check.
+claim before Plan.new(survey) { survey_size.check(survey) returned _ }
+claim before output.save(plan, _, _, _) { survey_size.check(plan.survey) returned _ }
 
 // Plans the sail lines of a seismic survey.
 data Options {
@@ -34,6 +39,7 @@ fn main() -> u8 {
   options = cli.read<Options>("preplot") catch e { return cli.report(e) }
   source = io.read(options.survey.path()) catch e { return report(:bad_input, "{e}") }
   survey = survey_file.parse(source) catch e { return report(:bad_input, e.message) }
+  survey_size.check(survey) catch e { return report(:bad_input, e.message()) }
 
   plan = Plan(survey)
   coverage = Coverage(plan)

@@ -9,7 +9,7 @@ import server/scenarios {
 import ./chart
 import ./geometry { Metres, Position }
 import ./grid { Grid }
-import ./samples { at, block, circle, random_survey, reef, ring, to_json }
+import ./samples { arm, at, block, circle, random_survey, reef, ring, to_json }
 import ./survey { Length, Survey }
 
 const open_water = `{"name": "Strip", "heading": 0, "line_spacing": 100, "point_spacing": 25,`
@@ -74,6 +74,36 @@ fn oversized(problem: Str) -> CommandResult {
 fn run_survey(survey: Survey) -> CommandResult {
   write_file("survey.json", to_json(survey))
   run_command("survey.json plan --replace")
+}
+
+test "spacings in kilometres are refused, and the earlier plan is kept" with scenarios {
+  with_tool(() => {
+    expect run_survey(arm())
+      == CommandResult { stdout: "Arm: 2 lines, 322 points, 1,796,250 m² uncovered (30.97%)\n" }
+    earlier = saved_files()
+
+    expect run_survey(Survey { ..block([]), origin: none, line_spacing: 500, point_spacing: 25 })
+      == oversized("has more than 20,000,000 points")
+    expect saved_files() == earlier
+
+    write_file("arm.json", to_json(arm()))
+    refused = run_command("arm.json plan")
+    expect refused.exit_code == 3 and refused.stderr.contains("already holds a plan")
+    expect saved_files() == earlier
+  })
+}
+
+fn saved_files() -> List<(Text, Text?)> {
+  entries = main_host().run_function(() => io.walk("plan", _ => true) catch e { panic("{e}") })
+  entries.map(entry => (entry.name, read_file("plan/{entry.name}")))
+}
+
+test "a survey with few points can still be too wide" with scenarios {
+  boundary = ring([(0, 0), (10_000, 0), (10_000, 1001), (0, 1001)])
+  wide = Survey { ..block([]), boundary, origin: none, line_spacing: 10, point_spacing: 5_000_000 }
+  with_tool(() => {
+    expect run_survey(wide) == oversized("is more than 100,000 lines wide")
+  })
 }
 
 // A zone closes all but the northernmost line.

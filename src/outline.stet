@@ -48,6 +48,16 @@ pub spec fn Outline.reaches(self, across: Int) -> Bool {
   }
 }
 
+// Leaves out the edges that don't reach this band of the grid, which changes no line's spans there.
+pub fn Outline.near(self, band: Span) -> Outline {
+  edges = @edges.filter(edge => {
+    min(edge.from.across, edge.to.across) - @reach <= band.high
+      and band.low <= max(edge.from.across, edge.to.across) + @reach
+  })
+
+  Outline { edges, reach: @reach }
+}
+
 // What this covers of the line at `across`.
 pub fn Outline.spans(self, across: Int) -> List<Span> {
   claim are_separate(result)

@@ -50,6 +50,21 @@ pub fn block(zones: [Zone]) -> Survey {
   }
 }
 
+// The arm that runs on east of 4,000 m falls between two lines.
+pub fn arm() -> Survey {
+  boundary = ring([
+    (0, -250),
+    (4000, -250),
+    (4000, 100),
+    (10_000, 100),
+    (10_000, 400),
+    (4000, 400),
+    (4000, 750),
+    (0, 750),
+  ])
+  Survey { ..block([]), name: "Arm", boundary, origin: at(0, 500) }
+}
+
 // A ragged boundary among overlapping zones. Half of these surveys have every length on a 25 m
 // lattice and a square heading, so that lines meet corners and follow edges exactly.
 pub fn random_survey(seed: u32) -> Survey {
