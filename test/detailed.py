@@ -1,5 +1,5 @@
 #!/usr/bin/env python3
-"""Checks that shapes as detailed as a chart's are planned in seconds."""
+"""Checks that shapes as detailed as a chart's are planned or refused in seconds."""
 import json
 import math
 import os
@@ -18,15 +18,15 @@ def limit_time():
     resource.setrlimit(resource.RLIMIT_CPU, (MAX_SECONDS, MAX_SECONDS))
 
 
-def expect_quick(name, boundary, zones):
+def expect_quick(name, boundary, zones, spacings=(100, 100), expected_code=0):
     with open("survey.json", "w") as file:
         json.dump({
-            "name": name, "heading": 80, "line_spacing": 100, "point_spacing": 100,
+            "name": name, "heading": 80, "line_spacing": spacings[0], "point_spacing": spacings[1],
             "cable_length": 150, "boundary": boundary, "zones": zones,
         }, file)
     command = [os.environ["PROGRAM"], "survey.json", "plan", "--replace"]
     code = subprocess.run(command, preexec_fn=limit_time).returncode
-    if code != 0:
+    if code != expected_code:
         failures.append(f"{name}: {'out of time' if code < 0 else f'exit code {code}'}")
 
 
@@ -71,4 +71,8 @@ expect_quick("Coast as a zone", BOX, wells(8000, 3) + [zone(shore + [[WIDTH, 0]]
 expect_quick("Coast as the boundary", shore + [[0, HEIGHT]], wells(4000, 3))
 expect_quick("Square boundary", subdivided(BOX, 100_000), [])
 expect_quick("Wedge as a zone", BOX, [zone(subdivided([[0, 0], [9000, 0], [0, HEIGHT]], 100_000))])
+
+# These have nearly 100,000 lines, and only the last few take them over 20,000,000 points.
+expect_quick("Too many in a square", subdivided(BOX, 100_000), [], (1.1, 270), expected_code=2)
+expect_quick("Too many by a coast", shore + [[0, HEIGHT]], [], (1, 148), expected_code=2)
 assert not failures, failures
