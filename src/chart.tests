@@ -1,5 +1,6 @@
 import ./coverage { Coverage }
-import ./samples { block, circle, reef, strip }
+import ./picture { Picture, Pixel }
+import ./samples { arm, at, block, circle, reef, ring, strip }
 import ./survey { Survey }
 
 // With this cable, the map spans 1,800 m, at 2 m to a pixel.
@@ -51,4 +52,50 @@ test "a gap is shaded over its own points' cells" {
     "'484.06,443.75 515.94,443.75 515.94,481.25 484.06,481.25'>"
       + "<title>Line 1002, points 1193 to 1209: in Rig or its margin<"
   )
+}
+
+data Shading { view: View, picture: Picture }
+
+fn Shading.new(plan: Plan) -> Shading {
+  Shading { view: View(plan), picture: Picture(svg(plan).xml()) }
+}
+
+// The text for the shading at a position, or none if it isn't shaded. Nothing but a zone may be
+// painted over shading, since that would hide it, or let it show through as a seam.
+fn Shading.at(self, position: Position) -> Text? {
+  pixel = Pixel {
+    x: 500.0 + @view.pixels(position.east - @view.centre.east),
+    y: 500.0 - @view.pixels(position.north - @view.centre.north),
+  }
+
+  layers =
+    @picture.at(pixel).filter(((fill, _)) => fill != Ink.zone.colour and fill != Ink.margin.colour)
+  if not layers.any(((fill, _)) => fill == Ink.gap.colour) { return none }
+
+  (fill, title) = layers[layers.size - 1]
+  expect fill == Ink.gap.colour
+  title
+}
+
+const fringe_title = "Fringe of the boundary"
+
+test "an arm of the boundary that falls between two lines is shaded" {
+  shading = Shading(Plan(arm()))
+  expect shading.at(at(each(4013, 7000, 9999), each(101, 250, 399))) == fringe_title
+  for (east, north) in [(4012, 250), (2000, 250), (7000, 99), (7000, 401), (10_001, 250)] {
+    expect shading.at(at(east, north)) is none
+  }
+}
+
+test "along a slanted edge, the fringe is shaded and a gap stops at the boundary" {
+  boundary = ring([(0, -250), (5000, -250), (0, 2250)])
+  plan = Plan(Survey { ..block([]), name: "Wedge", boundary })
+  expect account.summary(plan, Coverage(plan))
+    == "Wedge: 4 lines, 484 points, 487,656 m² uncovered (7.80%)"
+
+  shading = Shading(plan)
+  expect shading.at(at(400, 2200)) is none
+  expect shading.at(at(400, 2000)) == "Line 1001, points 1001 to 1021: too short to use"
+  expect shading.at(at(600, 1800)) == fringe_title
+  expect shading.at(at(4600, -200)) == fringe_title
 }
