@@ -1,6 +1,8 @@
 import ./coverage { Coverage }
+import ./grid { Offset }
+import ./model
 import ./picture { Picture, Pixel }
-import ./samples { arm, at, block, circle, reef, ring, strip }
+import ./samples { arm, at, block, circle, random_survey, reef, ring, strip }
 import ./survey { Survey }
 
 // With this cable, the map spans 1,800 m, at 2 m to a pixel.
@@ -98,4 +100,51 @@ test "along a slanted edge, the fringe is shaded and a gap stops at the boundary
   expect shading.at(at(400, 2000)) == "Line 1001, points 1001 to 1021: too short to use"
   expect shading.at(at(600, 1800)) == fringe_title
   expect shading.at(at(4600, -200)) == fringe_title
+}
+
+// What the account makes of the water in a point's cell, as far as that's inside the boundary.
+fn counted_as(plan: Plan, line: Int, point: Int) -> Text? {
+  if plan.lines.any(piece => piece.line == line and piece.low <= point <= piece.high) {
+    return none
+  }
+
+  gap = plan.gaps.first_where(gap => gap.line == line and gap.low <= point <= gap.high)
+    else return fringe_title
+  "Line {line}, points {gap.low} to {gap.high}: {account.reason(plan.survey.zones, gap.loss)}"
+}
+
+// The map is drawn to a hundredth of a pixel, which for these surveys is under 3 cm.
+test "water is shaded just if the account counts it as uncovered" (seed: u32) {
+  set_time_limit(120s)
+  plan = Plan(random_survey(seed))
+  (grid, boundary, shading) = (plan.grid, plan.survey.boundary, Shading(plan))
+  (half_length, half_width) = (grid.point_spacing / 2, grid.line_spacing / 2)
+  middle = grid.offset_of(at(0, 0))
+  for line in grid.last_line_by(middle.across - 950_000)..=grid.last_line_by(
+    middle.across + 1_100_000
+  ) {
+    for point in grid.last_point_by(middle.along - 950_000)..=grid.last_point_by(
+      middle.along + 1_100_000
+    ) {
+      // Sounds the cell 5 cm from two opposite corners, and any seam with the next covered line.
+      expected = counted_as(plan, line, point)
+      var soundings: List<(Int, Int)> = [
+        (50 - half_length, 50 - half_width),
+        (half_length - 50, half_width - 50),
+      ]
+      if expected is none and counted_as(plan, line + 1, point) is none {
+        soundings.push((0, half_width))
+      }
+
+      for (ahead, aside) in soundings {
+        position = grid.position_of(Offset {
+          along: grid.point_offset(point) + ahead,
+          across: grid.line_offset(line) + aside,
+        })
+
+        if model.is_near_edge(position, boundary.corners, 0.05) { continue }
+        expect shading.at(position) == if boundary.surrounds(position) { expected } else { none }
+      }
+    }
+  }
 }

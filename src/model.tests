@@ -80,6 +80,10 @@ fn is_inside(spot: Place, corners: [Position], tolerance: F64) -> Bool {
   is_wound_by(spot, corners) or passes_within(spot, spot, corners, tolerance)
 }
 
+pub fn is_near_edge(position: Position, corners: [Position], distance: F64) -> Bool {
+  passes_within(place(position), place(position), corners, distance)
+}
+
 // Halves the way until each part is plainly inside, follows one side, or is under a millimetre.
 fn stays_inside(from: Place, to: Place, corners: [Position], tolerance: F64) -> Bool {
   if not [from, to].all(end => is_inside(end, corners, tolerance)) { return false }
