@@ -1,8 +1,7 @@
 # Notes
 
 ## Open questions about the spec
-- **Should the map shade the fringe?** It doesn't. An arm of the boundary that falls between two
-  lines is in the account's total, but has no row of its own and is white on the map.
+None.
 
 ## Rules that must always hold
 1. No line or approach enters an exclusion zone or its margin.
@@ -15,6 +14,7 @@
    that arrives during the swap.
 8. A refused survey writes nothing, and leaves an earlier plan as it was.
 9. The size limits only refuse. They change no line, point or account of a survey within them.
+10. Water is shaded on the map just if the account counts it as uncovered.
 
 ## Other rules that a user would notice
 - An approach is never shortened, since the cables wouldn't be straight. The line gives up its first
@@ -31,7 +31,7 @@
 - Numbers go below 1001, and below 0, to port of a given origin and behind it.
 - A point covers the cell around it, one line spacing by one point spacing, as far as that's inside
   the boundary. Area is lost only with a point, or as fringe, so a zone between two lines costs none.
-- The "fringe" is water inside the boundary whose nearest point is outside. The map doesn't shade it.
+- The "fringe" is water inside the boundary whose nearest point is outside.
 - A point that two zones would each have cost is charged to just one of them.
 - Areas are measured with corners rounded to the millimetre along and across the heading, and each
   figure is then rounded by itself, so a total can be out by 100 m² or so on a survey 100 km long.
@@ -40,4 +40,5 @@
 - A link is never replaced, whether it's the output folder or is inside it.
 - The output folder is made afresh, so one that was there loses its group and any access list.
 - A run that's killed leaves `.partial-tree-of-FOLDER` beside the folder, until the next save there.
+- The map is drawn to a hundredth of a pixel, which is about a metre on a survey 100 km long.
 - The map shows U+FFFD for a character in a name that XML forbids.

@@ -12,7 +12,7 @@ This prints `Gannet Bank: 56 lines, 33,593 points, 36,603,920 m² uncovered (9.8
 |-|-|
 | `points/L1003_P1147.csv` | One sail line's points, in sailing order. It's named after its grid line and its first point. |
 | `bridge.csv` | Each sail line's heading, first and last point, count and length, and where its approach starts. |
-| `map.svg` | The boundary, zones, margins, lines, approaches and gaps. Hover over one for its name. |
+| `map.svg` | The boundary, zones, margins, lines and approaches. Just the water that the account counts as uncovered is shaded: each gap, and the fringe of the boundary. Hover over one for its name. |
 | `coverage.txt` | The area left uncovered: by reason, by zone, and gap by gap. |
 
 The folder has to be new or empty, and can't be `.`. With `--replace` it may hold an earlier plan,
@@ -83,6 +83,8 @@ Checked on every run, before anything is written:
   That the planner always passes the check is only tested.
 
 Only tested:
-- Reading the survey, the areas, the account's text and the map.
+- Reading the survey, the areas, the account's text and the map. The map's shading is read back and
+  compared with the plan, cell by cell.
 - That the folder holds one whole plan after a crash, a failing disk or two runs at once.
-- That zones and boundaries with hundreds of thousands of corners are planned in seconds.
+- That zones and boundaries with hundreds of thousands of corners are planned in seconds, and that
+  such a boundary is refused in seconds if it's over a limit.

@@ -1,8 +1,9 @@
 // Draws a plan as an SVG map, with grid north at the top.
 import markup
 import ./account
+import ./coverage { Cells }
 import ./geometry { Position }
-import ./grid { Offset }
+import ./grid { Grid, Offset }
 import ./plan { Gap, Plan, SailLine }
 import ./survey { Zone }
 
@@ -41,6 +42,14 @@ fn View.new(plan: Plan) -> View {
   }
 }
 
+// The smallest rectangle in the grid's frame that holds a plan's boundary.
+fn extent_of(plan: Plan) -> Cells {
+  corners = plan.survey.boundary.corners.map(corner => plan.grid.offset_of(corner))
+  (rear, front) = extremes(corners.map(corner => corner.along))
+  (port, starboard) = extremes(corners.map(corner => corner.across))
+  Cells { rear: F64(rear), front: F64(front), port: F64(port), starboard: F64(starboard) }
+}
+
 fn extremes(values: [Int]) -> (Int, Int) {
   sorted = values.sorted()
   (sorted[0], sorted[sorted.size - 1])
@@ -71,7 +80,8 @@ pub fn svg(plan: Plan) -> Html {
     <svg y="50" width="1000" height="1000">
     <rect width="1000" height="1000" fill="#eaf3f9"/>
     <polygon points="{boundary}" fill="#ffffff"/>
-    <g fill="{Ink.gap.colour}">{plan.gaps.map(gap => view.gap(plan, gap))}</g>
+    <clipPath id="boundary"><polygon points="{boundary}"/></clipPath>
+    <g fill="{Ink.gap.colour}" clip-path="url(#boundary)">{view.uncovered(plan)}</g>
     <g fill="{Ink.margin.colour}" stroke="{Ink.margin.colour}" stroke-linejoin="round">
     {plan.survey.zones.map(zone => view.zone(zone, zone.margin))}</g>
     <g fill="{Ink.zone.colour}" stroke="{Ink.zone.colour}" stroke-linejoin="round">
@@ -90,18 +100,34 @@ pub fn svg(plan: Plan) -> Html {
     """
 }
 
-fn View.gap(self, plan: Plan, gap: Gap) -> Html {
-  grid = plan.grid
-  rear = grid.point_offset(gap.low) - grid.point_spacing / 2
-  front = grid.point_offset(gap.high) + grid.point_spacing / 2
-  port = grid.line_offset(gap.line) - grid.line_spacing / 2
-  starboard = port + grid.line_spacing
-  corners = [(rear, port), (front, port), (front, starboard), (rear, starboard)].map(
-    ((along, across)) => grid.position_of(Offset { along, across })
-  )
+// Shades all that isn't sailed as one path, so that no cracks show between its parts. The gaps lie
+// on top with their own titles, which leaves the path's title to the fringe.
+fn View.uncovered(self, plan: Plan) -> Html {
+  extent = extent_of(plan)
+  rings = coverage.unsailed(plan, extent).map(cells => "M{@corners(plan.grid, cells)}Z")
+  gaps = plan.gaps.map(gap => @gap(plan, gap, extent))
+  "<path d='{rings.join("")}'><title>Fringe of the boundary</title></path>\n{gaps}"
+}
+
+fn View.gap(self, plan: Plan, gap: Gap, extent: Cells) -> Html {
+  cells = Cells(plan.grid, gap.line, gap.low, gap.high).within(extent)
   title =
     "Line {gap.line}, points {gap.low} to {gap.high}: {account.reason(plan.survey.zones, gap.loss)}"
-  "<polygon points='{@points(corners)}'><title>{title}</title></polygon>\n"
+  "<polygon points='{@corners(plan.grid, cells)}'><title>{title}</title></polygon>\n"
+}
+
+// A cell's side can fall on half a millimetre, so its corners aren't Positions.
+fn View.corners(self, grid: Grid, cells: Cells) -> Text {
+  Cells { rear, front, port, starboard } = cells
+  offsets: List<(F64, F64)> = [(rear, port), (front, port), (front, starboard), (rear, starboard)]
+  offsets
+    .map(((along, across)) => {
+      (east, north) = grid.unrounded_position(along, across)
+      x = map_size / 2.0 + (east - F64(@centre.east)) * @pixels_per_millimetre
+      y = map_size / 2.0 - (north - F64(@centre.north)) * @pixels_per_millimetre
+      "{x.to_fixed(2)},{y.to_fixed(2)}"
+    })
+    .join(" ")
 }
 
 // A round stroke is exactly a margin. It's at least a pixel wide, so that no zone is too small to

@@ -1,7 +1,7 @@
 import ./coverage { Coverage }
-import ./grid { Offset }
 import ./model
 import ./picture { Picture, Pixel }
+import ./polygon { Polygon }
 import ./samples { arm, at, block, circle, random_survey, reef, ring, strip }
 import ./survey { Survey }
 
@@ -146,5 +146,36 @@ test "water is shaded just if the account counts it as uncovered" (seed: u32) {
         expect shading.at(position) == if boundary.surrounds(position) { expected } else { none }
       }
     }
+  }
+}
+
+test "cells end on half a millimetre when the spacings are odd" {
+  // The map spans 900 mm, at one to a pixel. Line 1002 is at 301 mm east.
+  boundary = Polygon([(0, 0), (900, 0), (900, 800), (0, 800)].map(((east, north)) => Position {
+    east,
+    north,
+  }))
+
+  survey = Survey {
+    ..strip([]),
+    boundary,
+    origin: at(0, 0),
+    line_spacing: 301,
+    point_spacing: 301,
+    cable_length: 100,
+  }
+
+  expect svg(Plan(survey))
+    .text()
+    .contains(
+      "'200.50,850.00 200.50,97.50 501.50,97.50 501.50,850.00'><title>Line 1002, points 1001 to 1003:"
+    )
+}
+
+test "zones, margins and lines are drawn on top of the shading" {
+  map = svg(rig()).text()
+  for title in [fringe_title, "Line 1002, points"] {
+    (_, some(after)) = map.cut_text(title) else panic("the map has {title}")
+    for later in ["<circle", "<polyline"] { expect after.count(later) == map.count(later) }
   }
 }

@@ -1,5 +1,6 @@
 // How much of the boundary a plan covers. Each point stands for the cell around it, which is one
 // line spacing wide and one point spacing long, and only what's inside the boundary counts.
+import ./grid { Grid }
 import ./outline { Edge, Outline }
 import ./plan { Gap, Plan }
 import ./stretches { Loss }
@@ -41,17 +42,52 @@ fn total(tallies: [Tally]) -> Tally {
 }
 
 // A rectangle in the grid's frame.
-data Cells { rear: F64, front: F64, port: F64, starboard: F64 }
+pub data Cells { rear: F64, front: F64, port: F64, starboard: F64 }
 
-fn tally(plan: Plan, edges: [Edge], line: Int, low: Int, high: Int) -> Tally {
-  grid = plan.grid
-  cells = Cells {
+// The cells of one line's points `low` to `high`.
+pub fn Cells.new(grid: Grid, line: Int, low: Int, high: Int) -> Cells {
+  Cells {
     rear: F64(grid.point_offset(low)) - F64(grid.point_spacing) / 2.0,
     front: F64(grid.point_offset(high)) + F64(grid.point_spacing) / 2.0,
     port: F64(grid.line_offset(line)) - F64(grid.line_spacing) / 2.0,
     starboard: F64(grid.line_offset(line)) + F64(grid.line_spacing) / 2.0,
   }
+}
 
+pub fn Cells.within(self, other: Cells) -> Cells {
+  Cells {
+    rear: @rear.clamp(other.rear, other.front),
+    front: @front.clamp(other.rear, other.front),
+    port: @port.clamp(other.port, other.starboard),
+    starboard: @starboard.clamp(other.port, other.starboard),
+  }
+}
+
+// All of `extent` that no sail line covers. Inside the boundary, that's the gaps and the fringe.
+pub fn unsailed(plan: Plan, extent: Cells) -> List<Cells> {
+  // A plan's lines run from port to starboard, and the pieces of each from the rear.
+  var parts = List<Cells>(), port = extent.port
+  for pieces in plan.lines.chunks_by(piece => piece.line) {
+    covered =
+      pieces.map(piece => Cells(plan.grid, piece.line, piece.low, piece.high).within(extent))
+    parts.push(Cells { ..extent, port, starboard: covered[0].port })
+    port = covered[0].starboard
+
+    var rear = extent.rear
+    for cells in covered {
+      parts.push(Cells { ..cells, rear, front: cells.rear })
+      rear = cells.front
+    }
+
+    parts.push(Cells { ..covered[0], rear, front: extent.front })
+  }
+
+  parts.push(Cells { ..extent, port })
+  parts.filter(cells => cells.rear < cells.front and cells.port < cells.starboard)
+}
+
+fn tally(plan: Plan, edges: [Edge], line: Int, low: Int, high: Int) -> Tally {
+  cells = Cells(plan.grid, line, low, high)
   area = edges.sum(edge => cells.area_behind(edge)).abs()
   Tally { points: high - low + 1, area: area / square_millimetres_per_square_metre }
 }

@@ -102,6 +102,13 @@ pub fn Grid.position_of(self, offset: Offset) -> Position {
   }
 }
 
+// Millimetres east and north, as `position_of` would give them if it kept their fractions.
+pub fn Grid.unrounded_position(self, along: F64, across: F64) -> (F64, F64) {
+  east = along * F64(@ahead.east) + across * F64(@ahead.north)
+  north = along * F64(@ahead.north) - across * F64(@ahead.east)
+  (F64(@origin.east) + east / F64(direction_unit), F64(@origin.north) + north / F64(direction_unit))
+}
+
 pub fn Grid.offset_of(self, position: Position) -> Offset {
   relative = Position { east: position.east - @origin.east, north: position.north - @origin.north }
   Offset {

@@ -52,12 +52,13 @@ fn attribute(tag: Str, name: Str) -> Text? {
 // A path has to be written as `Mx,y x,y x,yZ`, once for each ring.
 fn rings(tag: Str) -> List<Ring> {
   outline = attribute(tag, "points") else attribute(tag, "d") else panic("a shape has an outline")
-  outline.replace("M", "").split('Z').filter(ring => not ring.is_blank()).map(
-    ring => ring.words().map(pair => {
+  outline.replace("M", "")
+    .split('Z')
+    .filter(ring => not ring.is_blank())
+    .map(ring => ring.words().map(pair => {
       (x, some(y)) = pair.cut(',') else panic("{pair} is a pair")
       Pixel { x: number(x), y: number(y) }
-    })
-  )
+    }))
 }
 
 fn number(text: Str) -> F64 { text.to_float() else panic("{text} is a number") }
@@ -78,7 +79,9 @@ fn winding(ring: [Pixel], pixel: Pixel) -> Int {
   for to in ring {
     if (from.y <= pixel.y) != (to.y <= pixel.y) {
       crossing = from.x + (pixel.y - from.y) / (to.y - from.y) * (to.x - from.x)
-      if crossing > pixel.x { turns += if to.y > from.y { 1 } else { -1 } }
+      if crossing > pixel.x {
+        turns += if to.y > from.y { 1 } else { -1 }
+      }
     }
 
     from = to
