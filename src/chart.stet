@@ -12,6 +12,9 @@ const map_size = 1000.0
 const padding = 50.0
 const label_height = 14.0
 
+// This keeps a path under 10 MB, which is the longest attribute that some XML readers accept.
+const max_rings_in_path = 100_000
+
 table Ink  | colour: Str | meaning: Str {
   line     | "#14538c"   | "Sail line"
   approach | "#2fa37c"   | "Approach"
@@ -100,13 +103,18 @@ pub fn svg(plan: Plan) -> Html {
     """
 }
 
-// Shades all that isn't sailed as one path, so that no cracks show between its parts. The gaps lie
-// on top with their own titles, which leaves the path's title to the fringe.
-fn View.uncovered(self, plan: Plan) -> Html {
+// Shades all that isn't sailed in as few paths as it can, since cracks show between shapes. The
+// gaps lie on top with their own titles, which leaves the paths' title to the fringe.
+fn View.uncovered(self, plan: Plan) -> List<Html> {
   extent = extent_of(plan)
   rings = coverage.unsailed(plan, extent).map(cells => "M{@corners(plan.grid, cells)}Z")
-  gaps = plan.gaps.map(gap => @gap(plan, gap, extent))
-  "<path d='{rings.join("")}'><title>Fringe of the boundary</title></path>\n{gaps}"
+  var shapes = List<Html>()
+  for some_rings in rings.chunks(max_rings_in_path) {
+    shapes.push("<path d='{some_rings.join("")}'><title>Fringe of the boundary</title></path>\n")
+  }
+
+  for gap in plan.gaps { shapes.push(@gap(plan, gap, extent)) }
+  shapes
 }
 
 fn View.gap(self, plan: Plan, gap: Gap, extent: Cells) -> Html {

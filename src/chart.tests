@@ -179,3 +179,19 @@ test "zones, margins and lines are drawn on top of the shading" {
     for later in ["<circle", "<polyline"] { expect after.count(later) == map.count(later) }
   }
 }
+
+test "the fringe of nearly 100,000 lines is all drawn, with no attribute over 10 MB" {
+  set_time_limit(120s)
+  boundary = ring([(0, 200), (50_000, 0), (100_000, 200), (50_000, 390)])
+  plan = Plan(Survey {
+    ..strip([]),
+    boundary,
+    line_spacing: 1000,
+    point_spacing: 1000,
+    min_line_length: 1,
+  })
+
+  map = svg(plan).text()
+  expect map.lines().all(line => line.size < 10_000_000)
+  expect map.count("Z") == coverage.unsailed(plan, extent_of(plan)).size
+}
