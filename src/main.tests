@@ -1,4 +1,5 @@
 // These tests run the real main on a simulated machine.
+import crc
 import file_details
 import random
 import sim
@@ -9,6 +10,7 @@ import server/scenarios {
 import ./chart
 import ./geometry { Metres, Position }
 import ./grid { Grid }
+import ./listings
 import ./samples { arm, at, block, circle, random_survey, reef, ring, to_json }
 import ./survey { Length, Survey }
 
@@ -437,4 +439,20 @@ test "surveys from millimetres to the largest grid are planned without a panic" 
     expect not account.text(plan, Coverage(plan)).contains("NaN")
     expect not chart.svg(plan).text().contains("NaN")
   }
+}
+
+// The size and checksum are of what the program wrote before it had run-outs, or could sail either
+// way.
+test "surveys that use neither run_out nor either_way get the files that they always did" {
+  set_time_limit(120s)
+  var files = ""
+  for seed in 0..100 {
+    plan = Plan(random_survey(u32(seed)))
+    files.add(listings.bridge_list(plan))
+    files.add(account.text(plan, Coverage(plan)))
+    files.add(chart.svg(plan).xml())
+    for line in plan.lines { files.add(listings.point_file(plan.grid, line)) }
+  }
+
+  expect (files.size, crc.crc32(0, files)) == (1_439_366, 1_916_319_389)
 }
