@@ -3,7 +3,7 @@ import ./clearance
 import ./geometry { Position, Segment }
 import ./grid { Grid, Offset, boundary_tolerance }
 import ./outline { Outline, Span }
-import ./stretches { Course, Loss, Obstacle, Stretch, times_held }
+import ./stretches { Course, Loss, Obstacle, Section, times_held }
 import ./survey { Survey, Zone }
 
 part plan_rules
@@ -169,19 +169,19 @@ fn Frame.lay_line(self, line: Int, edit lines: List<SailLine>, edit gaps: List<G
 
   is_reversed = @is_reversed(line)
   approach = @survey.cable_length
-  stretches = @course(line).divide_all(@boundary.spans(@grid.line_offset(line)))
-  for at, stretch in stretches {
+  sections = @course(line).divide_all(@boundary.spans(@grid.line_offset(line)))
+  for at, section in sections {
     invariant are_explained(lines, gaps, self)
     invariant every other: Int {
       every point: Int {
         times_listed(lines, gaps, other, point)
           == times_listed(old lines, old gaps, other, point)
-            + if other == line { times_held(stretches[..at], point) } else { 0 }
+            + if other == line { times_held(sections[..at], point) } else { 0 }
       }
     }
 
-    (low, high) = (stretch.low, stretch.high)
-    match stretch.loss {
+    (low, high) = (section.low, section.high)
+    match section.loss {
       none => lines.push(SailLine { line, low, high, is_reversed, approach })
       some(loss) => gaps.push(Gap { line, low, high, loss })
     }

@@ -40,17 +40,17 @@ spec fn fills(lines: [SailLine], gaps: [Gap], frame: Frame) -> Bool {
   every line: Int { fills_line(lines, gaps, frame, line) }
 }
 
-spec fn Frame.explains(self, line: Int, stretch: Stretch) -> Bool {
+spec fn Frame.explains(self, line: Int, section: Section) -> Bool {
   if @grid.line_offset(line) returns across and @boundary.spans(across) returns passes {
-    if @course(line) returns course { course.explains(stretch, passes) }
+    if @course(line) returns course { course.explains(section, passes) }
   }
 }
 
 spec fn are_explained(lines: [SailLine], gaps: [Gap], frame: Frame) -> Bool {
   every piece in lines {
-    frame.explains(piece.line, Stretch { low: piece.low, high: piece.high, loss: none })
+    frame.explains(piece.line, Section { low: piece.low, high: piece.high, loss: none })
   }
     and every gap in gaps {
-      frame.explains(gap.line, Stretch { low: gap.low, high: gap.high, loss: gap.loss })
+      frame.explains(gap.line, Section { low: gap.low, high: gap.high, loss: gap.loss })
     }
 }

@@ -1,4 +1,4 @@
-// Divides one line's points into stretches that are sailed, and stretches that are lost.
+// Divides one line's points into sections that are sailed, and sections that are lost.
 import ./grid { Grid, origin_number }
 import ./outline { Span, are_separate }
 import ./survey { Length }
@@ -9,13 +9,13 @@ pub data Obstacle { zone: Size, span: Span }
 pub type Loss = in_zone(zone: Size) | no_approach(zone: Size) | too_short
 
 // The points numbered `low` to `high`, which are sailed if there's no loss.
-pub data Stretch { low: Int, high: Int, loss: Loss? }
+pub data Section { low: Int, high: Int, loss: Loss? }
 
-pub spec fn times_held(stretches: [Stretch], point: Int) -> Int {
-  stretches.count(stretch => stretch.low <= point <= stretch.high)
+pub spec fn times_held(sections: [Section], point: Int) -> Int {
+  sections.count(section => section.low <= point <= section.high)
 }
 
-// One line of the grid. Its approaches need open water `below` a stretch's lowest point or `above`
+// One line of the grid. Its approaches need open water `below` a section's lowest point or `above`
 // its highest, depending on which way it's sailed.
 pub data Course {
   grid: Grid,
@@ -36,9 +36,9 @@ spec fn Course.is_open(self, low: Int, high: Int) -> Bool {
   every obstacle in @obstacles { not @hits(obstacle, low, high) }
 }
 
-// A stretch that's sailed is open and long enough, and one that's lost is lost for its reason.
-spec fn Course.is_justified(self, stretch: Stretch) -> Bool {
-  Stretch { low, high, loss } = stretch
+// A section that's sailed is open and long enough, and one that's lost is lost for its reason.
+spec fn Course.is_justified(self, section: Section) -> Bool {
+  Section { low, high, loss } = section
   match loss {
     none => @is_open(low, high) and @offset(high) - @offset(low) >= @min_length
     some(:too_short) => @is_open(low, high) and @offset(high) - @offset(low) < @min_length
@@ -53,41 +53,41 @@ spec fn Course.is_justified(self, stretch: Stretch) -> Bool {
   }
 }
 
-// A stretch lies in one pass through the boundary. At either end, sailing on to the next point
+// A section lies in one pass through the boundary. At either end, sailing on to the next point
 // would leave that pass or touch an obstacle, so nothing is too short just because it was cut up.
-spec fn Course.is_whole(self, stretch: Stretch, inside: Span) -> Bool {
-  Stretch { low, high, .. } = stretch
+spec fn Course.is_whole(self, section: Section, inside: Span) -> Bool {
+  Section { low, high, .. } = section
   inside.low <= @offset(low)
     and @offset(high) <= inside.high
     and (@offset(low - 1) < inside.low or not @is_open(low - 1, low))
     and (@offset(high + 1) > inside.high or not @is_open(high, high + 1))
 }
 
-pub spec fn Course.explains(self, stretch: Stretch, passes: [Span]) -> Bool {
-  @is_justified(stretch) and any inside in passes { @is_whole(stretch, inside) }
+pub spec fn Course.explains(self, section: Section, passes: [Span]) -> Bool {
+  @is_justified(section) and any inside in passes { @is_whole(section, inside) }
 }
 
 // Divides each of the line's passes through the boundary.
-pub fn Course.divide_all(self, passes: [Span]) -> List<Stretch> {
+pub fn Course.divide_all(self, passes: [Span]) -> List<Section> {
   proved require are_separate(passes)
-  claim every stretch in result { stretch.low <= stretch.high and @explains(stretch, passes) }
+  claim every section in result { section.low <= section.high and @explains(section, passes) }
   claim every point: Int {
     times_held(result, point)
       == if any inside in passes { inside.holds(@offset(point)) } { 1 } else { 0 }
   }
 
-  var stretches = List<Stretch>()
-  for inside in passes { stretches.append(@divide(inside)) }
-  stretches
+  var sections = List<Section>()
+  for inside in passes { sections.append(@divide(inside)) }
+  sections
 }
 
 // Divides the points in `inside`, which is one pass of the line through the boundary.
-fn Course.divide(self, inside: Span) -> List<Stretch> {
-  claim every stretch in result { stretch.low <= stretch.high and @is_justified(stretch) }
+fn Course.divide(self, inside: Span) -> List<Section> {
+  claim every section in result { section.low <= section.high and @is_justified(section) }
 
-  // The stretches hold every point that's inside, once each, and no others.
-  claim every stretch in result {
-    inside.low <= @offset(stretch.low) and @offset(stretch.high) <= inside.high
+  // The sections hold every point that's inside, once each, and no others.
+  claim every section in result {
+    inside.low <= @offset(section.low) and @offset(section.high) <= inside.high
   }
 
   claim every at in 1..result.size { result[at].low == result[at - 1].high + 1 }
@@ -103,28 +103,28 @@ fn Course.divide(self, inside: Span) -> List<Stretch> {
 
   // A line is only broken where sailing on to the next point would touch an obstacle.
   claim every at in 1..result.size { not @is_open(result[at - 1].high, result[at].low) }
-  claim every stretch in result { @is_whole(stretch, inside) }
+  claim every section in result { @is_whole(section, inside) }
 
   first = @grid.last_point_by(inside.low - 1) + 1
   last = @grid.last_point_by(inside.high)
-  var stretches = List<Stretch>(), next = first
+  var sections = List<Section>(), next = first
   while next <= last {
-    invariant every stretch in stretches { @is_whole(stretch, inside) }
+    invariant every section in sections { @is_whole(section, inside) }
     invariant next == first or next > last or not @is_open(next - 1, next)
     invariant every point: Int {
-      times_held(stretches, point) == if first <= point < next { 1 } else { 0 }
+      times_held(sections, point) == if first <= point < next { 1 } else { 0 }
     }
 
-    stretch = @stretch_from(next, last)
-    stretches.push(stretch)
-    next = stretch.high + 1
+    section = @section_from(next, last)
+    sections.push(section)
+    next = section.high + 1
   }
 
-  stretches
+  sections
 }
 
 // The points from `low` on that share its fate, going no further than `last`.
-fn Course.stretch_from(self, low: Int, last: Int) -> Stretch {
+fn Course.section_from(self, low: Int, last: Int) -> Section {
   require low <= last
   claim result.low == low and low <= result.high <= last and @is_justified(result)
   claim result.high == last or not @is_open(result.high, result.high + 1)
@@ -132,18 +132,18 @@ fn Course.stretch_from(self, low: Int, last: Int) -> Stretch {
   along = @grid.point_offset(low)
   if @obstacle_between(along, along) is some(obstacle) {
     high = min(last, @grid.last_point_by(obstacle.span.high))
-    return Stretch { low, high, loss: :in_zone(obstacle.zone) }
+    return Section { low, high, loss: :in_zone(obstacle.zone) }
   }
 
   if @obstacle_between(along - @below, along + @above) is some(obstacle) {
     shadow_end = min(last, @grid.last_point_by(obstacle.span.high + @below))
     high = @last_before_obstacle(low, shadow_end, room: 0)
-    return Stretch { low, high, loss: :no_approach(obstacle.zone) }
+    return Section { low, high, loss: :no_approach(obstacle.zone) }
   }
 
   high = @last_before_obstacle(low, last, room: @above)
   is_usable = @grid.point_offset(high) - along >= @min_length
-  Stretch { low, high, loss: if is_usable { none } else { :too_short } }
+  Section { low, high, loss: if is_usable { none } else { :too_short } }
 }
 
 fn Course.obstacle_between(self, from: Int, to: Int) -> Obstacle? {

@@ -13,7 +13,7 @@ fn course(closed: [(Int, Int)]) -> Course {
 }
 
 fn Course.fates(self, inside: Span = metres(0, 1000)) -> List<(Int, Int, Loss?)> {
-  @divide(inside).map(stretch => (stretch.low, stretch.high, stretch.loss))
+  @divide(inside).map(section => (section.low, section.high, section.loss))
 }
 
 test "open water is sailed if it's long enough" {
