@@ -5,12 +5,13 @@ import ./geometry { Metres }
 import ./grid { origin_number }
 import ./plan { Plan }
 import ./stretches { Loss }
-import ./survey { Zone }
+import ./survey { Survey, Zone }
 
 pub fn text(plan: Plan, coverage: Coverage) -> Text {
-  zones = plan.survey.zones
-  var sections: List<Text> = [introduction(plan, coverage), totals(coverage)]
-  if not zones.is_empty() { sections.push(losses_by_zone(zones, coverage)) }
+  survey = plan.survey
+  zones = survey.zones
+  var sections: List<Text> = [introduction(plan, coverage), totals(survey, coverage)]
+  if not zones.is_empty() { sections.push(losses_by_zone(survey, coverage)) }
   if not coverage.gaps.is_empty() { sections.push(gap_list(zones, coverage)) }
   sections.join("\n")
 }
@@ -24,28 +25,38 @@ pub fn summary(plan: Plan, coverage: Coverage) -> Text {
 
 fn introduction(plan: Plan, coverage: Coverage) -> Text {
   survey = plan.survey
-  sailed = plan.lines.sum(line => line.length(plan.grid))
-  approaches = plan.lines.sum(line => line.approach)
   """
     {summary(plan, coverage)}
 
     Line {origin_number}, point {origin_number} is at {plan.grid.origin}, and the heading is {survey.heading}°.
     Lines are {length(survey.line_spacing)} apart, and points {length(survey.point_spacing)}.
-    The ship sails {length(sailed)} of lines, and {length(approaches)} of approaches.
+    The ship sails {distances(plan)}.
 
     """
 }
 
-fn totals(coverage: Coverage) -> Text {
-  parts: List<(Text, Tally)> = [
+fn distances(plan: Plan) -> Text {
+  lines = "{length(plan.lines.sum(line => line.length(plan.grid)))} of lines"
+  approaches = "{length(plan.lines.sum(line => line.approach))} of approaches"
+  if not plan.survey.has_run_out() { return "{lines}, and {approaches}" }
+  "{lines}, {approaches}, and {length(plan.lines.sum(line => line.run_out))} of run-outs"
+}
+
+fn totals(survey: Survey, coverage: Coverage) -> Text {
+  var parts: List<(Text, Tally)> = [
     ("Inside the boundary", coverage.whole()),
     ("Covered", coverage.covered),
     ("Uncovered", coverage.uncovered()),
     ("  in a zone or its margin", coverage.lost(loss => loss is :in_zone(_))),
     ("  no room for an approach", coverage.lost(loss => loss is :no_approach(_))),
-    ("  too short to use", coverage.lost(loss => loss is :too_short)),
-    ("  fringe of the boundary", coverage.fringe()),
   ]
+
+  if survey.has_run_out() {
+    parts.push(("  no room for a run-out", coverage.lost(loss => loss is :no_run_out(_))))
+  }
+
+  parts.push(("  too short to use", coverage.lost(loss => loss is :too_short)))
+  parts.push(("  fringe of the boundary", coverage.fringe()))
 
   var rows: List<List<Text>> = [["Area", "Points", "m²", "Share"]]
   for (title, tally) in parts {
@@ -55,15 +66,23 @@ fn totals(coverage: Coverage) -> Text {
   unicode.format_table(rows, [:left, :right, :right, :right])
 }
 
-fn losses_by_zone(zones: [Zone], coverage: Coverage) -> Text {
-  var rows: List<List<Text>> = [["Zone", "m² in zone", "m² for approaches"]]
-  for index, zone in zones {
+fn losses_by_zone(survey: Survey, coverage: Coverage) -> Text {
+  var titles: List<Text> = ["Zone", "m² in zone", "m² for approaches"]
+  if survey.has_run_out() { titles.push("m² for run-outs") }
+
+  var rows: List<List<Text>> = [titles]
+  for index, zone in survey.zones {
     inside = coverage.lost(loss => loss == :in_zone(index))
     approaches = coverage.lost(loss => loss == :no_approach(index))
-    rows.push([zone.name, area(inside), area(approaches)])
+    var row: List<Text> = [zone.name, area(inside), area(approaches)]
+    if survey.has_run_out() {
+      row.push(area(coverage.lost(loss => loss == :no_run_out(index))))
+    }
+
+    rows.push(row)
   }
 
-  unicode.format_table(rows, [:left, :right, :right])
+  unicode.format_table(rows, [:left, :right, :right, :right])
 }
 
 fn gap_list(zones: [Zone], coverage: Coverage) -> Text {
@@ -80,6 +99,7 @@ pub fn reason(zones: [Zone], loss: Loss) -> Text {
   match loss {
     :in_zone(zone) => "in {zones[zone].name} or its margin"
     :no_approach(zone) => "approach blocked by {zones[zone].name}"
+    :no_run_out(zone) => "run-out blocked by {zones[zone].name}"
     :too_short => "too short to use"
   }
 }

@@ -101,7 +101,7 @@ fn zones_entered(from: Place, to: Place, zones: [Zone], extra: F64) -> List<Int>
   List.filled_by(zones.size, at => at).filter(at => enters(from, to, zones[at], extra))
 }
 
-pub type Fate = sailed | too_short | no_approach | in_zone
+pub type Fate = sailed | too_short | no_approach | no_run_out | in_zone
 
 // What becomes of one point. It `is_joined` if it's in one piece with the point numbered below it,
 // whether that piece is sailed or too short.
@@ -123,8 +123,7 @@ pub fn judge(survey: Survey, origin: Position, is_strict: Bool) -> Verdicts {
 
   var verdicts = Verdicts { points: [], culprits: Map(), in_zone: Set() }
   for line in 1001 - lines..=1001 + lines {
-    approach = metres(survey.cable_length)
-      * if survey.alternate and line % 2 == 0 { 1.0 } else { -1.0 }
+    ahead = if survey.alternate and line % 2 == 0 { -1.0 } else { 1.0 }
     var run_size = 0
     for point in 1001 - points..=1001 + points {
       here = locate(survey, origin, line, point)
@@ -135,12 +134,17 @@ pub fn judge(survey: Survey, origin: Position, is_strict: Bool) -> Verdicts {
       if not is_inside(here, corners, tolerance) { continue }
 
       previous = locate(survey, origin, line, point - 1)
-      start = locate(survey, origin, line, point, approach)
-      blocking = zones_entered(start, here, survey.zones, extra)
-      if not blocking.is_empty() {
-        fate: Fate = if covering.is_empty() { :no_approach } else { :in_zone }
+      start = locate(survey, origin, line, point, -ahead * metres(survey.cable_length))
+      end = locate(survey, origin, line, point, ahead * metres(survey.run_out))
+      hindrances: List<(Fate, List<Int>)> = [
+        (:in_zone, covering),
+        (:no_approach, zones_entered(start, here, survey.zones, extra)),
+        (:no_run_out, zones_entered(here, end, survey.zones, extra)),
+      ]
+
+      if hindrances.first_where(((_, zones)) => not zones.is_empty()) is some((fate, zones)) {
         verdicts.points.push(Verdict { line, point, fate, is_joined: false })
-        verdicts.culprits[(line, point)] = if covering.is_empty() { blocking } else { covering }
+        verdicts.culprits[(line, point)] = zones
         run_size = 0
         continue
       }

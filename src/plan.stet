@@ -13,7 +13,7 @@ part plan_rules
 const margin_allowance = 10
 
 // The points `low` to `high` of one line of the grid, which the ship sails in one go.
-pub data SailLine { line: Int, low: Int, high: Int, is_reversed: Bool, approach: Int }
+pub data SailLine { line: Int, low: Int, high: Int, is_reversed: Bool, approach: Int, run_out: Int }
   where low < high
 
 pub data Gap { line: Int, low: Int, high: Int, loss: Loss }
@@ -34,7 +34,8 @@ pub type Plan {
   claim @grid.line_spacing == @survey.line_spacing and @grid.point_spacing == @survey.point_spacing
   claim if @survey.origin is some(origin) { @grid.origin == origin }
 
-  // Every line is long enough to use, has a whole approach, and is sailed the right way.
+  // Every line is long enough to use, has a whole approach and run-out, and is sailed the right
+  // way.
   claim every line in @lines { line.is_as_asked(@survey) }
 
   // No point is sailed twice, lost twice, or both sailed and lost.
@@ -50,8 +51,9 @@ pub type Plan {
   // - Finding the parts of a line that a zone closes is only tested.
   claim are_explained(@lines, @gaps, Frame(@survey, @grid))
 
-// No point of a line, and nowhere between its points or on the cable's length of water before its
-// first, is in a zone or its margin, even once it has been rounded to the millimetre.
+// No point of a line, and nowhere between its points, on the cable's length of water before its
+// first or on the run-out after its last, is in a zone or its margin, even once it has been rounded
+// to the millimetre.
 pub proof fn nothing_enters_a_zone(
   plan: Plan,
   line: SailLine,
@@ -59,9 +61,9 @@ pub proof fn nothing_enters_a_zone(
   along: Int,
   position: Position,
 ) {
-  spec (grid, cable) = (plan.grid, plan.survey.cable_length)
-  spec below = if line.is_reversed { 0 } else { cable }
-  spec above = if line.is_reversed { cable } else { 0 }
+  spec (grid, cable, run_out) = (plan.grid, plan.survey.cable_length, plan.survey.run_out)
+  spec below = if line.is_reversed { run_out } else { cable }
+  spec above = if line.is_reversed { cable } else { run_out }
 
   require plan.lines.has(line), plan.survey.zones.has(zone)
   require grid.along(line.low) - below <= along <= grid.along(line.high) + above
@@ -168,7 +170,7 @@ fn Frame.lay_line(self, line: Int, edit lines: List<SailLine>, edit gaps: List<G
   }
 
   is_reversed = @is_reversed(line)
-  approach = @survey.cable_length
+  (approach, run_out) = (@survey.cable_length, @survey.run_out)
   sections = @course(line).divide_all(@boundary.spans(@grid.line_offset(line)))
   for at, section in sections {
     invariant are_explained(lines, gaps, self)
@@ -182,7 +184,7 @@ fn Frame.lay_line(self, line: Int, edit lines: List<SailLine>, edit gaps: List<G
 
     (low, high) = (section.low, section.high)
     match section.loss {
-      none => lines.push(SailLine { line, low, high, is_reversed, approach })
+      none => lines.push(SailLine { line, low, high, is_reversed, approach, run_out })
       some(loss) => gaps.push(Gap { line, low, high, loss })
     }
   }
@@ -193,9 +195,9 @@ fn Frame.is_reversed(self, line: Int) -> Bool { @survey.alternate and line % 2 =
 fn Frame.course(self, line: Int) -> Course {
   claim result.grid == @grid and result.min_length == @survey.min_line_length
 
-  // Room for one whole approach is left on the side that the ship comes from.
-  claim (result.below, result.above)
-    == if runs_back(@survey, line) { (0, @survey.cable_length) } else { (@survey.cable_length, 0) }
+  // Room is left for one whole approach and run-out, going the line's own way.
+  claim result.approach == @survey.cable_length and result.run_out == @survey.run_out
+  claim result.is_reversed == runs_back(@survey, line)
 
   // An obstacle is charged to the zone that it's a part of.
   claim every obstacle in result.obstacles {
@@ -203,12 +205,12 @@ fn Frame.course(self, line: Int) -> Course {
       and @zones[obstacle.zone].spans(@grid.line_offset(line)).has(obstacle.span)
   }
 
-  approach = @survey.cable_length
   Course {
     grid: @grid,
     obstacles: obstacles_at(@grid.line_offset(line), @zones),
-    below: if @is_reversed(line) { 0 } else { approach },
-    above: if @is_reversed(line) { approach } else { 0 },
+    is_reversed: @is_reversed(line),
+    approach: @survey.cable_length,
+    run_out: @survey.run_out,
     min_length: @survey.min_line_length,
   }
 }
@@ -246,15 +248,17 @@ pub fn SailLine.length(self, grid: Grid) -> Int {
 }
 
 pub fn SailLine.track(self, grid: Grid) -> Segment {
-  // It starts a whole approach before the line, on the side that the ship comes from, and ends at
-  // the line's far end.
+  // It starts a whole approach before the line, on the side that the ship comes from, and ends a
+  // whole run-out beyond the line's far end.
   claim grid.is_at(result.from, @start_along(grid), grid.across(@line))
   claim grid.is_at(result.to, @end_along(grid), grid.across(@line))
 
-  first = grid.point_offset(@first_point())
-  along = if @is_reversed { first + @approach } else { first - @approach }
+  ahead = if @is_reversed { -1 } else { 1 }
+  start = grid.point_offset(@first_point()) - ahead * @approach
+  end = grid.point_offset(@last_point()) + ahead * @run_out
+  across = grid.line_offset(@line)
   Segment {
-    from: grid.position_of(Offset { along, across: grid.line_offset(@line) }),
-    to: grid.point_position(@line, @last_point()),
+    from: grid.position_of(Offset { along: start, across }),
+    to: grid.position_of(Offset { along: end, across }),
   }
 }

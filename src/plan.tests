@@ -31,6 +31,12 @@ test "alternate lines are sailed back, from their highest point" {
   expect plan.lines[1].track(plan.grid) == Segment { from: at(150, 1100), to: at(150, 0) }
 }
 
+test "a track goes on to the end of its run-out, which may leave the boundary" {
+  plan = Plan(Survey { ..strip([]), alternate: true, run_out: 40_000 })
+  expect plan.lines[0].track(plan.grid) == Segment { from: at(50, -100), to: at(50, 1040) }
+  expect plan.lines[1].track(plan.grid) == Segment { from: at(150, 1100), to: at(150, -40) }
+}
+
 test "a notch in the boundary breaks a line, even between two points" {
   boundary = ring([(0, 0), (300, 0), (300, 505), (200, 510), (300, 515), (300, 1000), (0, 1000)])
   expect Plan(Survey { ..strip([]), boundary }).ranges()[2..]
@@ -59,6 +65,7 @@ fn verdicts(line: Int, low: Int, high: Int, fate: Fate) -> List<Verdict> {
 table fate_of(loss: Loss) -> Fate {
   :in_zone(_)     => :in_zone
   :no_approach(_) => :no_approach
+  :no_run_out(_)  => :no_run_out
   :too_short      => :too_short
 }
 
@@ -91,7 +98,7 @@ test "the plan agrees with a point-by-point model" (seed: u32) {
     if strict.on(line) != lenient.on(line) { continue }
     expect plan.verdicts_on(line) == strict.on(line)
     for gap in plan.gaps.filter(gap => gap.line == line) {
-      if gap.loss is :in_zone(zone) | :no_approach(zone) {
+      if gap.loss is :in_zone(zone) | :no_approach(zone) | :no_run_out(zone) {
         expect lost([gap]).all(number => strict.culprits[number].has(zone))
       }
     }

@@ -6,6 +6,7 @@ spec fn runs_back(survey: Survey, line: Int) -> Bool { survey.alternate and line
 spec fn SailLine.is_as_asked(self, survey: Survey) -> Bool {
   (@high - @low) * survey.point_spacing >= survey.min_line_length
     and @approach == survey.cable_length
+    and @run_out == survey.run_out
     and @is_reversed == runs_back(survey, @line)
 }
 
@@ -14,7 +15,7 @@ spec fn SailLine.start_along(self, grid: Grid) -> Int {
 }
 
 spec fn SailLine.end_along(self, grid: Grid) -> Int {
-  if @is_reversed { grid.along(@low) } else { grid.along(@high) }
+  if @is_reversed { grid.along(@low) - @run_out } else { grid.along(@high) + @run_out }
 }
 
 spec fn times_listed(lines: [SailLine], gaps: [Gap], line: Int, point: Int) -> Int {

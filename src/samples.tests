@@ -29,6 +29,7 @@ pub fn strip(zones: [Zone]) -> Survey {
     line_spacing: 100_000,
     point_spacing: 25_000,
     cable_length: 100_000,
+    run_out: 0,
     min_line_length: 100_000,
     zones,
   }
@@ -45,6 +46,7 @@ pub fn block(zones: [Zone]) -> Survey {
     line_spacing: 500_000,
     point_spacing: 25_000,
     cable_length: 1_000_000,
+    run_out: 0,
     min_line_length: 1_000_000,
     zones,
   }
@@ -84,6 +86,7 @@ pub fn random_survey(seed: u32) -> Survey {
       ..random_zone(edit rng, step),
       name: "Zone {index}",
     }),
+    run_out: rng.below(2) * rng.below(400).round_up(step) * 1000,
   }
 }
 
@@ -117,6 +120,7 @@ pub fn to_json(survey: Survey) -> Text {
     "line_spacing": {Metres.units(survey.line_spacing)},
     "point_spacing": {Metres.units(survey.point_spacing)},
     "cable_length": {Metres.units(survey.cable_length)},
+    "run_out": {Metres.units(survey.run_out)},
     "min_line_length": {Metres.units(survey.min_line_length)},
     "zones": [{survey.zones.map(zone_to_json).join(", ")}]}
     """

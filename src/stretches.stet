@@ -6,7 +6,7 @@ import ./survey { Length }
 // A part of the line that's closed by the survey's zone with this index.
 pub data Obstacle { zone: Size, span: Span }
 
-pub type Loss = in_zone(zone: Size) | no_approach(zone: Size) | too_short
+pub type Loss = in_zone(zone: Size) | no_approach(zone: Size) | no_run_out(zone: Size) | too_short
 
 // The points numbered `low` to `high`, which are sailed if there's no loss.
 pub data Section { low: Int, high: Int, loss: Loss? }
@@ -15,25 +15,39 @@ pub spec fn times_held(sections: [Section], point: Int) -> Int {
   sections.count(section => section.low <= point <= section.high)
 }
 
-// One line of the grid. Its approaches need open water `below` a section's lowest point or `above`
-// its highest, depending on which way it's sailed.
+// The open water that's needed below a section's lowest point, and above its highest.
+data Room { below: Size, above: Size }
+
+const no_room = Room { below: 0, above: 0 }
+
+// One line of the grid.
 pub data Course {
   grid: Grid,
   obstacles: List<Obstacle>,
-  below: Size,
-  above: Size,
+  is_reversed: Bool,
+  approach: Size,
+  run_out: Size,
   min_length: Length,
 }
 
 spec fn Course.offset(self, point: Int) -> Int { (point - origin_number) * @grid.point_spacing }
 
-// Whether sailing the points `low` to `high`, with their approach, would touch the obstacle.
-spec fn Course.hits(self, obstacle: Obstacle, low: Int, high: Int) -> Bool {
-  obstacle.span.low <= @offset(high) + @above and @offset(low) - @below <= obstacle.span.high
+// Whether the ship would touch the obstacle if it sailed the points `low` to `high`, with this much
+// water before the first and after the last.
+spec fn Course.hits(
+  self,
+  obstacle: Obstacle,
+  low: Int,
+  high: Int,
+  before: Int,
+  after: Int,
+) -> Bool {
+  (below, above) = if @is_reversed { (after, before) } else { (before, after) }
+  obstacle.span.low <= @offset(high) + above and @offset(low) - below <= obstacle.span.high
 }
 
 spec fn Course.is_open(self, low: Int, high: Int) -> Bool {
-  every obstacle in @obstacles { not @hits(obstacle, low, high) }
+  every obstacle in @obstacles { not @hits(obstacle, low, high, @approach, @run_out) }
 }
 
 // A section that's sailed is open and long enough, and one that's lost is lost for its reason.
@@ -48,7 +62,14 @@ spec fn Course.is_justified(self, section: Section) -> Bool {
         and @offset(high) <= obstacle.span.high
     }
     some(:no_approach(zone)) => any obstacle in @obstacles {
-      obstacle.zone == zone and @hits(obstacle, low, low) and @hits(obstacle, high, high)
+      obstacle.zone == zone
+        and @hits(obstacle, low, low, @approach, 0)
+        and @hits(obstacle, high, high, @approach, 0)
+    }
+    some(:no_run_out(zone)) => any obstacle in @obstacles {
+      obstacle.zone == zone
+        and @hits(obstacle, low, low, 0, @run_out)
+        and @hits(obstacle, high, high, 0, @run_out)
     }
   }
 }
@@ -129,25 +150,47 @@ fn Course.section_from(self, low: Int, last: Int) -> Section {
   claim result.low == low and low <= result.high <= last and @is_justified(result)
   claim result.high == last or not @is_open(result.high, result.high + 1)
 
-  along = @grid.point_offset(low)
-  if @obstacle_between(along, along) is some(obstacle) {
-    high = min(last, @grid.last_point_by(obstacle.span.high))
+  if @obstacle_near(low, no_room) is some(obstacle) {
+    high = min(last, @last_near(obstacle, no_room))
     return Section { low, high, loss: :in_zone(obstacle.zone) }
   }
 
-  if @obstacle_between(along - @below, along + @above) is some(obstacle) {
-    shadow_end = min(last, @grid.last_point_by(obstacle.span.high + @below))
-    high = @last_before_obstacle(low, shadow_end, room: 0)
+  approach = Room(before: @approach, after: 0, is_reversed: @is_reversed)
+  if @obstacle_near(low, approach) is some(obstacle) {
+    high = @last_before_obstacle(low, min(last, @last_near(obstacle, approach)), room: 0)
     return Section { low, high, loss: :no_approach(obstacle.zone) }
   }
 
-  high = @last_before_obstacle(low, last, room: @above)
-  is_usable = @grid.point_offset(high) - along >= @min_length
+  // A point that has room for neither is charged to its approach.
+  run_out = Room(before: 0, after: @run_out, is_reversed: @is_reversed)
+  if @obstacle_near(low, run_out) is some(obstacle) {
+    high = @last_before_obstacle(low, min(last, @last_near(obstacle, run_out)), approach.above)
+    return Section { low, high, loss: :no_run_out(obstacle.zone) }
+  }
+
+  high = @last_before_obstacle(low, last, room: approach.above + run_out.above)
+  is_usable = @grid.point_offset(high) - @grid.point_offset(low) >= @min_length
   Section { low, high, loss: if is_usable { none } else { :too_short } }
 }
 
-fn Course.obstacle_between(self, from: Int, to: Int) -> Obstacle? {
+fn Room.new(before: Size, after: Size, is_reversed: Bool) -> Room {
+  if is_reversed {
+    Room { below: after, above: before }
+  } else {
+    Room { below: before, above: after }
+  }
+}
+
+// The first obstacle that doesn't leave a point this much room.
+fn Course.obstacle_near(self, point: Int, room: Room) -> Obstacle? {
+  along = @grid.point_offset(point)
+  (from, to) = (along - room.below, along + room.above)
   @obstacles.first_where(obstacle => obstacle.span.low <= to and from <= obstacle.span.high)
+}
+
+// The last point that the obstacle doesn't leave this much room.
+fn Course.last_near(self, obstacle: Obstacle, room: Room) -> Int {
+  @grid.last_point_by(obstacle.span.high + room.below)
 }
 
 // The last point from `low` to `last` that leaves more than `room` before the next obstacle begins.

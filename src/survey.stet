@@ -20,9 +20,12 @@ pub data Survey {
   line_spacing: Length,
   point_spacing: Length,
   cable_length: Length,
+  run_out: Size,  // The straight water that's needed beyond each line's last point.
   min_line_length: Length,
   zones: List<Zone>,
 }
+
+pub fn Survey.has_run_out(self) -> Bool { @run_out > 0 }
 
 pub data Zone { name: Text, shape: Shape, margin: Size }
 

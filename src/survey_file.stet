@@ -25,6 +25,7 @@ data SurveyEntry is Json {
   line_spacing: Spacing,
   point_spacing: Spacing,
   cable_length: Spacing,
+  run_out: Distance = 0,
   min_line_length: Spacing?,
   zones: List<ZoneEntry> = [],
 }
@@ -46,6 +47,7 @@ pub fn parse(source: [u8]) -> Survey {
     line_spacing: entry.line_spacing.units,
     point_spacing: entry.point_spacing.units,
     cable_length: entry.cable_length.units,
+    run_out: entry.run_out.units,
     min_line_length: (entry.min_line_length else entry.cable_length).units,
     zones: entry.zones.map(to_zone),
   }

@@ -34,6 +34,13 @@ test "the shortest line is as long as the cable, unless the survey says otherwis
   expect parse(sample.replace("600,", `600, "min_line_length": 75,`)).min_line_length == 75_000
 }
 
+test "a run-out is 0 unless it's given, and can be up to 100,000,000 m" {
+  expect parse(sample).run_out == 0
+  expect parse(sample.replace("600,", `600, "run_out": 100000000,`)).run_out == max_length
+  expect complaint("600,", "600, \"run_out\": {each("-1", "-0.001", "100000000.001")},")
+    == `"run_out": must be 0 to 100000000`
+}
+
 test "a value that's out of range is named" {
   expect complaint("30.5", "361") == `"heading": must be 0 to 360`
   expect complaint("3.125", "0") == `"point_spacing": must be 0.001 to 100000000`
