@@ -5,8 +5,13 @@ import ./plan { Plan, SailLine }
 
 const point_header = "line,point,east,north\n"
 
-const bridge_header = "name,line,heading,first_point,last_point,points,length,"
-  + "approach_east,approach_north,first_east,first_north,last_east,last_north\n"
+const bridge_titles = "name,line,heading,first_point,last_point,points,length,"
+  + "approach_east,approach_north,first_east,first_north,last_east,last_north"
+
+table bridge_header(has_run_out: Bool) -> Text {
+  false => "{bridge_titles}\n"
+  true  => "{bridge_titles},run_out_east,run_out_north\n"
+}
 
 pub data Point { number: Int, position: Position }
 pub data BridgeEntry { first: Point, last: Point, count: Int }
@@ -64,9 +69,10 @@ pub fn point_file(grid: Grid, line: SailLine) -> Text {
 
 pub fn bridge_list(plan: Plan) -> Text {
   claim result.bytes
-    == bridge_header.bytes + plan.lines.flat_map(line => bridge_row(plan, line).bytes)
+    == bridge_header(plan.survey.has_run_out()).bytes
+      + plan.lines.flat_map(line => bridge_row(plan, line).bytes)
 
-  var text = Text(bridge_header)
+  var text = bridge_header(plan.survey.has_run_out())
   for line in plan.lines { text.add(bridge_row(plan, line)) }
   text
 }
@@ -74,7 +80,10 @@ pub fn bridge_list(plan: Plan) -> Text {
 // The names of the lines in a bridge list, or none if the text isn't one.
 pub fn line_names(text: Str) -> List<Text>? {
   rows = text.lines()
-  if rows.first() != bridge_header.trim_end() { return none }
+  if [false, true].all(has_run_out => rows.first() != bridge_header(has_run_out).trim_end()) {
+    return none
+  }
+
   rows[1..].map(row => Text(row.cut(',').0))
 }
 
@@ -85,7 +94,8 @@ fn bridge_row(plan: Plan, line: SailLine) -> Text {
     result
       == "{line.name()},{line.line},{heading_of(plan, line).to_fixed(3)},"
         + "{first.number},{last.number},{rows.size},{Metres.units(line.length(plan.grid))},"
-        + "{cells(line.track(plan.grid).from)},{cells(first.position)},{cells(last.position)}\n"
+        + "{cells(line.track(plan.grid).from)},{cells(first.position)},{cells(last.position)}"
+        + "{run_out_cells(plan, line)}\n"
   }
 
   BridgeEntry { first, last, count } = bridge_entry(plan.grid, line)
@@ -97,7 +107,12 @@ fn bridge_row(plan: Plan, line: SailLine) -> Text {
   approach = line.track(plan.grid).from
   "{line.name()},{line.line},{heading_of(plan, line).to_fixed(3)},"
     + "{first.number},{last.number},{count},{length},"
-    + "{cells(approach)},{cells(first.position)},{cells(last.position)}\n"
+    + "{cells(approach)},{cells(first.position)},{cells(last.position)}"
+    + "{run_out_cells(plan, line)}\n"
+}
+
+fn run_out_cells(plan: Plan, line: SailLine) -> Text {
+  if plan.survey.has_run_out() { ",{cells(line.track(plan.grid).to)}" } else { "" }
 }
 
 fn heading_of(plan: Plan, line: SailLine) -> F64 {

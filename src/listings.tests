@@ -39,6 +39,17 @@ test "the bridge list names its columns" {
       + "approach_east,approach_north,first_east,first_north,last_east,last_north"
 }
 
+test "with a run-out, two more columns say where it ends" {
+  expect bridge_list(Plan(Survey { ..strip([]), alternate: true, run_out: 1 })).lines()[..3] == [
+    "name,line,heading,first_point,last_point,points,length,approach_east,approach_north,"
+      + "first_east,first_north,last_east,last_north,run_out_east,run_out_north",
+    "L1001_P1001,1001,0.000,1001,1041,41,1000.000,50.000,-100.000,50.000,0.000,50.000,1000.000,"
+      + "50.000,1000.001",
+    "L1002_P1041,1002,180.000,1041,1001,41,1000.000,150.000,1100.000,150.000,1000.000,150.000,0.000,"
+      + "150.000,-0.001",
+  ]
+}
+
 test "numbers and positions below zero keep their signs, and even lines still turn back" {
   plan = Plan(Survey { ..strip([]), alternate: true, origin: at(250_050, 500_000) })
   expect bridge_list(plan).lines()[1..3] == [
@@ -66,14 +77,17 @@ test "the text of the bridge list agrees with that of each point file" (seed: u3
   }
 }
 
-test "each row's position, and each heading, length and approach, are the model's" (seed: u32) {
+test "each row's position, and each heading, length, approach and run-out, are the model's" (
+  seed: u32,
+) {
   survey = random_survey(seed)
   plan = Plan(survey)
   origin = plan.grid.origin
   for index, entry in rows(bridge_list(plan)) {
     (line, first, last) = (whole(entry[1]), whole(entry[3]), whole(entry[4]))
     step = if survey.alternate and line % 2 == 0 { -1 } else { 1 }
-    expect entry.size == 13 and entry[0] == "L{line}_P{first}"
+    expect entry.size == if survey.run_out > 0 { 15 } else { 13 }
+    expect entry[0] == "L{line}_P{first}"
 
     heading = thousandths(entry[2])
     turn = (F64(heading) / 1000.0 - survey.heading).abs()
@@ -86,6 +100,10 @@ test "each row's position, and each heading, length and approach, are the model'
 
     behind = F64(-step * survey.cable_length) / 1000.0
     expect model.is_at(position_in(entry[7..9]), survey, origin, line, first, behind)
+    if survey.run_out > 0 {
+      beyond = F64(step * survey.run_out) / 1000.0
+      expect model.is_at(position_in(entry[13..]), survey, origin, line, last, beyond)
+    }
 
     for sailed, row in rows(point_file(plan.grid, plan.lines[index])) {
       expect row.size == 4 and (whole(row[0]), whole(row[1])) == (line, first + sailed * step)

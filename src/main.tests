@@ -12,7 +12,7 @@ import ./geometry { Metres, Position }
 import ./grid { Grid }
 import ./listings
 import ./samples { arm, at, block, circle, random_survey, reef, ring, to_json }
-import ./survey { Length, Survey }
+import ./survey { Length, Survey, Zone }
 
 const open_water = `{"name": "Strip", "heading": 0, "line_spacing": 100, "point_spacing": 25,`
   + ` "cable_length": 100, "boundary": [[0, 0], [200, 0], [200, 500], [0, 500]], "zones": []}`
@@ -219,6 +219,15 @@ test "a plan is only replaced on request, and then none of its lines is left" wi
   })
 }
 
+test "a plan is replaced whether or not it, or the new one, has run-outs" with scenarios {
+  (earlier, later) = (each(0, 400_000), each(0, 400_000))
+  with_tool(() => {
+    expect run_survey(Survey { ..arm(), run_out: earlier }).exit_code == 0
+    expect run_survey(Survey { ..block([]), run_out: later }).exit_code == 0
+    expect saved_rows("bridge.csv").map(row => row.size) == [if later > 0 { 15 } else { 13 }; 5]
+  })
+}
+
 test "a plan can be replaced after it has lost files, or gained Windows line endings"
     with scenarios {
   with_tool(() => {
@@ -336,6 +345,73 @@ test "when zones are added, the saved files agree and each surviving row is unch
 }
 
 fn far_origin(survey: Survey) -> Position { Grid(survey).point_position(3001, 3001) }
+
+// Each piece's line, first point and last point.
+fn saved_pieces() -> List<Text> {
+  saved_rows("bridge.csv").map(row => "{row[1]}: {row[3]} to {row[4]}")
+}
+
+// Each gap's line, lowest point, highest point and reason.
+fn saved_gaps() -> List<Text> {
+  text = read_file("plan/coverage.txt") else panic("the account was saved")
+  (text.cut_text("Reason\n").1 else "").lines().map(row => {
+    words = row.words().list()
+    "{words[0]}: {words[1]} to {words[2]}, {words[5..].join(" ")}"
+  })
+}
+
+// This closes 210 m on every side.
+fn site(name: Str, east: Int, north: Int) -> Zone {
+  Zone { ..circle(east, north, radius: 100, margin: 110), name }
+}
+
+// The lines of `block` that are `east` long, from 1001 at `north` down to 0 m.
+fn short_block(name: Str, east: Int, north: Int, zones: [Zone]) -> Survey {
+  boundary = ring([(0, -250), (east, -250), (east, north + 250), (0, north + 250)])
+  Survey { ..block(zones), name, boundary, origin: at(0, north) }
+}
+
+fn rig_block() -> Survey {
+  Survey { ..block([site("Rig", 5000, 1500)]), name: "Rig", alternate: true }
+}
+
+test "a line ends a whole run-out short of a margin" with scenarios {
+  with_tool(() => {
+    expect run_survey(Survey { ..rig_block(), run_out: 400_000 })
+      == CommandResult { stdout: "Rig: 6 lines, 1,932 points, 912,500 m² uncovered (3.65%)\n" }
+    expect saved_pieces()[1..3] == ["1002: 1152 to 1001", "1002: 1401 to 1226"]
+    expect saved_rows("bridge.csv")[2][13..] == ["5225.000", "1500.000"]
+    expect saved_gaps() == [
+      "1002: 1153 to 1192, approach blocked by Rig",
+      "1002: 1193 to 1209, in Rig or its margin",
+      "1002: 1210 to 1225, run-out blocked by Rig",
+    ]
+  })
+}
+
+test "a run-out can't touch a margin, but may end 5 cm from one" with scenarios {
+  off = Zone {
+    name: "Off",
+    shape: :circle(Position { east: 11_710_050, north: 0 }, 100_000),
+    margin: 110_000,
+  }
+
+  touch = short_block("Touch", 10_000, 500, [site("On", 11_710, 500), off])
+  with_tool(() => {
+    expect run_survey(Survey { ..touch, run_out: 1_500_000 })
+      == CommandResult { stdout: "Touch: 2 lines, 801 points, 6,250 m² uncovered (0.06%)\n" }
+    expect saved_gaps() == ["1001: 1401 to 1401, run-out blocked by On"]
+  })
+}
+
+test "a run-out below zero is refused" with scenarios {
+  with_tool(() => {
+    write_file("back.json", open_water.replace(`"zones"`, `"run_out": -1, "zones"`))
+    expect run_command("back.json plan")
+      == CommandResult { exit_code: 2, stderr: "preplot: \"run_out\": must be 0 to 100000000\n" }
+    expect read_file("plan/bridge.csv") is none
+  })
+}
 
 test "whatever fails, a replaced plan is all old or all new" with scenarios {
   with_tool(() => {
