@@ -5,12 +5,13 @@ import ./coverage { Cells }
 import ./geometry { Position }
 import ./grid { Grid, Offset }
 import ./plan { Gap, Plan, SailLine }
-import ./survey { Zone }
+import ./survey { Survey, Zone }
 
 // These are in pixels. The map is a square, between its title and its key.
 const map_size = 1000.0
 const padding = 50.0
 const label_height = 14.0
+const key_width = 990
 
 // This keeps a path under 10 MB, which is the longest attribute that some XML readers accept.
 const max_rings_in_path = 100_000
@@ -18,6 +19,7 @@ const max_rings_in_path = 100_000
 table Ink  | colour: Str | meaning: Str {
   line     | "#14538c"   | "Sail line"
   approach | "#2fa37c"   | "Approach"
+  run_out  | "#8e44ad"   | "Run-out"
   zone     | "#c0392b"   | "Exclusion zone"
   margin   | "#f0b3ab"   | "Margin"
   gap      | "#fbdf94"   | "Uncovered"
@@ -26,13 +28,16 @@ table Ink  | colour: Str | meaning: Str {
 
 data View { centre: Position, pixels_per_millimetre: F64 }
 
-// Shows the boundary and all the water that an approach might need, and so every zone that matters.
+// Shows the boundary and all the water that an approach or a run-out might need, and so every zone
+// that matters.
 fn View.new(plan: Plan) -> View {
-  cable = plan.survey.cable_length
+  (cable, run_out) = (plan.survey.cable_length, plan.survey.run_out)
+  longer = max(cable, run_out)
+  shifts = if plan.survey.alternate { [-longer, longer] } else { [-cable, run_out] }
   var shown = copy plan.survey.boundary.corners
   for corner in plan.survey.boundary.corners {
     offset = plan.grid.offset_of(corner)
-    for shift in [-cable, if plan.survey.alternate { cable } else { 0 }] {
+    for shift in shifts {
       shown.push(plan.grid.position_of(Offset { ..offset, along: offset.along + shift }))
     }
   }
@@ -92,13 +97,13 @@ pub fn svg(plan: Plan) -> Html {
     <polygon points="{boundary}" fill="none" stroke="{Ink.boundary.colour}" stroke-width="1.5"/>
     <g fill="none" stroke="{Ink.approach.colour}" stroke-width="{line_width}" stroke-dasharray="5 3">
     {plan.lines.map(line => view.approach(plan, line))}</g>
-    <g fill="none" stroke="{Ink.line.colour}" stroke-width="{line_width}">
+    {view.run_outs(plan, line_width)}<g fill="none" stroke="{Ink.line.colour}" stroke-width="{line_width}">
     {plan.lines.map(line => view.line(plan, line))}</g>
     <g font-size="11" fill="{Ink.line.colour}">{view.labels(plan)}</g>
     {view.scale_bar()}
     <polygon points="970,15 978,45 970,38 962,45"/><text x="970" y="62" text-anchor="middle">N</text>
     </svg>
-    {Ink.all.map(key_entry)}</svg>
+    {key(plan.survey)}</svg>
 
     """
 }
@@ -159,6 +164,20 @@ fn View.approach(self, plan: Plan, line: SailLine) -> Html {
   "<polyline points='{@points(ends)}'><title>Approach to {line.name()}</title></polyline>\n"
 }
 
+fn View.run_outs(self, plan: Plan, width: Str) -> Html {
+  if not plan.survey.has_run_out() { return "" }
+  """
+    <g fill="none" stroke="{Ink.run_out.colour}" stroke-width="{width}" stroke-dasharray="2 2">
+    {plan.lines.map(line => @run_out(plan, line))}</g>
+
+    """
+}
+
+fn View.run_out(self, plan: Plan, line: SailLine) -> Html {
+  ends = [plan.grid.point_position(line.line, line.last_point()), line.track(plan.grid).to]
+  "<polyline points='{@points(ends)}'><title>Run-out from {line.name()}</title></polyline>\n"
+}
+
 fn View.line(self, plan: Plan, line: SailLine) -> Html {
   ends = [line.low, line.high].map(point => plan.grid.point_position(line.line, point))
   "<polyline points='{@points(ends)}'><title>{line.name()}</title></polyline>\n"
@@ -201,8 +220,12 @@ fn View.scale_bar(self) -> Html {
     """
 }
 
-fn key_entry(ink: Ink) -> Html {
-  x = 20 + Int(ink) * 165
+fn key(survey: Survey) -> List<Html> {
+  inks = Ink.all.filter(ink => ink != :run_out or survey.has_run_out())
+  List.filled_by(inks.size, at => key_entry(inks[at], x: 20 + at * key_width / inks.size))
+}
+
+fn key_entry(ink: Ink, x: Int) -> Html {
   """
     <rect x="{x}" y="1070" width="24" height="10" fill="{ink.colour}"/>
     <text x="{x + 32}" y="1080">{ink.meaning}</text>

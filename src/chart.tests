@@ -41,6 +41,37 @@ test "an approach is drawn to its line's first point, even if that's its highest
   expect svg(plan).text().contains("'950.00,462.50 875.00,462.50'><title>Approach to L1002_P1401<")
 }
 
+test "a run-out is drawn from its line's last point, in a colour of its own that's in the key" {
+  map = svg(Plan(Survey { ..rig().survey, run_out: 400_000 })).text()
+  colour = Ink.run_out.colour
+  expect Ink.all.count(ink => ink.colour == colour) == 1
+
+  // From east 5,625 to 5,225, at north 1,500.
+  group = (map.cut_text("stroke=\"{colour}\"").1 else "").cut_text("</g>").0
+  expect group.contains("'546.88,462.50 516.88,462.50'><title>Run-out from L1002_P1401<")
+  expect group.count("Run-out from") == 6 and map.count("Run-out from") == 6
+  expect map.contains("fill=\"{colour}\"/>\n<text x=\"334\" y=\"1080\">Run-out<")
+  expect map.contains("<text x=\"900\" y=\"1080\">Boundary<")
+}
+
+test "the view holds every approach and run-out whole" (seed: u32) {
+  sample = random_survey(seed)
+  plan = Plan(Survey {
+    ..sample,
+    cable_length: each(sample.cable_length, 5_000_000),
+    run_out: each(sample.run_out, 9_000_000),
+  })
+
+  view = View(plan)
+  for track in plan.lines.map(line => line.track(plan.grid)) {
+    for end in [track.from, track.to] {
+      expect [view.x(end), view.y(end)].all(
+        text => text.to_float() is some(pixels) and 49.9 < pixels < 950.1
+      )
+    }
+  }
+}
+
 test "a gap is shaded over its own points' cells" {
   map = svg(rig()).text()
 
