@@ -34,8 +34,8 @@ pub type Plan {
   claim @grid.line_spacing == @survey.line_spacing and @grid.point_spacing == @survey.point_spacing
   claim if @survey.origin is some(origin) { @grid.origin == origin }
 
-  // Every line is long enough to use, has a whole approach and run-out, and is sailed the right
-  // way.
+  // Every line is long enough to use, has a whole approach and run-out, and is sailed a way that's
+  // allowed.
   claim every line in @lines { line.is_as_asked(@survey) }
 
   // No point is sailed twice, lost twice, or both sailed and lost.
@@ -47,7 +47,8 @@ pub type Plan {
   // - Finding those passes is only tested.
   claim fills(@lines, @gaps, Frame(@survey, @grid))
 
-  // What's lost is lost for its reason, and a line only ends at the boundary or for a zone.
+  // What's lost is lost for its reason, and without `either_way`, a line only ends at the boundary
+  // or for a zone.
   // - Finding the parts of a line that a zone closes is only tested.
   claim are_explained(@lines, @gaps, Frame(@survey, @grid))
 
@@ -169,7 +170,6 @@ fn Frame.lay_line(self, line: Int, edit lines: List<SailLine>, edit gaps: List<G
     }
   }
 
-  is_reversed = @is_reversed(line)
   (approach, run_out) = (@survey.cable_length, @survey.run_out)
   sections = @course(line).divide_all(@boundary.spans(@grid.line_offset(line)))
   for at, section in sections {
@@ -183,9 +183,10 @@ fn Frame.lay_line(self, line: Int, edit lines: List<SailLine>, edit gaps: List<G
     }
 
     (low, high) = (section.low, section.high)
-    match section.loss {
-      none => lines.push(SailLine { line, low, high, is_reversed, approach, run_out })
-      some(loss) => gaps.push(Gap { line, low, high, loss })
+    match section.outcome {
+      :sailed(is_reversed) =>
+        lines.push(SailLine { line, low, high, is_reversed, approach, run_out })
+      :lost(loss) => gaps.push(Gap { line, low, high, loss })
     }
   }
 }
@@ -195,9 +196,9 @@ fn Frame.is_reversed(self, line: Int) -> Bool { @survey.alternate and line % 2 =
 fn Frame.course(self, line: Int) -> Course {
   claim result.grid == @grid and result.min_length == @survey.min_line_length
 
-  // Room is left for one whole approach and run-out, going the line's own way.
+  // Room is left for one whole approach and run-out, going a way that the survey allows.
   claim result.approach == @survey.cable_length and result.run_out == @survey.run_out
-  claim result.is_reversed == runs_back(@survey, line)
+  claim result.is_reversed == runs_back(@survey, line) and result.either_way == @survey.either_way
 
   // An obstacle is charged to the zone that it's a part of.
   claim every obstacle in result.obstacles {
@@ -209,6 +210,7 @@ fn Frame.course(self, line: Int) -> Course {
     grid: @grid,
     obstacles: obstacles_at(@grid.line_offset(line), @zones),
     is_reversed: @is_reversed(line),
+    either_way: @survey.either_way,
     approach: @survey.cable_length,
     run_out: @survey.run_out,
     min_length: @survey.min_line_length,

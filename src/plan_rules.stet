@@ -7,7 +7,7 @@ spec fn SailLine.is_as_asked(self, survey: Survey) -> Bool {
   (@high - @low) * survey.point_spacing >= survey.min_line_length
     and @approach == survey.cable_length
     and @run_out == survey.run_out
-    and @is_reversed == runs_back(survey, @line)
+    and (survey.either_way or @is_reversed == runs_back(survey, @line))
 }
 
 spec fn SailLine.start_along(self, grid: Grid) -> Int {
@@ -49,9 +49,13 @@ spec fn Frame.explains(self, line: Int, section: Section) -> Bool {
 
 spec fn are_explained(lines: [SailLine], gaps: [Gap], frame: Frame) -> Bool {
   every piece in lines {
-    frame.explains(piece.line, Section { low: piece.low, high: piece.high, loss: none })
+    frame.explains(piece.line, Section {
+      low: piece.low,
+      high: piece.high,
+      outcome: :sailed(piece.is_reversed),
+    })
   }
     and every gap in gaps {
-      frame.explains(gap.line, Section { low: gap.low, high: gap.high, loss: gap.loss })
+      frame.explains(gap.line, Section { low: gap.low, high: gap.high, outcome: :lost(gap.loss) })
     }
 }

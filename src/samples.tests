@@ -26,6 +26,7 @@ pub fn strip(zones: [Zone]) -> Survey {
     origin: none,
     heading: 0.0,
     alternate: false,
+    either_way: false,
     line_spacing: 100_000,
     point_spacing: 25_000,
     cable_length: 100_000,
@@ -43,6 +44,7 @@ pub fn block(zones: [Zone]) -> Survey {
     origin: at(0, 2000),
     heading: 90.0,
     alternate: false,
+    either_way: false,
     line_spacing: 500_000,
     point_spacing: 25_000,
     cable_length: 1_000_000,
@@ -87,6 +89,7 @@ pub fn random_survey(seed: u32) -> Survey {
       name: "Zone {index}",
     }),
     run_out: rng.below(2) * rng.below(400).round_up(step) * 1000,
+    either_way: false,
   }
 }
 
@@ -116,7 +119,7 @@ pub fn to_json(survey: Survey) -> Text {
   origin = survey.origin.map(position => "\"origin\": {position},") else ""
   """
     \{"name": "{survey.name}", "boundary": {survey.boundary.corners}, {origin}
-    "heading": {survey.heading}, "alternate": {survey.alternate},
+    "heading": {survey.heading}, "alternate": {survey.alternate}, "either_way": {survey.either_way},
     "line_spacing": {Metres.units(survey.line_spacing)},
     "point_spacing": {Metres.units(survey.point_spacing)},
     "cable_length": {Metres.units(survey.cable_length)},

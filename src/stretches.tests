@@ -13,6 +13,7 @@ fn course(closed: [(Int, Int)]) -> Course {
     grid: Grid(strip([])),
     obstacles,
     is_reversed: false,
+    either_way: false,
     approach: 100_000,
     run_out: 0,
     min_length: 100_000,
@@ -20,7 +21,9 @@ fn course(closed: [(Int, Int)]) -> Course {
 }
 
 fn Course.fates(self, inside: Span = metres(0, 1000)) -> List<(Int, Int, Loss?)> {
-  @divide(inside).map(section => (section.low, section.high, section.loss))
+  @divide(inside).map(
+    section => (section.low, section.high, if section.outcome is :lost(loss) { loss } else { none })
+  )
 }
 
 test "open water is sailed if it's long enough" {

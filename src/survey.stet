@@ -16,7 +16,8 @@ pub data Survey {
   boundary: Polygon,
   origin: Position?,
   heading: Heading,
-  alternate: Bool,  // Whether even-numbered lines are sailed against the heading.
+  alternate: Bool,   // Whether even-numbered lines are sailed against the heading.
+  either_way: Bool,  // Whether a piece may be sailed against its line's own way.
   line_spacing: Length,
   point_spacing: Length,
   cable_length: Length,

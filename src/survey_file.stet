@@ -22,6 +22,7 @@ data SurveyEntry is Json {
   origin: Pair?,
   heading: Heading,
   alternate: Bool = false,
+  either_way: Bool = false,
   line_spacing: Spacing,
   point_spacing: Spacing,
   cable_length: Spacing,
@@ -44,6 +45,7 @@ pub fn parse(source: [u8]) -> Survey {
     origin: entry.origin.map(to_position),
     heading: entry.heading,
     alternate: entry.alternate,
+    either_way: entry.either_way,
     line_spacing: entry.line_spacing.units,
     point_spacing: entry.point_spacing.units,
     cable_length: entry.cable_length.units,

@@ -34,6 +34,12 @@ test "the shortest line is as long as the cable, unless the survey says otherwis
   expect parse(sample.replace("600,", `600, "min_line_length": 75,`)).min_line_length == 75_000
 }
 
+test "lines are only sailed either way on request" {
+  expect not parse(sample).either_way
+  expect parse(sample.replace("600,", `600, "either_way": true,`)).either_way
+  expect complaint("600,", `600, "either_way": 1,`).starts_with(`"either_way": `)
+}
+
 test "a run-out is 0 unless it's given, and can be up to 100,000,000 m" {
   expect parse(sample).run_out == 0
   expect parse(sample.replace("600,", `600, "run_out": 100000000,`)).run_out == max_length

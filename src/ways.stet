@@ -16,6 +16,23 @@ fn Points.or_none_if_under(self, fewest: Int) -> Points {
 // Some of a stretch's points for each way: either all that have room that way, or a piece to sail.
 pub data Ways { own: Points, opposite: Points }
 
+pub fn Ways.holds(self, point: Int) -> Bool { @own.holds(point) or @opposite.holds(point) }
+
+// How far the points from `low` on are all held, by one way or the other.
+pub fn Ways.last_held(self, low: Int) -> Int {
+  (one, other) = if @own.holds(low) { (@own, @opposite) } else { (@opposite, @own) }
+  if other.holds(one.high + 1) { other.high } else { one.high }
+}
+
+// How far the points from `low` to `last` are all held by neither way.
+pub fn Ways.last_not_held(self, low: Int, last: Int) -> Int {
+  @own.last_not_held(low, @opposite.last_not_held(low, last))
+}
+
+fn Points.last_not_held(self, low: Int, last: Int) -> Int {
+  if low < @low and not @is_empty() { min(last, @low - 1) } else { last }
+}
+
 // Chooses pieces of at least `fewest` points, out of those that have `room`.
 pub fn choose(room: Ways, fewest: Int) -> Ways {
   require fewest > 0
