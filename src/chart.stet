@@ -33,7 +33,8 @@ data View { centre: Position, pixels_per_millimetre: F64 }
 fn View.new(plan: Plan) -> View {
   (cable, run_out) = (plan.survey.cable_length, plan.survey.run_out)
   longer = max(cable, run_out)
-  shifts = if plan.survey.alternate { [-longer, longer] } else { [-cable, run_out] }
+  goes_both_ways = plan.survey.alternate or plan.survey.either_way
+  shifts = if goes_both_ways { [-longer, longer] } else { [-cable, run_out] }
   var shown = copy plan.survey.boundary.corners
   for corner in plan.survey.boundary.corners {
     offset = plan.grid.offset_of(corner)

@@ -85,7 +85,8 @@ test "each row's position, and each heading, length, approach and run-out, are t
   origin = plan.grid.origin
   for index, entry in rows(bridge_list(plan)) {
     (line, first, last) = (whole(entry[1]), whole(entry[3]), whole(entry[4]))
-    step = if survey.alternate and line % 2 == 0 { -1 } else { 1 }
+    step = (last - first).sign()
+    expect survey.either_way or step == if survey.alternate and line % 2 == 0 { -1 } else { 1 }
     expect entry.size == if survey.run_out > 0 { 15 } else { 13 }
     expect entry[0] == "L{line}_P{first}"
 

@@ -555,7 +555,7 @@ fn random_triangle(edit rng: random.Rng, size: Int) -> Text {
 
 // Plan panics if a track fails its exact check, so this tries the planner's rounding too.
 test "surveys from millimetres to the largest grid are planned without a panic" (seed: u32) {
-  has_run_out = each(false, true)
+  (has_run_out, either_way) = (each(false, true), each(false, true))
   var rng = random.new(seed)
   for digits in 1..=11 {
     size = Int(10).pow(digits)
@@ -565,6 +565,7 @@ test "surveys from millimetres to the largest grid are planned without a panic" 
       "line_spacing": {random_length(edit rng, size / 10, size / 5)},
       "point_spacing": {random_length(edit rng, 1, 3)},
       "cable_length": {random_length(edit rng, 1, size)}, "min_line_length": 0.001,
+      "either_way": {either_way},
       "run_out": {random_length(edit rng, 0, if has_run_out { size } else { 0 })},
       "boundary": {random_triangle(edit rng, size)},
       "zones": [
@@ -588,7 +589,7 @@ test "surveys that use neither run_out nor either_way get the files that they al
   set_time_limit(120s)
   var files = ""
   for seed in 0..100 {
-    plan = Plan(Survey { ..random_survey(u32(seed)), run_out: 0 })
+    plan = Plan(Survey { ..random_survey(u32(seed)), run_out: 0, either_way: false })
     files.add(listings.bridge_list(plan))
     files.add(account.text(plan, Coverage(plan)))
     files.add(chart.svg(plan).xml())

@@ -1,5 +1,6 @@
 // A slow model of the planner. It judges one point at a time, in metres and in the survey's own
 // coordinates, and takes only the grid's origin from the real code.
+import arrays
 import ./geometry { Position }
 import ./survey { Survey, Zone }
 
@@ -104,8 +105,62 @@ fn zones_entered(from: Place, to: Place, zones: [Zone], extra: F64) -> List<Int>
 pub type Fate = sailed | too_short | no_approach | no_run_out | in_zone
 
 // What becomes of one point. It `is_joined` if it's in one piece with the point numbered below it,
-// whether that piece is sailed or too short.
-pub data Verdict { line: Int, point: Int, fate: Fate, is_joined: Bool }
+// whether that piece is sailed or too short. It `is_reversed` if it's sailed against the heading.
+pub data Verdict { line: Int, point: Int, fate: Fate, is_joined: Bool, is_reversed: Bool }
+
+// A point outside every margin, and whether it has room for its approach and run-out in each way
+// that's allowed. If it has none, `hindrance` is why not, going its line's own way.
+data Sounding { point: Int, has_own: Bool, has_opposite: Bool, hindrance: Fate? }
+
+// The way that each of a stretch's points is sailed, if it is.
+type Way = own | opposite
+type Sailing = List<Way?>
+
+// As many of these points as have room, if they make a long enough piece.
+fn sail(soundings: [Sounding], way: Way, survey: Survey) -> Sailing {
+  has_room = soundings.map(each => if way == :own { each.has_own } else { each.has_opposite })
+  is_usable = (has_room.count(has => has) - 1) * survey.point_spacing >= survey.min_line_length
+  has_room.map(has => if has and is_usable { way } else { none })
+}
+
+// Tries every place to cut a stretch in two, with either part going the line's own way.
+fn best_sailing(stretch: [Sounding], survey: Survey) -> Sailing {
+  usual = sail(stretch, :own, survey)
+  if not survey.either_way { return usual }
+
+  var best = copy usual
+  for cut in 0..=stretch.size {
+    for (first, second) in [(Way.own, Way.opposite), (Way.opposite, Way.own)] {
+      tried = sail(stretch[..cut], first, survey) + sail(stretch[cut..], second, survey)
+      keeps_usual = every at in 0..usual.size { usual[at] is none or tried[at] is not none }
+      if keeps_usual and merit(tried) > merit(best) { best = tried }
+    }
+  }
+
+  best
+}
+
+fn merit(sailing: Sailing) -> (Int, Int, Int) {
+  pieces = Way.all.count(way => sailing.has(way))
+  (sailing.count(way => way is not none), -pieces, sailing.count(way => way == :own))
+}
+
+fn judge_stretch(stretch: [Sounding], survey: Survey, line: Int) -> List<Verdict> {
+  sailing = best_sailing(stretch, survey)
+  var verdicts = List<Verdict>()
+  for at, sounding in stretch {
+    fate = if sailing[at] is none { sounding.hindrance else Fate.too_short } else { Fate.sailed }
+    is_joined = at > 0
+      and fate is :sailed | :too_short
+      and (verdicts[at - 1].fate, sailing[at - 1]) == (fate, sailing[at])
+    is_reversed = sailing[at] is some(way) and runs_back(survey, line) == (way == :own)
+    verdicts.push(Verdict { line, point: sounding.point, fate, is_joined, is_reversed })
+  }
+
+  verdicts
+}
+
+fn runs_back(survey: Survey, line: Int) -> Bool { survey.alternate and line % 2 == 0 }
 
 // The pairs are line and point numbers.
 pub data Verdicts {
@@ -123,8 +178,8 @@ pub fn judge(survey: Survey, origin: Position, is_strict: Bool) -> Verdicts {
 
   var verdicts = Verdicts { points: [], culprits: Map(), in_zone: Set() }
   for line in 1001 - lines..=1001 + lines {
-    ahead = if survey.alternate and line % 2 == 0 { -1.0 } else { 1.0 }
-    var run_size = 0
+    ahead = if runs_back(survey, line) { -1.0 } else { 1.0 }
+    var stretches = List<List<Sounding>>()
     for point in 1001 - points..=1001 + points {
       here = locate(survey, origin, line, point)
       if here.x.hypot(here.y) > 1000.0 { continue }  // No sample's boundary reaches this far.
@@ -133,34 +188,52 @@ pub fn judge(survey: Survey, origin: Position, is_strict: Bool) -> Verdicts {
       if not covering.is_empty() { verdicts.in_zone.add((line, point)) }
       if not is_inside(here, corners, tolerance) { continue }
 
-      previous = locate(survey, origin, line, point - 1)
-      start = locate(survey, origin, line, point, -ahead * metres(survey.cable_length))
-      end = locate(survey, origin, line, point, ahead * metres(survey.run_out))
-      hindrances: List<(Fate, List<Int>)> = [
-        (:in_zone, covering),
-        (:no_approach, zones_entered(start, here, survey.zones, extra)),
-        (:no_run_out, zones_entered(here, end, survey.zones, extra)),
-      ]
+      if not covering.is_empty() {
+        verdicts.points.push(Verdict {
+          line,
+          point,
+          fate: :in_zone,
+          is_joined: false,
+          is_reversed: false,
+        })
 
-      if hindrances.first_where(((_, zones)) => not zones.is_empty()) is some((fate, zones)) {
-        verdicts.points.push(Verdict { line, point, fate, is_joined: false })
-        verdicts.culprits[(line, point)] = zones
-        run_size = 0
+        verdicts.culprits[(line, point)] = covering
         continue
       }
 
-      is_joined = run_size > 0
+      (cable, run_out) = (metres(survey.cable_length), metres(survey.run_out))
+      [approach, beyond, other_approach, other_beyond] = arrays.map(
+        [-cable, run_out, cable, -run_out],
+        length => {
+          zones_entered(
+            here,
+            locate(survey, origin, line, point, ahead * length),
+            survey.zones,
+            extra,
+          )
+        },
+      )
+
+      has_own = approach.is_empty() and beyond.is_empty()
+      has_opposite = survey.either_way and other_approach.is_empty() and other_beyond.is_empty()
+      var hindrance: Fate? = none
+      if not has_own and not has_opposite {
+        hindrance = if approach.is_empty() { :no_run_out } else { :no_approach }
+        verdicts.culprits[(line, point)] = if approach.is_empty() { beyond } else { approach }
+      }
+
+      previous = locate(survey, origin, line, point - 1)
+      is_unbroken = stretches.last()?.last()?.point == point - 1
         and zones_entered(previous, here, survey.zones, extra).is_empty()
         and stays_inside(previous, here, corners, tolerance)
-      run_size = if is_joined { run_size + 1 } else { 1 }
-      verdicts.points.push(Verdict { line, point, fate: :too_short, is_joined })
-      if (run_size - 1) * survey.point_spacing >= survey.min_line_length {
-        run_start = verdicts.points.size - run_size
-        for edit verdict in verdicts.points[run_start..] { verdict.fate = :sailed }
-      }
+      if not is_unbroken { stretches.push([]) }
+      stretches[stretches.size - 1].push(Sounding { point, has_own, has_opposite, hindrance })
     }
+
+    for stretch in stretches { verdicts.points.append(judge_stretch(stretch, survey, line)) }
   }
 
+  verdicts.points.sort_by(verdict => (verdict.line, verdict.point))
   verdicts
 }
 

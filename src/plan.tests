@@ -1,5 +1,5 @@
-import ./model { Fate, Verdict }
-import ./samples { at, circle, random_survey, reef, ring, strip }
+import ./model { Fate, Verdict, Verdicts }
+import ./samples { at, circle, crowded_survey, random_survey, reef, ring, strip }
 
 fn Plan.ranges(self) -> List<(Int, Int, Int)> {
   @lines.map(line => (line.line, line.first_point(), line.last_point()))
@@ -53,12 +53,19 @@ test "a zone that swallows the boundary leaves no lines" {
   expect Plan(strip([reef([(-9000, -900), (9000, -900), (0, 9000)], margin: 0)])).lines.is_empty()
 }
 
-fn verdicts(line: Int, low: Int, high: Int, fate: Fate) -> List<Verdict> {
+fn verdicts(
+  line: Int,
+  low: Int,
+  high: Int,
+  fate: Fate,
+  is_reversed: Bool = false,
+) -> List<Verdict> {
   numbers(line, low, high).map(((_, point)) => Verdict {
     line,
     point,
     fate,
     is_joined: point > low and fate is :sailed | :too_short,
+    is_reversed,
   })
 }
 
@@ -70,14 +77,15 @@ table fate_of(loss: Loss) -> Fate {
 }
 
 fn Plan.verdicts_on(self, line: Int) -> List<Verdict> {
-  all_verdicts = @lines.flat_map(piece => verdicts(piece.line, piece.low, piece.high, :sailed))
-    + @gaps.flat_map(gap => verdicts(gap.line, gap.low, gap.high, fate_of(gap.loss)))
+  all_verdicts = @lines.flat_map(
+    piece => verdicts(piece.line, piece.low, piece.high, :sailed, piece.is_reversed)
+  ) + @gaps.flat_map(gap => verdicts(gap.line, gap.low, gap.high, fate_of(gap.loss)))
   all_verdicts.filter(verdict => verdict.line == line).sorted_by(verdict => verdict.point)
 }
 
 test "the plan agrees with a point-by-point model" (seed: u32) {
   set_time_limit(120s)
-  plan = Plan(random_survey(seed))
+  plan = Plan(Survey { ..random_survey(seed), either_way: false })
   strict = model.judge(plan.survey, plan.grid.origin, is_strict: true)
   lenient = model.judge(plan.survey, plan.grid.origin, is_strict: false)
 
@@ -92,8 +100,20 @@ test "the plan agrees with a point-by-point model" (seed: u32) {
 
   in_zone = Set.of(lost(plan.gaps.filter(gap => gap.loss is :in_zone(_))))
   expect in_zone.has_all(lenient.in_zone.intersection(inside)) and strict.in_zone.has_all(in_zone)
+  expect_same_lines(plan, strict, lenient)
+}
 
-  // Unless a few millimetres decide it, a line has the model's very pieces, reasons and culprits.
+// Here a millimetre less of room can gain points, so the two models don't bound what's sailed.
+test "either way, the plan agrees with a model that tries every choice" (seed: u32) {
+  set_time_limit(120s)
+  plan = Plan(crowded_survey(seed))
+  strict = model.judge(plan.survey, plan.grid.origin, is_strict: true)
+  lenient = model.judge(plan.survey, plan.grid.origin, is_strict: false)
+  expect_same_lines(plan, strict, lenient)
+}
+
+// Unless a few millimetres decide it, a line has the model's very pieces, reasons and culprits.
+fn expect_same_lines(plan: Plan, strict: Verdicts, lenient: Verdicts) {
   for line in Set.of(lenient.points.map(verdict => verdict.line)) {
     if strict.on(line) != lenient.on(line) { continue }
     expect plan.verdicts_on(line) == strict.on(line)
@@ -107,9 +127,11 @@ test "the plan agrees with a point-by-point model" (seed: u32) {
 
 // Otherwise the exact comparison above could be skipping what matters.
 test "the model is rarely in doubt, and the samples have every fate" {
+  set_time_limit(120s)
   var line_count = 0, doubt_count = 0, fates = Set<Fate>()
+  is_crowded = each(false, true)
   for seed in 0..20 {
-    survey = random_survey(u32(seed))
+    survey = if is_crowded { crowded_survey(u32(seed)) } else { random_survey(u32(seed)) }
     strict = model.judge(survey, Grid(survey).origin, is_strict: true)
     lenient = model.judge(survey, Grid(survey).origin, is_strict: false)
     lines = Set.of(lenient.points.map(verdict => verdict.line))
@@ -121,8 +143,36 @@ test "the model is rarely in doubt, and the samples have every fate" {
   expect doubt_count * 50 < line_count and fates.size == Fate.all.size
 }
 
-test "one more zone only takes points away, and turns no line around" (seed: u32) {
-  var survey = random_survey(seed)
+test "the crowded samples often split a stretch, going either way first" {
+  var splits = List<Bool>()
+  for seed in 0..20 {
+    lines = Plan(crowded_survey(u32(seed))).lines
+    for index in 1..lines.size {
+      (one, next) = (lines[index - 1], lines[index])
+      if (one.line, one.high + 1, not one.is_reversed) == (next.line, next.low, next.is_reversed) {
+        splits.push(one.is_reversed)
+      }
+    }
+  }
+
+  expect splits.count(is_reversed => is_reversed) >= 10
+    and splits.count(is_reversed => not is_reversed) >= 10
+}
+
+test "either_way costs no point, and has none sailed twice or left out of the account" (seed: u32) {
+  survey = Survey { ..each(random_survey(seed), crowded_survey(seed)), either_way: true }
+  (plan, usual) = (Plan(survey), Plan(Survey { ..survey, either_way: false }))
+  expect Set.of(plan.sailed()).has_all(Set.of(usual.sailed()))
+  expect (plan.sailed() + lost(plan.gaps)).sorted() == (usual.sailed() + lost(usual.gaps)).sorted()
+
+  // The pieces go by line, and then by lowest point.
+  expect plan.sailed().is_sorted()
+}
+
+test "without either_way, one more zone only takes points away, and turns no line around" (
+  seed: u32,
+) {
+  var survey = Survey { ..random_survey(seed), either_way: false }
   after = Plan(survey)
   _ = survey.zones.pop()
   before = Plan(survey)

@@ -89,8 +89,29 @@ pub fn random_survey(seed: u32) -> Survey {
       name: "Zone {index}",
     }),
     run_out: rng.below(2) * rng.below(400).round_up(step) * 1000,
-    either_way: false,
+    either_way: rng.below(2) == 0,
   }
+}
+
+// Many of this survey's stretches have a zone at both ends, and may be sailed either way.
+pub fn crowded_survey(seed: u32) -> Survey {
+  var rng = random.new(seed)
+  var survey = Survey {
+    ..random_survey(seed),
+    either_way: true,
+    line_spacing: 75_000,
+    point_spacing: 25_000,
+    cable_length: (1 + rng.below(40)) * 5000,
+    run_out: rng.below(41) * 5000,
+    min_line_length: (1 + rng.below(20)) * 5000,
+  }
+
+  for _ in 0..20 {
+    (east, north) = (rng.below(57) * 25 - 700, rng.below(57) * 25 - 700)
+    survey.zones.push(circle(east, north, radius: rng.below(5) * 25, margin: 0))
+  }
+
+  survey
 }
 
 fn random_zone(edit rng: random.Rng, step: Int) -> Zone {
