@@ -100,7 +100,7 @@ pub fn svg(plan: Plan) -> Html {
     {plan.lines.map(line => view.approach(plan, line))}</g>
     {view.run_outs(plan, line_width)}<g fill="none" stroke="{Ink.line.colour}" stroke-width="{line_width}">
     {plan.lines.map(line => view.line(plan, line))}</g>
-    <g font-size="11" fill="{Ink.line.colour}">{view.labels(plan)}</g>
+    {view.arrowheads(plan)}<g font-size="11" fill="{Ink.line.colour}">{view.labels(plan)}</g>
     {view.scale_bar()}
     <polygon points="970,15 978,45 970,38 962,45"/><text x="970" y="62" text-anchor="middle">N</text>
     </svg>
@@ -130,10 +130,14 @@ fn View.gap(self, plan: Plan, gap: Gap, extent: Cells) -> Html {
   "<polygon points='{@corners(plan.grid, cells)}'><title>{title}</title></polygon>\n"
 }
 
-// A cell's side can fall on half a millimetre, so its corners aren't Positions.
 fn View.corners(self, grid: Grid, cells: Cells) -> Text {
   Cells { rear, front, port, starboard } = cells
-  offsets: List<(F64, F64)> = [(rear, port), (front, port), (front, starboard), (rear, starboard)]
+  @ring(grid, [(rear, port), (front, port), (front, starboard), (rear, starboard)])
+}
+
+// A shape's corners can fall between millimetres, so they're given along the heading and across it,
+// and not as Positions.
+fn View.ring(self, grid: Grid, offsets: [(F64, F64)]) -> Text {
   offsets
     .map(((along, across)) => {
       (east, north) = grid.unrounded_position(along, across)
@@ -182,6 +186,28 @@ fn View.run_out(self, plan: Plan, line: SailLine) -> Html {
 fn View.line(self, plan: Plan, line: SailLine) -> Html {
   ends = [line.low, line.high].map(point => plan.grid.point_position(line.line, point))
   "<polyline points='{@points(ends)}'><title>{line.name()}</title></polyline>\n"
+}
+
+// The pointer passes through an arrowhead, to find its line's name.
+fn View.arrowheads(self, plan: Plan) -> Html {
+  if not plan.survey.either_way { return "" }
+  """
+    <g fill="{Ink.line.colour}" pointer-events="none">
+    {plan.lines.map(line => @arrowhead(plan.grid, line))}</g>
+
+    """
+}
+
+// It's at the middle of its piece, since two pieces can meet head to head. It's no wider than the
+// line spacing, unless that would hide it in the line.
+fn View.arrowhead(self, grid: Grid, line: SailLine) -> Html {
+  width = @pixels(grid.line_spacing).clamp(0.2, 8.0) / @pixels_per_millimetre
+  length = if line.is_reversed { -1.5 * width } else { 1.5 * width }
+  middle = F64(grid.point_offset(line.low) + grid.point_offset(line.high)) / 2.0
+  (tip, base) = (middle + length / 2.0, middle - length / 2.0)
+  across = F64(grid.line_offset(line.line))
+  corners = @ring(grid, [(tip, across), (base, across - width / 2.0), (base, across + width / 2.0)])
+  "<polygon points='{corners}'/>\n"
 }
 
 // Numbers as many lines as there's room for.

@@ -2,7 +2,7 @@ import ./coverage { Coverage }
 import ./model
 import ./picture { Picture, Pixel }
 import ./polygon { Polygon }
-import ./samples { arm, at, block, circle, random_survey, reef, ring, strip }
+import ./samples { arm, at, block, circle, crowded_survey, random_survey, reef, ring, strip }
 import ./survey { Survey }
 
 // With this cable, the map spans 1,800 m, at 2 m to a pixel.
@@ -54,6 +54,30 @@ test "a run-out is drawn from its line's last point, in a colour of its own that
   expect map.contains("<text x=\"900\" y=\"1080\">Boundary<")
 }
 
+test "either way, each piece has an arrowhead that points from its first point to its last" (
+  seed: u32,
+) {
+  plan = Plan(crowded_survey(seed))
+  view = View(plan)
+  arrowheads = Picture(svg(plan).xml()).patches.filter(patch => patch.fill == Ink.line.colour)
+  expect arrowheads.size == plan.lines.size
+
+  for index, line in plan.lines {
+    first = view.pixel(plan.grid.point_position(line.line, line.first_point()))
+    last = view.pixel(plan.grid.point_position(line.line, line.last_point()))
+    (east, south) = (last.x - first.x, last.y - first.y)
+    length = east.hypot(south)
+
+    // Each corner's pixels ahead of the piece's middle, and to the side of it.
+    corners = arrowheads[index].rings[0].map(corner => {
+      (x, y) = (corner.x - first.x - east / 2.0, corner.y - first.y - south / 2.0)
+      (((x * east + y * south) / length).round(), ((y * east - x * south) / length).abs().round())
+    })
+
+    expect corners == [(6.0, 0.0), (-6.0, 4.0), (-6.0, 4.0)]
+  }
+}
+
 test "the view holds every approach and run-out whole" (seed: u32) {
   sample = random_survey(seed)
   plan = Plan(Survey {
@@ -87,6 +111,13 @@ test "a gap is shaded over its own points' cells" {
   )
 }
 
+fn View.pixel(self, position: Position) -> Pixel {
+  Pixel {
+    x: 500.0 + @pixels(position.east - @centre.east),
+    y: 500.0 - @pixels(position.north - @centre.north),
+  }
+}
+
 data Shading { view: View, picture: Picture }
 
 fn Shading.new(plan: Plan) -> Shading {
@@ -96,13 +127,8 @@ fn Shading.new(plan: Plan) -> Shading {
 // The text for the shading at a position, or none if it isn't shaded. Nothing but a zone may be
 // painted over shading, since that would hide it, or let it show through as a seam.
 fn Shading.at(self, position: Position) -> Text? {
-  pixel = Pixel {
-    x: 500.0 + @view.pixels(position.east - @view.centre.east),
-    y: 500.0 - @view.pixels(position.north - @view.centre.north),
-  }
-
-  layers =
-    @picture.at(pixel).filter(((fill, _)) => fill != Ink.zone.colour and fill != Ink.margin.colour)
+  layers = @picture.at(@view.pixel(position))
+    .filter(((fill, _)) => fill != Ink.zone.colour and fill != Ink.margin.colour)
   if not layers.any(((fill, _)) => fill == Ink.gap.colour) { return none }
 
   (fill, title) = layers[layers.size - 1]
