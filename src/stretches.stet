@@ -5,6 +5,8 @@ import ./outline { Span, are_separate }
 import ./survey { Length }
 import ./ways { Points, Ways, no_points }
 
+part stretch_rules
+
 // A part of the line that's closed by the survey's zone with this index.
 pub data Obstacle { zone: Size, span: Span }
 
@@ -14,10 +16,6 @@ pub type Outcome = sailed(is_reversed: Bool) | lost(Loss)
 
 // What becomes of the points numbered `low` to `high`.
 pub data Section { low: Int, high: Int, outcome: Outcome }
-
-pub spec fn times_held(sections: [Section], point: Int) -> Int {
-  sections.count(section => section.low <= point <= section.high)
-}
 
 // The open water that's needed below a section's lowest point, and above its highest.
 data Room { below: Size, above: Size }
@@ -33,82 +31,6 @@ pub data Course {
   approach: Size,
   run_out: Size,
   min_length: Length,
-}
-
-spec fn Course.offset(self, point: Int) -> Int { (point - origin_number) * @grid.point_spacing }
-
-// Whether any of the obstacle is on the points `low` to `high`, between them, or this close to
-// them.
-spec fn Course.hits(self, obstacle: Obstacle, low: Int, high: Int, room: (Int, Int)) -> Bool {
-  (below, above) = room
-  obstacle.span.low <= @offset(high) + above and @offset(low) - below <= obstacle.span.high
-}
-
-spec fn below_and_above(before: Int, after: Int, is_reversed: Bool) -> (Int, Int) {
-  if is_reversed { (after, before) } else { (before, after) }
-}
-
-spec fn Course.is_clear(self, low: Int, high: Int, room: (Int, Int)) -> Bool {
-  every obstacle in @obstacles { not @hits(obstacle, low, high, room) }
-}
-
-// Whether the points `low` to `high` can be sailed this way, with a whole approach and run-out.
-spec fn Course.is_open(self, low: Int, high: Int, is_reversed: Bool) -> Bool {
-  @is_clear(low, high, below_and_above(@approach, @run_out, is_reversed))
-}
-
-spec fn Course.is_usable(self, low: Int, high: Int, is_reversed: Bool) -> Bool {
-  @is_open(low, high, is_reversed) and @offset(high) - @offset(low) >= @min_length
-}
-
-// Whether a point's approach and run-out would both be clear, in some way that's allowed.
-spec fn Course.has_room(self, point: Int) -> Bool {
-  @is_open(point, point, @is_reversed) or (@either_way and @is_open(point, point, not @is_reversed))
-}
-
-// One part of the zone leaves none of the points `low` to `high` this much room.
-spec fn Course.blocks(self, zone: Int, low: Int, high: Int, room: (Int, Int)) -> Bool {
-  any obstacle in @obstacles {
-    obstacle.zone == zone and @hits(obstacle, low, low, room) and @hits(obstacle, high, high, room)
-  }
-}
-
-// A section that's sailed is open and long enough, and one that's lost is lost for its reason.
-spec fn Course.is_justified(self, section: Section) -> Bool {
-  Section { low, high, outcome } = section
-  approach = below_and_above(@approach, 0, @is_reversed)
-  run_out = below_and_above(0, @run_out, @is_reversed)
-  is_cramped = @is_clear(low, high, (0, 0)) and every point in low..=high { not @has_room(point) }
-  match outcome {
-    :sailed(is_reversed) =>
-      (@either_way or is_reversed == @is_reversed) and @is_usable(low, high, is_reversed)
-    :lost(:too_short) => if @either_way {
-      every point in low..=high { @has_room(point) }
-    } else {
-      @is_open(low, high, @is_reversed) and @offset(high) - @offset(low) < @min_length
-    }
-    :lost(:in_zone(zone)) => @blocks(zone, low, high, (0, 0))
-    :lost(:no_approach(zone)) => is_cramped and @blocks(zone, low, high, approach)
-    :lost(:no_run_out(zone)) =>
-      is_cramped and @is_clear(low, high, approach) and @blocks(zone, low, high, run_out)
-  }
-}
-
-// A section lies in one pass through the boundary. If the line is only sailed its own way, then at
-// either end, sailing on to the next point would leave that pass or touch an obstacle, so nothing
-// is too short just because it was cut up.
-spec fn Course.is_whole(self, section: Section, inside: Span) -> Bool {
-  Section { low, high, .. } = section
-  inside.low <= @offset(low)
-    and @offset(high) <= inside.high
-    and (@either_way or @offset(low - 1) < inside.low or not @is_open(low - 1, low, @is_reversed))
-    and (@either_way
-      or @offset(high + 1) > inside.high
-      or not @is_open(high, high + 1, @is_reversed))
-}
-
-pub spec fn Course.explains(self, section: Section, passes: [Span]) -> Bool {
-  @is_justified(section) and any inside in passes { @is_whole(section, inside) }
 }
 
 // Divides each of the line's passes through the boundary.
@@ -145,19 +67,17 @@ fn Course.divide(self, inside: Span) -> List<Section> {
     times_held(result, point) == if inside.holds(@offset(point)) { 1 } else { 0 }
   }
 
-  // A line that's only sailed its own way is only broken where sailing on to the next point would
-  // touch an obstacle.
-  claim every at in 1..result.size {
-    @either_way or not @is_open(result[at - 1].high, result[at].low, @is_reversed)
-  }
-
+  claim every at in 1..result.size { @may_break_after(result[at - 1].high) }
   claim every section in result { @is_whole(section, inside) }
 
   first = @grid.last_point_by(inside.low - 1) + 1
   last = @grid.last_point_by(inside.high)
   var sections = List<Section>(), next = first
   while next <= last {
+    invariant first <= next and (next == first or next <= last + 1)
+    invariant every section in sections { section.low <= section.high and @is_justified(section) }
     invariant every section in sections { @is_whole(section, inside) }
+    invariant are_in_order(sections, first, next - 1)
     invariant next == first or next > last or not @is_clear(next - 1, next, (0, 0))
     invariant every point: Int {
       times_held(sections, point) == if first <= point < next { 1 } else { 0 }
@@ -165,11 +85,16 @@ fn Course.divide(self, inside: Span) -> List<Section> {
 
     if @obstacle_near(next, no_room) is some(obstacle) {
       high = min(last, @last_near(obstacle, no_room))
+      prove next <= high
       sections.push(Section { low: next, high, outcome: :lost(:in_zone(obstacle.zone)) })
       next = high + 1
     } else {
       stretch = Points { low: next, high: @last_before_obstacle(next, last, room: 0) }
-      sections.append(@divide_stretch(stretch))
+      prove stretch.high == last or not @is_clear(stretch.high, stretch.high + 1, (0, 0))
+      parts = @divide_stretch(stretch)
+      prove every section in parts { @is_whole(section, inside) }
+      prove are_in_order(sections + parts, first, stretch.high)
+      sections.append(parts)
       next = stretch.high + 1
     }
   }
@@ -178,15 +103,37 @@ fn Course.divide(self, inside: Span) -> List<Section> {
 }
 
 fn Course.divide_stretch(self, stretch: Points) -> List<Section> {
-  room = Ways {
-    own: @points_with_room(stretch, @is_reversed),
-    opposite: if @either_way { @points_with_room(stretch, not @is_reversed) } else { no_points },
+  proved require stretch.low <= stretch.high and @is_clear(stretch.low, stretch.high, (0, 0))
+  claim every section in result {
+    stretch.low <= section.low <= section.high <= stretch.high and @is_justified(section)
   }
 
-  pieces = ways.choose(room, fewest: @min_length.ceil_div(@grid.point_spacing) + 1)
+  // The sections hold each of the stretch's points once, in order.
+  claim are_in_order(result, stretch.low, stretch.high)
+  claim every point: Int {
+    times_held(result, point) == if stretch.low <= point <= stretch.high { 1 } else { 0 }
+  }
+
+  // What's sailed is the best choice of pieces, out of the points that have room.
+  claim every section in result {
+    @follows(section, ways.choose(@room_in(stretch), @fewest_points()))
+  }
+
+  claim every section in result {
+    (section.low == stretch.low or @may_break_after(section.low - 1))
+      and (section.high == stretch.high or @may_break_after(section.high))
+  }
+
+  room = @room_in(stretch)
+  pieces = ways.choose(room, @fewest_points())
   var sections = List<Section>(), next = stretch.low
   while next <= stretch.high {
-    section = @section_from(next, stretch.high, room, pieces)
+    invariant @can_begin_at(next, room, pieces) and are_in_order(sections, stretch.low, next - 1)
+    invariant every point: Int {
+      times_held(sections, point) == if stretch.low <= point < next { 1 } else { 0 }
+    }
+
+    section = @section_from(next, stretch, room, pieces)
     sections.push(section)
     next = section.high + 1
   }
@@ -194,12 +141,45 @@ fn Course.divide_stretch(self, stretch: Points) -> List<Section> {
   sections
 }
 
+// How many points a piece needs, to be long enough.
+fn Course.fewest_points(self) -> Int {
+  claim (result - 2) * @grid.point_spacing < @min_length <= (result - 1) * @grid.point_spacing
+
+  @min_length.ceil_div(@grid.point_spacing) + 1
+}
+
+fn Course.room_in(self, stretch: Points) -> Ways {
+  proved require stretch.low <= stretch.high and @is_clear(stretch.low, stretch.high, (0, 0))
+  claim @is_room_in(result, stretch)
+
+  Ways {
+    own: @points_with_room(stretch, @is_reversed),
+    opposite: if @either_way { @points_with_room(stretch, not @is_reversed) } else { no_points },
+  }
+}
+
 // The points of a stretch whose approach and run-out would both be clear, going this way.
 fn Course.points_with_room(self, stretch: Points, is_reversed: Bool) -> Points {
+  proved require stretch.low <= stretch.high and @is_clear(stretch.low, stretch.high, (0, 0))
+  claim @are_open(result, stretch, is_reversed)
+
   room = Room(before: @approach, after: @run_out, is_reversed: is_reversed)
-  start = @grid.point_offset(stretch.low)
-  var rear = start, front = @grid.point_offset(stretch.high)
-  for obstacle in @obstacles {
+  (start, end) = (@grid.point_offset(stretch.low), @grid.point_offset(stretch.high))
+  var rear = start, front = end
+  for at, obstacle in @obstacles {
+    invariant start <= rear and front <= end
+    invariant every done in @obstacles[..at] {
+      done.span.high + room.below < rear or front < done.span.low - room.above
+    }
+
+    invariant rear == start or any done in @obstacles[..at] {
+      done.span.high < start and rear == done.span.high + room.below + 1
+    }
+
+    invariant front == end or any done in @obstacles[..at] {
+      done.span.low > end and front == done.span.low - room.above - 1
+    }
+
     if obstacle.span.high < start {
       rear = max(rear, obstacle.span.high + room.below + 1)
     } else {
@@ -210,8 +190,16 @@ fn Course.points_with_room(self, stretch: Points, is_reversed: Bool) -> Points {
   Points { low: @grid.last_point_by(rear - 1) + 1, high: @grid.last_point_by(front) }
 }
 
-// The points from `low` on that share its fate, in a stretch that ends at `last`.
-fn Course.section_from(self, low: Int, last: Int, room: Ways, pieces: Ways) -> Section {
+// The points from `low` on that share its fate.
+fn Course.section_from(self, low: Int, stretch: Points, room: Ways, pieces: Ways) -> Section {
+  proved require stretch.low <= low <= stretch.high and @is_clear(stretch.low, stretch.high, (0, 0))
+  proved require @is_room_in(room, stretch) and @can_begin_at(low, room, pieces)
+  proved require pieces.can_be_sailed(room, @fewest_points())
+    and pieces.costs_no_point(room, @fewest_points())
+  claim result.low == low and low <= result.high <= stretch.high
+  claim @is_justified(result) and @follows(result, pieces)
+  claim @can_begin_at(result.high + 1, room, pieces)
+
   if pieces.own.holds(low) {
     return Section { low, high: pieces.own.high, outcome: :sailed(@is_reversed) }
   }
@@ -225,11 +213,16 @@ fn Course.section_from(self, low: Int, last: Int, room: Ways, pieces: Ways) -> S
     return Section { low, high, outcome: :lost(:too_short) }
   }
 
-  @blocked_from(low, room.last_not_held(low, last))
+  @blocked_from(low, room.last_not_held(low, stretch.high))
 }
 
 // The points from `low` on that one obstacle blocks, when none as far as `last` has room.
 fn Course.blocked_from(self, low: Int, last: Int) -> Section {
+  proved require low <= last and @is_clear(low, last, (0, 0))
+  proved require every point in low..=last { not @has_room(point) }
+  claim result.low == low and low <= result.high <= last
+  claim result.outcome is :lost(_) and @is_justified(result)
+
   approach = Room(before: @approach, after: 0, is_reversed: @is_reversed)
   if @obstacle_near(low, approach) is some(obstacle) {
     high = min(last, @last_near(obstacle, approach))

@@ -78,7 +78,7 @@ pub spec fn Ways.can_be_sailed(self, room: Ways, fewest: Int) -> Bool {
     and max(@own.low, @opposite.low) > min(@own.high, @opposite.high)
 }
 
-spec fn Points.count_in(self, other: Points) -> Int {
+pub spec fn Points.count_in(self, other: Points) -> Int {
   max(min(@high, other.high) - max(@low, other.low) + 1, 0)
 }
 
