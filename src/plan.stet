@@ -87,6 +87,36 @@ pub proof fn nothing_enters_a_zone(
   }
 }
 
+// No point that's sailed without `either_way` is lost with it.
+pub proof fn either_way_costs_no_point(usual: Plan, plan: Plan, piece: SailLine, gap: Gap) {
+  require identical(usual.survey, Survey { ..plan.survey, either_way: false })
+  require usual.grid == Grid(usual.survey), plan.grid == Grid(plan.survey)
+  require usual.lines.has(piece), plan.gaps.has(gap), gap.line == piece.line
+
+  spec (usual_frame, frame) = (Frame(usual.survey, usual.grid), Frame(plan.survey, plan.grid))
+  claim if plan.grid.line_offset(gap.line) returns across
+      and frame.boundary.spans(across) returns _ {
+    if usual_frame.course(gap.line) returns _ and frame.course(gap.line) returns _ {
+      piece.high < gap.low or gap.high < piece.low
+    }
+  }
+
+  prove usual_frame.boundary == frame.boundary and usual_frame.zones == frame.zones
+  if plan.grid.line_offset(gap.line) returns across
+      and frame.boundary.spans(across) returns passes {
+    if usual_frame.course(gap.line) returns usual_course and frame.course(gap.line) returns course {
+      spec lost = Section { low: gap.low, high: gap.high, outcome: :lost(gap.loss) }
+      spec sailed = Section {
+        low: piece.low,
+        high: piece.high,
+        outcome: :sailed(piece.is_reversed),
+      }
+
+      course.loses_no_usual_point(lost, usual_course, sailed, passes)
+    }
+  }
+}
+
 pub fn Plan.new(survey: Survey) -> Plan {
   claim identical(result.survey, survey) and result.grid == Grid(survey)
 

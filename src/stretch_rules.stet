@@ -88,8 +88,49 @@ spec fn Course.is_whole(self, section: Section, inside: Span) -> Bool {
     and (@offset(high + 1) > inside.high or @may_break_after(high))
 }
 
+// A section that's lost has no point of any piece between these two offsets that could be sailed
+// the line's own way.
+spec fn Course.spares(self, section: Section, rear: Int, front: Int) -> Bool {
+  section.outcome is :sailed(_) or every low: Int {
+    every high: Int {
+      if rear <= @offset(low) and @offset(high) <= front and @is_usable(low, high, @is_reversed) {
+        high < section.low or section.high < low
+      }
+    }
+  }
+}
+
 pub spec fn Course.explains(self, section: Section, passes: [Span]) -> Bool {
-  @is_justified(section) and any inside in passes { @is_whole(section, inside) }
+  @is_justified(section) and any inside in passes {
+    @is_whole(section, inside) and @spares(section, inside.low, inside.high)
+  }
+}
+
+// Whatever's allowed, no point is lost that's sailed when the line only goes its own way.
+pub proof fn Course.loses_no_usual_point(
+  self,
+  lost: Section,
+  usual: Course,
+  sailed: Section,
+  passes: [Span],
+) {
+  require usual == Course { ..self, either_way: false }, are_separate(passes)
+  require lost.outcome is :lost(_), @explains(lost, passes)
+  require sailed.outcome is :sailed(_), usual.explains(sailed, passes)
+
+  claim sailed.high < lost.low or lost.high < sailed.low
+
+  prove @is_usable(sailed.low, sailed.high, @is_reversed)
+  prove every at in 0..passes.size {
+    every usual_at in 0..passes.size {
+      inside = passes[at]
+      if @is_whole(lost, inside)
+          and @spares(lost, inside.low, inside.high)
+          and usual.is_whole(sailed, passes[usual_at]) {
+        sailed.high < lost.low or lost.high < sailed.low
+      }
+    }
+  }
 }
 
 // These are just the points of the stretch that are open this way, singly or together.

@@ -69,6 +69,7 @@ fn Course.divide(self, inside: Span) -> List<Section> {
 
   claim every at in 1..result.size { @may_break_after(result[at - 1].high) }
   claim every section in result { @is_whole(section, inside) }
+  claim every section in result { @spares(section, inside.low, inside.high) }
 
   first = @grid.last_point_by(inside.low - 1) + 1
   last = @grid.last_point_by(inside.high)
@@ -77,6 +78,7 @@ fn Course.divide(self, inside: Span) -> List<Section> {
     invariant first <= next and (next == first or next <= last + 1)
     invariant every section in sections { section.low <= section.high and @is_justified(section) }
     invariant every section in sections { @is_whole(section, inside) }
+    invariant every section in sections { @spares(section, inside.low, inside.high) }
     invariant are_in_order(sections, first, next - 1)
     invariant next == first or next > last or not @is_clear(next - 1, next, (0, 0))
     invariant every point: Int {
@@ -93,6 +95,7 @@ fn Course.divide(self, inside: Span) -> List<Section> {
       prove stretch.high == last or not @is_clear(stretch.high, stretch.high + 1, (0, 0))
       parts = @divide_stretch(stretch)
       prove every section in parts { @is_whole(section, inside) }
+      prove every section in parts { @spares(section, inside.low, inside.high) }
       prove are_in_order(sections + parts, first, stretch.high)
       sections.append(parts)
       next = stretch.high + 1
@@ -117,6 +120,10 @@ fn Course.divide_stretch(self, stretch: Points) -> List<Section> {
   // What's sailed is the best choice of pieces, out of the points that have room.
   claim every section in result {
     @follows(section, ways.choose(@room_in(stretch), @fewest_points()))
+  }
+
+  claim every section in result {
+    @spares(section, @offset(stretch.low), @offset(stretch.high))
   }
 
   claim every section in result {
@@ -199,6 +206,7 @@ fn Course.section_from(self, low: Int, stretch: Points, room: Ways, pieces: Ways
   claim result.low == low and low <= result.high <= stretch.high
   claim @is_justified(result) and @follows(result, pieces)
   claim @can_begin_at(result.high + 1, room, pieces)
+  claim @spares(result, @offset(stretch.low), @offset(stretch.high))
 
   if pieces.own.holds(low) {
     return Section { low, high: pieces.own.high, outcome: :sailed(@is_reversed) }
