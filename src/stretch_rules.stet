@@ -121,16 +121,6 @@ pub proof fn Course.loses_no_usual_point(
   claim sailed.high < lost.low or lost.high < sailed.low
 
   prove @is_usable(sailed.low, sailed.high, @is_reversed)
-  prove every at in 0..passes.size {
-    every usual_at in 0..passes.size {
-      inside = passes[at]
-      if @is_whole(lost, inside)
-          and @spares(lost, inside.low, inside.high)
-          and usual.is_whole(sailed, passes[usual_at]) {
-        sailed.high < lost.low or lost.high < sailed.low
-      }
-    }
-  }
 }
 
 // These are just the points of the stretch that are open this way, singly or together.

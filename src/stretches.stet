@@ -135,6 +135,7 @@ fn Course.divide_stretch(self, stretch: Points) -> List<Section> {
   pieces = ways.choose(room, @fewest_points())
   var sections = List<Section>(), next = stretch.low
   while next <= stretch.high {
+    // No section ends partway through a piece, so each piece is met at its lowest point.
     invariant @can_begin_at(next, room, pieces) and are_in_order(sections, stretch.low, next - 1)
     invariant every point: Int {
       times_held(sections, point) == if stretch.low <= point < next { 1 } else { 0 }
