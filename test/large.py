@@ -8,7 +8,7 @@ import random
 import subprocess
 
 CENTRE = (99_900_000, -99_900_000)
-HEADING, LINE_SPACING, POINT_SPACING, CABLE = 37.3, 100, 25, 2000
+HEADING, LINE_SPACING, POINT_SPACING, CABLE, RUN_OUT = 37.3, 100, 25, 2000, 700
 
 
 def around(centre, radius, degrees):
@@ -47,19 +47,24 @@ for at in reefs:
     zones.append({"name": "Reef", "margin": 100, "polygon": corners})
 coast = [around(CENTRE, 50_000 + 3000 * math.sin(at / 40), at * 0.036) for at in range(10_000)]
 
-with open("large.json", "w") as file:
-    json.dump({
-        "name": "Large", "origin": CENTRE, "heading": HEADING, "alternate": True,
-        "line_spacing": LINE_SPACING, "point_spacing": POINT_SPACING, "cable_length": CABLE,
-        "boundary": coast, "zones": zones,
-    }, file)
-subprocess.run([os.environ["PROGRAM"], "large.json", "plan"], check=True)
 
-bridge = read_rows("plan/bridge.csv")
-assert sorted(os.listdir("plan/points")) == sorted(entry["name"] + ".csv" for entry in bridge)
-assert sum(int(entry["points"]) for entry in bridge) > 2_000_000
+def plan_and_audit(**options):
+    with open("large.json", "w") as file:
+        json.dump({
+            "name": "Large", "origin": CENTRE, "heading": HEADING, "alternate": True,
+            "line_spacing": LINE_SPACING, "point_spacing": POINT_SPACING, "cable_length": CABLE,
+            "boundary": coast, "zones": zones, **options,
+        }, file)
+    subprocess.run([os.environ["PROGRAM"], "large.json", "plan", "--replace"], check=True)
 
-for entry in bridge:
+    bridge = read_rows("plan/bridge.csv")
+    assert sorted(os.listdir("plan/points")) == sorted(entry["name"] + ".csv" for entry in bridge)
+    assert sum(int(entry["points"]) for entry in bridge) > 2_000_000
+    for entry in bridge:
+        audit(entry, options.get("run_out", 0))
+
+
+def audit(entry, run_out):
     points = read_rows(f"plan/points/{entry['name']}.csv")
     assert len(points) == int(entry["points"]), entry
     for prefix, row in ("first_", points[0]), ("last_", points[-1]):
@@ -72,4 +77,12 @@ for entry in bridge:
     start, first, last = (position(entry, prefix) for prefix in ("approach_", "first_", "last_"))
     assert abs(math.dist(start, first) - CABLE) < 0.002, entry
     assert distance_to_segment(first, start, last) < 0.002, entry
-    assert all(distance_to_segment(rig, start, last) > 250 for rig in rigs), entry
+
+    end = position(entry, "run_out_") if run_out else last
+    assert abs(math.dist(last, end) - run_out) < 0.002, entry
+    assert distance_to_segment(last, start, end) < 0.002, entry
+    assert all(distance_to_segment(rig, start, end) > 250 for rig in rigs), entry
+
+
+plan_and_audit()
+plan_and_audit(run_out=RUN_OUT, either_way=True)
