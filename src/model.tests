@@ -1,6 +1,5 @@
 // A slow model of the planner. It judges one point at a time, in metres and in the survey's own
 // coordinates, and takes only the grid's origin from the real code.
-import arrays
 import ./geometry { Position }
 import ./survey { Survey, Zone }
 
@@ -202,20 +201,14 @@ pub fn judge(survey: Survey, origin: Position, is_strict: Bool) -> Verdicts {
       }
 
       (cable, run_out) = (metres(survey.cable_length), metres(survey.run_out))
-      [approach, beyond, other_approach, other_beyond] = arrays.map(
-        [-cable, run_out, cable, -run_out],
-        length => {
-          zones_entered(
-            here,
-            locate(survey, origin, line, point, ahead * length),
-            survey.zones,
-            extra,
-          )
-        },
-      )
+      crossed = [-cable, run_out, cable, -run_out].map(length => {
+        end = locate(survey, origin, line, point, ahead * length)
+        zones_entered(here, end, survey.zones, extra)
+      })
 
+      (approach, beyond) = (crossed[0], crossed[1])
       has_own = approach.is_empty() and beyond.is_empty()
-      has_opposite = survey.either_way and other_approach.is_empty() and other_beyond.is_empty()
+      has_opposite = survey.either_way and crossed[2..].all(zones => zones.is_empty())
       var hindrance: Fate? = none
       if not has_own and not has_opposite {
         hindrance = if approach.is_empty() { :no_run_out } else { :no_approach }
