@@ -1,7 +1,7 @@
 # preplot
 
 Fills a seismic survey's boundary with numbered sail lines and points, breaks them around exclusion
-zones, and gives each piece a straight approach.
+zones, and gives each piece a straight approach, and a run-out if it needs one.
 
     stet build
     tmp/main examples/gannet-bank.json tmp/plan
@@ -11,8 +11,8 @@ This prints `Gannet Bank: 56 lines, 33,593 points, 36,603,920 m² uncovered (9.8
 | File | What it holds |
 |-|-|
 | `points/L1003_P1147.csv` | One sail line's points, in sailing order. It's named after its grid line and its first point. |
-| `bridge.csv` | Each sail line's heading, first and last point, count and length, and where its approach starts. |
-| `map.svg` | The boundary, zones, margins, lines and approaches. Just the water that the account counts as uncovered is shaded: each gap, and the fringe of the boundary. Hover over one for its name. |
+| `bridge.csv` | Each sail line's heading, first and last point, count and length, where its approach starts, and where any run-out ends. |
+| `map.svg` | The boundary, zones, margins, lines, approaches and run-outs. Just the water that the account counts as uncovered is shaded: each gap, and the fringe of the boundary. Hover over one for its name. |
 | `coverage.txt` | The area left uncovered: by reason, by zone, and gap by gap. |
 
 The folder has to be new or empty, and can't be `.`. With `--replace` it may hold an earlier plan,
@@ -41,50 +41,86 @@ Positions and lengths are in metres, up to 100,000,000, with at most three decim
 | `heading` | Degrees clockwise from grid north, 0 to 360. |
 | `line_spacing`, `point_spacing` | The distance between lines, and between points on a line. |
 | `cable_length` | The length of each approach. |
+| `run_out` | Optional. The length of straight water that's needed beyond each line's last point. The default is 0. |
 | `zones` | Optional. Each has a `name`, a `margin`, and either a `polygon` or a `circle` with a `centre` and a `radius`. |
 | `min_line_length` | Optional. Shorter pieces are discarded. The default is the cable length. |
 | `alternate` | Optional. If `true`, even-numbered lines are sailed against the heading. |
+| `either_way` | Optional. If `true`, a piece may be sailed against its line's own way, which `heading` and `alternate` give. |
 | `origin` | Optional. The position of line 1001, point 1001. |
 
 Point numbers rise along the heading, and line numbers to starboard of it. Without an `origin`, the
 lines are centred on the boundary, and numbered from its port side and its rear. Zones never move
 the grid. To keep the numbers when the *boundary* changes, copy the origin from `coverage.txt`.
 
-An approach may leave the boundary. If it would enter a margin, the line starts later. Only the
-ship's track is kept clear: not the width of its cables, nor its turns before an approach or after a
-last point.
+### Approaches and run-outs
+An approach or a run-out may leave the boundary or run over another piece, and covers nothing. It's
+never shortened. If it would enter a margin, the line starts later or ends sooner, and only then is
+it compared with the shortest line. Only the ship's track is kept clear: not the width of its
+cables, nor its turns before an approach or after a run-out.
+
+With a `run_out` above 0, the bridge list ends in two more columns, `run_out_east` and
+`run_out_north`. The account gives the run-outs' length and the area that they cost, and the map
+draws them in purple. `--replace` works on a plan with or without them.
+
+### Sailing either way
+A ship only needs its run-out to sail toward a margin, but a whole approach to sail away from one. So
+`either_way` wins back water beside a zone, and about halves what the example leaves uncovered.
+
+A *stretch* is a run of one line's points that neither the boundary nor a margin breaks. It's sailed
+as no piece, one piece, or two in opposite ways. Each piece is long enough, and has its own whole
+approach and run-out. They're chosen by these rules, in order:
+1. Every point that's sailed without `either_way` is still sailed.
+2. The most points are sailed.
+3. There are the fewest pieces.
+4. The most points are sailed the line's own way.
+
+A piece's name, heading and point order follow the way that it's really sailed, and an arrowhead on
+the map shows that way.
+
+### Why a point is lost
+For a lost point outside every margin, the account gives the first of these that's true:
+1. "too short to use", if its approach and run-out would both be clear in some way that's allowed.
+2. "approach blocked by" a zone, going its line's own way.
+3. "run-out blocked by" a zone, going its line's own way.
 
 ## What's proved, checked and tested
 Proved, for any run that doesn't panic:
 - A line and point number name the same position whatever the zones are. That position follows
   from the survey's spacings and origin, to the nearest millimetre. Turning the heading into a
   direction, and choosing an origin when the survey gives none, are only tested.
-- Every line is at least the minimum length, is sailed the right way, and has an approach of one
-  cable length on the side that the ship comes from.
+- Every line is at least the minimum length, and has an approach of one cable length on the side
+  that the ship comes from, and a whole run-out on the other. Without `either_way`, it goes its own
+  way.
 - No point is sailed twice, lost twice, or both sailed and lost.
 - Given where each grid line is inside the boundary and where each zone closes it, every point
-  inside is sailed or lost, and no other is. What's lost is too short, or is in the zone that's
-  blamed, or has its approach blocked by it. A piece only ends at the boundary or for a zone.
-  Finding those parts of a line is only tested, against a point-by-point model that also compares
-  the pieces, the reasons and the zones that are blamed.
+  inside is sailed or lost, and no other is. What's lost is in the zone that's blamed, or is given
+  the first of the three reasons above that's true. Without `either_way`, a piece only ends at the
+  boundary or for a zone. Finding those parts of a line is only tested, against a point-by-point
+  model that also compares the pieces, their ways, the reasons and the zones that are blamed.
+- No point that's sailed without `either_way` is lost with it.
+- A stretch's pieces are the best by the four rules above, out of all the ways to sail its points.
+  That the whole plan is made of those best pieces is only tested, against the same model, which
+  tries every place to cut a stretch in two.
 - A point file's text has one row for each of its line's points, in sailing order. The bridge list's
   text has one row for each line, written from that file's first point, last point and count. The
-  column titles, each line's heading, how a position is spelled, and saving each text under its
-  name are only tested.
+  column titles, each line's heading, the run-out's columns, how a position is spelled, and saving
+  each text under its name are only tested.
 - Files are only written by saving the output folder as a whole, after it has been checked. That
   check, which tells a plan's files from your own, and passing `--replace` on to it, are only tested.
 - No survey is planned or saved until it has passed the check of its size. That the check refuses
   just the surveys that are over a limit is only tested.
 
 Checked on every run, before anything is written:
-- No line or approach enters a zone or its margin. If one did, the program would panic. The check is
-  in exact arithmetic. It's proved to pass only a plan in which all of each line and of its
-  approach, including every point as it's rounded, is outside every zone and beyond its margin.
+- No line, approach or run-out enters a zone or its margin. If one did, the program would panic. The
+  check is in exact arithmetic. It's proved to pass only a plan in which all of each line, approach
+  and run-out, including every point as it's rounded, is outside every zone and beyond its margin.
   That the planner always passes the check is only tested.
 
 Only tested:
 - Reading the survey, the areas, the account's text and the map. The map's shading is read back and
   compared with the plan, cell by cell.
+- That a survey which uses neither `run_out` nor `either_way` gets the same files as it did before
+  there were such fields.
 - That the folder holds one whole plan after a crash, a failing disk or two runs at once.
 - That zones and boundaries with hundreds of thousands of corners are planned in seconds, and that
   such a boundary is refused in seconds if it's over a limit.
