@@ -1,10 +1,14 @@
 # Notes
 
 ## Open questions about the spec
-None.
+- What should happen when `decimals` would round a line into a margin? Whole metres move a position
+  by up to 71 cm, and the ticket doesn't mention zones. Rule 1 is kept: just there, the line gives up
+  points, so such a survey's lengths and areas differ from those that it has with three decimals.
+  The other choice was to refuse the survey.
 
 ## Rules that must always hold
-1. No line, approach or run-out enters an exclusion zone or its margin, whichever way it's sailed.
+1. No line, approach or run-out enters an exclusion zone or its margin, whichever way it's sailed,
+   either on the grid or as its positions are written.
 2. Adding an obstacle never renumbers or moves a point that survives.
 3. The bridge list and the point files agree exactly on each line's first point, last point and count.
 4. Every line is long enough to use, and has its own whole straight approach and run-out.
@@ -17,7 +21,10 @@ None.
 10. Water is shaded on the map just if the account counts it as uncovered.
 11. `either_way` never costs a point that's sailed without it.
 12. A survey that uses neither `run_out` nor `either_way` gets the files that it got before there
-    were such fields.
+    were such fields, unless it asks for fewer decimals.
+13. Every position in the point files and the bridge list has the decimals that were asked for. It's
+   the millimetre figure rounded to the nearest, with a half going away from zero, and no sign on zero.
+14. A survey without `decimals`, or with 3, gets the files that it got before there was such a field.
 
 ## Other rules that a user would notice
 - An approach or a run-out is never shortened, since the cables wouldn't be straight. The line gives
@@ -33,6 +40,9 @@ None.
 - `--replace` deletes the old plan, with any edits to its files, even if no line fits the new survey,
   since the old lines may cross a new zone.
 - Touching a margin counts as entering it. Lines are planned about 1 cm beyond it, for rounding.
+- Lengths, the shortest line and the boundary go by the grid. As it's written with fewer decimals, a
+  line or an approach can be a little shorter, and a point can be just outside the boundary.
+- Points that are closer together than the last decimal can be written at the same position.
 - A point within about 1 cm of the boundary is inside, so a line along an edge is kept whole.
 - A line ends wherever it leaves the boundary or meets a margin, even between two of its points.
   Across a narrow notch, an approach or a run-out may run over the piece on the other side.
