@@ -1,4 +1,5 @@
 // The point files and the bridge list. They're CSV, and hold nothing that would need quoting.
+import ./decimals { Decimals, figure }
 import ./geometry { Metres, Position }
 import ./grid { Grid }
 import ./plan { Plan, SailLine }
@@ -41,7 +42,7 @@ pub fn bridge_entry(grid: Grid, line: SailLine) -> BridgeEntry {
   }
 }
 
-pub proof fn bridge_list_agrees_with_point_file(grid: Grid, line: SailLine) {
+pub proof fn bridge_list_agrees_with_point_file(grid: Grid, line: SailLine, decimals: Decimals) {
   claim bridge_entry(grid, line).first == points(grid, line).first()
   claim bridge_entry(grid, line).last == points(grid, line).last()
   claim bridge_entry(grid, line).count == points(grid, line).size
@@ -51,17 +52,18 @@ fn point_on(grid: Grid, line: SailLine, number: Int) -> Point {
   Point { number, position: grid.point_position(line.line, number) }
 }
 
-spec fn point_row(line: Int, point: Point) -> [u8] {
-  "{line},{point.number},{cells(point.position)}\n".bytes
+spec fn point_row(line: Int, point: Point, decimals: Decimals) -> [u8] {
+  "{line},{point.number},{cells(point.position, decimals)}\n".bytes
 }
 
-pub fn point_file(grid: Grid, line: SailLine) -> Text {
+pub fn point_file(grid: Grid, line: SailLine, decimals: Decimals) -> Text {
   claim result.bytes
-    == point_header.bytes + points(grid, line).flat_map(point => point_row(line.line, point))
+    == point_header.bytes
+      + points(grid, line).flat_map(point => point_row(line.line, point, decimals))
 
   var text = Text(point_header)
   for point in points(grid, line) {
-    text.add("{line.line},{point.number},{cells(point.position)}\n")
+    text.add("{line.line},{point.number},{cells(point.position, decimals)}\n")
   }
 
   text
@@ -91,10 +93,12 @@ fn bridge_row(plan: Plan, line: SailLine) -> Text {
   // The row is written from the first row, the last row and the count of the line's point file.
   claim if points(plan.grid, line) returns rows {
     (first, last) = (rows[0], rows[rows.size - 1])
+    decimals = plan.survey.decimals
     result
       == "{line.name()},{line.line},{heading_of(plan, line).to_fixed(3)},"
         + "{first.number},{last.number},{rows.size},{Metres.units(line.length(plan.grid))},"
-        + "{cells(line.track(plan.grid).from)},{cells(first.position)},{cells(last.position)}"
+        + "{cells(line.track(plan.grid).from, decimals)},"
+        + "{cells(first.position, decimals)},{cells(last.position, decimals)}"
         + "{run_out_cells(plan, line)}\n"
   }
 
@@ -105,14 +109,20 @@ fn bridge_row(plan: Plan, line: SailLine) -> Text {
 
   length = Metres.units(line.length(plan.grid))
   approach = line.track(plan.grid).from
+  decimals = plan.survey.decimals
   "{line.name()},{line.line},{heading_of(plan, line).to_fixed(3)},"
     + "{first.number},{last.number},{count},{length},"
-    + "{cells(approach)},{cells(first.position)},{cells(last.position)}"
+    + "{cells(approach, decimals)},"
+    + "{cells(first.position, decimals)},{cells(last.position, decimals)}"
     + "{run_out_cells(plan, line)}\n"
 }
 
 fn run_out_cells(plan: Plan, line: SailLine) -> Text {
-  if plan.survey.has_run_out() { ",{cells(line.track(plan.grid).to)}" } else { "" }
+  if plan.survey.has_run_out() {
+    ",{cells(line.track(plan.grid).to, plan.survey.decimals)}"
+  } else {
+    ""
+  }
 }
 
 fn heading_of(plan: Plan, line: SailLine) -> F64 {
@@ -120,6 +130,6 @@ fn heading_of(plan: Plan, line: SailLine) -> F64 {
   if heading >= 360.0 { heading - 360.0 } else { heading }
 }
 
-fn cells(position: Position) -> Text {
-  "{Metres.units(position.east)},{Metres.units(position.north)}"
+fn cells(position: Position, decimals: Decimals) -> Text {
+  "{figure(position.east, decimals)},{figure(position.north, decimals)}"
 }

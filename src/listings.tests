@@ -19,7 +19,7 @@ fn position_in(cells: [Text]) -> Position {
 
 test "a line that's sailed back is listed in sailing order" {
   plan = Plan(Survey { ..strip([]), alternate: true, point_spacing: 333_125 })
-  expect point_file(plan.grid, plan.lines[1]) == """
+  expect point_file(plan.grid, plan.lines[1], decimals: 3) == """
     line,point,east,north
     1002,1004,150.000,999.375
     1002,1003,150.000,666.250
@@ -64,13 +64,13 @@ test "a reversed heading wraps around north" {
 }
 
 test "the text of the bridge list agrees with that of each point file" (seed: u32) {
-  plan = Plan(random_survey(seed))
+  plan = Plan(Survey { ..random_survey(seed), decimals: each(0..=3) })
   entries = rows(bridge_list(plan))
   expect entries.size == plan.lines.size
   expect Set.of(entries.map(entry => entry[0])).size == entries.size
 
   for index, entry in entries {
-    listed = rows(point_file(plan.grid, plan.lines[index]))
+    listed = rows(point_file(plan.grid, plan.lines[index], plan.survey.decimals))
     expect listed[0] == [entry[1], entry[3], entry[9], entry[10]]
     expect listed[listed.size - 1] == [entry[1], entry[4], entry[11], entry[12]]
     expect "{listed.size}" == entry[5]
@@ -106,9 +106,26 @@ test "each row's position, and each heading, length, approach and run-out, are t
       expect model.is_at(position_in(entry[13..]), survey, origin, line, last, beyond)
     }
 
-    for sailed, row in rows(point_file(plan.grid, plan.lines[index])) {
+    for sailed, row in rows(point_file(plan.grid, plan.lines[index], plan.survey.decimals)) {
       expect row.size == 4 and (whole(row[0]), whole(row[1])) == (line, first + sailed * step)
       expect model.is_at(position_in(row[2..]), survey, origin, line, whole(row[1]))
     }
   }
+}
+
+test "fewer decimals round every east and north, and no other cell" (seed: u32) {
+  survey = Survey { ..random_survey(seed), zones: [] }
+  decimals = each(0..3)
+  (full, short) = (Plan(survey), Plan(Survey { ..survey, decimals }))
+  expect rows(bridge_list(short)) == shortened(bridge_list(full), 7, decimals)
+  for line in full.lines {
+    expect rows(point_file(short.grid, line, decimals))
+      == shortened(point_file(full.grid, line, decimals: 3), 2, decimals)
+  }
+}
+
+fn shortened(text: Str, from_column: Int, decimals: Int) -> List<List<Text>> {
+  rows(text).map(row => {
+    row[..from_column] + row[from_column..].map(cell => model.shorten(cell, decimals))
+  })
 }

@@ -73,10 +73,12 @@ fn oversized(problem: Str) -> CommandResult {
   }
 }
 
-fn run_survey(survey: Survey) -> CommandResult {
-  write_file("survey.json", to_json(survey))
+fn run_source(source: Str) -> CommandResult {
+  write_file("survey.json", source)
   run_command("survey.json plan --replace")
 }
+
+fn run_survey(survey: Survey) -> CommandResult { run_source(to_json(survey)) }
 
 test "spacings in kilometres are refused, and the earlier plan is kept" with scenarios {
   with_tool(() => {
@@ -476,6 +478,86 @@ test "a run-out below zero is refused" with scenarios {
   })
 }
 
+const tenths = `{"name": "Tenths", "heading": 90, "line_spacing": 100, "point_spacing": 18.75,`
+  + ` "boundary": [[430000, 6300000], [431000, 6300000], [431000, 6300300], [430000, 6300300]],`
+  + ` "cable_length": 300, "decimals": 1}`
+
+fn with_decimals(value: Str) -> Text { tenths.replace(`"decimals": 1`, "\"decimals\": {value}") }
+
+test "positions are written in tenths or whole metres, but lengths and the origin aren't"
+    with scenarios {
+  (name, decimals, easts, north) = each(
+    ("Tenths", "1", "430000.0 430018.8 430037.5 430056.3", "6300250.0"),
+    ("Metres", "0", "430000 430019 430038 430056", "6300250"),
+  )
+
+  with_tool(() => {
+    expect run_source(with_decimals(decimals).replace("Tenths", name))
+      == CommandResult { stdout: "{name}: 3 lines, 162 points, 0 m² uncovered (0.00%)\n" }
+    rows = saved_rows("points/L1001_P1001.csv")
+    expect rows[..4].map(row => row[2]).join(" ") == easts and rows.all(row => row[3] == north)
+    expect saved_rows("bridge.csv")[0][2..7] == ["90.000", "1001", "1054", "54", "993.750"]
+    expect read_file("plan/coverage.txt")?.contains("[430000.000, 6300250.000]") == true
+  })
+}
+
+test "a position below zero is rounded away from it, or loses its sign" with scenarios {
+  signs = `{"name": "Signs", "heading": 0, "line_spacing": 100, "point_spacing": 25,`
+    + ` "boundary": [[-50.04, -24.75], [149.96, -24.75], [149.96, 475.25], [-50.04, 475.25]],`
+    + ` "cable_length": 100, "origin": [-0.04, -12.25], "decimals": 1}`
+  with_tool(() => {
+    expect run_source(signs)
+      == CommandResult { stdout: "Signs: 2 lines, 40 points, 0 m² uncovered (0.00%)\n" }
+    expect saved_rows("points/L1001_P1001.csv")[..2]
+      == [["1001", "1001", "0.0", "-12.3"], ["1001", "1002", "0.0", "12.8"]]
+    expect saved_rows("bridge.csv")[0][7..9] == ["0.0", "-112.3"]
+  })
+}
+
+test "approaches and run-outs are rounded too" with scenarios {
+  source = `{"name": "Rig", "boundary": [[0, 0], [3000, 0], [3000, 300], [0, 300]], "heading": 90,`
+    + ` "line_spacing": 100, "point_spacing": 25, "cable_length": 300, "run_out": 106.125,`
+    + ` "either_way": true, "decimals": 2,`
+    + ` "zones": [{"name": "Rig", "margin": 40, "circle": {"centre": [1430, 150], "radius": 12}}]}`
+  with_tool(() => {
+    expect run_source(source)
+      == CommandResult { stdout: "Rig: 4 lines, 350 points, 32,500 m² uncovered (3.61%)\n" }
+    row = saved_rows("bridge.csv")[1]
+    expect (row[0], row[7], row[13]) == ("L1002_P1001", "-300.00", "1356.13")
+  })
+}
+
+test "three decimals give the files of a survey that doesn't ask" with scenarios {
+  source = with_decimals(`3, "alternate": true`).replace("Tenths", "Millimetres")
+  with_tool(() => {
+    expect run_source(source.replace(`"decimals": 3,`, "")).exit_code == 0
+    unasked = saved_files()
+    expect run_source(source)
+      == CommandResult { stdout: "Millimetres: 3 lines, 162 points, 0 m² uncovered (0.00%)\n" }
+    expect saved_files() == unasked
+  })
+}
+
+test "any other decimals are refused, and the earlier plan is kept" with scenarios {
+  value = each("4", "-1", "1.5", `"1"`, "true", "null", "[1]", "99999999999999999999")
+  with_tool(() => {
+    expect run_source(tenths).exit_code == 0
+    earlier = saved_files()
+    refused = run_source(with_decimals(value))
+    expect (refused.exit_code, refused.stdout) == (2, "")
+    expect refused.stderr.starts_with(`preplot: "decimals": `) and saved_files() == earlier
+  })
+}
+
+test "a plan is replaced whatever decimals it was written with" with scenarios {
+  (earlier, later) = (each(0..=3), each(0..=3))
+  with_tool(() => {
+    expect run_survey(Survey { ..arm(), decimals: earlier }).exit_code == 0
+    expect run_survey(Survey { ..block([]), decimals: later }).exit_code == 0
+    expect saved_rows("bridge.csv")[0][8] == ["2000", "2000.0", "2000.00", "2000.000"][later]
+  })
+}
+
 test "whatever fails, a replaced plan is all old or all new" with scenarios {
   with_tool(() => {
     expect run_command("open.json plan").exit_code == 0
@@ -593,7 +675,9 @@ test "surveys that use neither run_out nor either_way get the files that they al
     files.add(listings.bridge_list(plan))
     files.add(account.text(plan, Coverage(plan)))
     files.add(chart.svg(plan).xml())
-    for line in plan.lines { files.add(listings.point_file(plan.grid, line)) }
+    for line in plan.lines {
+      files.add(listings.point_file(plan.grid, line, plan.survey.decimals))
+    }
   }
 
   expect (files.size, crc.crc32(0, files)) == (1_439_366, 1_916_319_389)

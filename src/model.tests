@@ -76,6 +76,18 @@ pub fn is_at(
   max((given.x - exact.x).abs(), (given.y - exact.y).abs()) < 0.000501
 }
 
+// Rounds a figure that has three decimals as a person would, by the first digit that's dropped.
+pub fn shorten(figure: Str, decimals: Int) -> Text {
+  digits = figure.trim_prefix("-").replace(".", "") + "0"
+  cut = digits.size - 4 + decimals
+  kept = digits[..cut].to_int() else panic("a figure is made of digits")
+  rounded = kept + if digits[cut] >= '5' { 1 } else { 0 }
+
+  var text = rounded.zero_pad(decimals + 1)
+  if decimals > 0 { text.insert(text.size - decimals, ".") }
+  if figure.starts_with("-") and rounded > 0 { "-{text}" } else { text }
+}
+
 fn is_inside(spot: Place, corners: [Position], tolerance: F64) -> Bool {
   is_wound_by(spot, corners) or passes_within(spot, spot, corners, tolerance)
 }

@@ -57,7 +57,10 @@ pub fn save(plan: Plan, coverage: Coverage, folder: Path, may_replace: Bool) {
     tree.add_file(map_file, add => add(chart.svg(plan).xml()))
     tree.add_folder(points_folder)
     for line in plan.lines {
-      tree.add_file(point_file_of(line.name()), add => add(listings.point_file(plan.grid, line)))
+      tree.add_file(
+        point_file_of(line.name()),
+        add => add(listings.point_file(plan.grid, line, plan.survey.decimals)),
+      )
     }
 
     // Writing can take a long time, in which someone may have put a file in the folder.

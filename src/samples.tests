@@ -33,6 +33,7 @@ pub fn strip(zones: [Zone]) -> Survey {
     run_out: 0,
     min_line_length: 100_000,
     zones,
+    decimals: 3,
   }
 }
 
@@ -51,6 +52,7 @@ pub fn block(zones: [Zone]) -> Survey {
     run_out: 0,
     min_line_length: 1_000_000,
     zones,
+    decimals: 3,
   }
 }
 
@@ -90,6 +92,7 @@ pub fn random_survey(seed: u32) -> Survey {
     }),
     run_out: rng.below(2) * rng.below(400).round_up(step) * 1000,
     either_way: rng.below(2) == 0,
+    decimals: 3,
   }
 }
 
@@ -146,6 +149,7 @@ pub fn to_json(survey: Survey) -> Text {
     "cable_length": {Metres.units(survey.cable_length)},
     "run_out": {Metres.units(survey.run_out)},
     "min_line_length": {Metres.units(survey.min_line_length)},
+    "decimals": {survey.decimals},
     "zones": [{survey.zones.map(zone_to_json).join(", ")}]}
     """
 }

@@ -1,4 +1,5 @@
 // What the navigator asks for, once it has been read and checked. Lengths are in millimetres.
+import ./decimals { Decimals }
 import ./geometry { Position, Segment }
 import ./polygon { Polygon }
 
@@ -24,6 +25,7 @@ pub data Survey {
   run_out: Size,  // The straight water that's needed beyond each line's last point.
   min_line_length: Length,
   zones: List<Zone>,
+  decimals: Decimals,  // For the positions in the point files and the bridge list.
 }
 
 pub fn Survey.has_run_out(self) -> Bool { @run_out > 0 }

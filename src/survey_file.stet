@@ -1,5 +1,6 @@
 // Reads the JSON file in which the navigator describes a survey, in metres.
 import json { Json }
+import ./decimals { Decimals, all_decimals }
 import ./geometry { Metres, Position }
 import ./polygon { Polygon }
 import ./survey { Heading, Shape, Survey, Zone, max_length }
@@ -29,6 +30,7 @@ data SurveyEntry is Json {
   run_out: Distance = 0,
   min_line_length: Spacing?,
   zones: List<ZoneEntry> = [],
+  decimals: Decimals = all_decimals,
 }
 
 // A margin has no default, so that it can't be forgotten.
@@ -52,6 +54,7 @@ pub fn parse(source: [u8]) -> Survey {
     run_out: entry.run_out.units,
     min_line_length: (entry.min_line_length else entry.cable_length).units,
     zones: entry.zones.map(to_zone),
+    decimals: entry.decimals,
   }
 }
 

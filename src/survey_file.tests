@@ -47,6 +47,13 @@ test "a run-out is 0 unless it's given, and can be up to 100,000,000 m" {
     == `"run_out": must be 0 to 100000000`
 }
 
+test "there are three decimals unless the survey asks for fewer, and its own figures keep theirs" {
+  expect parse(sample).decimals == 3
+  decimals = each(0..=3)
+  expect parse(sample.replace("600,", "600, \"decimals\": {decimals},"))
+    == Survey { ..parse(sample), decimals }
+}
+
 test "a value that's out of range is named" {
   expect complaint("30.5", "361") == `"heading": must be 0 to 360`
   expect complaint("3.125", "0") == `"point_spacing": must be 0.001 to 100000000`

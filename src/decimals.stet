@@ -1,0 +1,38 @@
+// How many decimals of a metre a position is written with.
+import ./geometry { Metres, Position }
+
+pub type Decimals = Int where 0 <= it <= 3, "must be 0, 1, 2 or 3"
+
+// With this many, a position is written just as the grid gives it.
+pub const all_decimals = 3
+
+type Tenths = Decimal(1)
+type Hundredths = Decimal(2)
+
+// The millimetres that the last digit stands for.
+pub table step(decimals: Decimals) -> Int {
+  0 => 1000
+  1 => 100
+  2 => 10
+  3 => 1
+}
+
+fn nearest_steps(millimetres: Int, decimals: Decimals) -> Int {
+  // It's the nearest, and a half goes away from zero.
+  spec rounded = result * step(decimals)
+  spec error = (rounded - millimetres).abs()
+  claim 2 * error <= step(decimals)
+  claim if 2 * error == step(decimals) { rounded.abs() > millimetres.abs() }
+
+  millimetres.mul_div(1, step(decimals), :half_up) else panic("dividing makes nothing larger")
+}
+
+// An east or a north, in metres.
+pub fn figure(millimetres: Int, decimals: Decimals) -> Text {
+  match decimals {
+    0 => "{nearest_steps(millimetres, decimals)}"
+    1 => Tenths.units(nearest_steps(millimetres, decimals)).text()
+    2 => Hundredths.units(nearest_steps(millimetres, decimals)).text()
+    3 => Metres.units(millimetres).text()
+  }
+}
