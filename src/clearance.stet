@@ -5,7 +5,7 @@ import ./grid { Grid, rounds_to }
 import ./polygon { Polygon }
 import ./survey { Zone }
 
-part clearance_lemmas, crossing_lemmas, rounding_lemmas
+part clearance_lemmas, crossing_lemmas, rounding_lemmas, route
 
 // A place on each of two segments, `one` and `other` steps along them, out of `steps` in all.
 spec data Places { one: Int, other: Int, steps: Int }

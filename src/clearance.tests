@@ -30,3 +30,23 @@ test "a track may reach into a zone's bay" {
     reef([(0, 0), (60, 0), (60, 60), (40, 60), (40, 20), (20, 20), (20, 60), (0, 60)], margin: 9)
   expect is_clear(track((30, 30), (30, 900)), shape)
 }
+
+fn route(positions: [(Int, Int)]) -> Route {
+  ahead = Direction.toward(each(0.0, 1.0, -9.0), 1.0) else panic("that's a direction")
+  Route(positions.map(((east, north)) => at(east, north)), ahead)
+}
+
+test "a route may not touch a margin, at a position or between two, and 1 mm more is clear" {
+  zone = each(circle(0, 0, radius: 2, margin: 3), reef([(0, 0), (-9, 9), (-9, -9)], margin: 5))
+  bend = each(0, 7)
+  touching = route([(6, -900), (5, -bend), (5, bend), (6, 900)])
+  expect not touching.is_clear(zone)
+  expect touching.is_clear(Zone { ..zone, margin: zone.margin - 1 })
+}
+
+test "a route may go around a zone, but not through it or wholly inside it" {
+  square = reef([(0, 0), (100, 0), (100, 100), (0, 100)], margin: 0)
+  expect route([(-1, 50), (-1, 101), (101, 101), (101, 50)]).is_clear(square)
+  expect not route([(-1, 101), (-1, 50), (101, 50)]).is_clear(square)
+  expect not route([(40, 40), (60, 60), (60, 40)]).is_clear(square)
+}
