@@ -10,7 +10,7 @@ type Tenths = Decimal(1)
 type Hundredths = Decimal(2)
 
 // The millimetres that the last digit stands for.
-pub table step(decimals: Decimals) -> Int {
+table step(decimals: Decimals) -> Int {
   0 => 1000
   1 => 100
   2 => 10
@@ -26,6 +26,17 @@ fn nearest_steps(millimetres: Int, decimals: Decimals) -> Int {
 
   millimetres.mul_div(1, step(decimals), :half_up) else panic("dividing makes nothing larger")
 }
+
+// Where a position is once it has been written.
+pub fn rounded(position: Position, decimals: Decimals) -> Position {
+  Position {
+    east: nearest_steps(position.east, decimals) * step(decimals),
+    north: nearest_steps(position.north, decimals) * step(decimals),
+  }
+}
+
+// Rounding moves a position by at most half the diagonal of a step.
+pub fn farthest_shift(decimals: Decimals) -> Int { (step(decimals) * 708).ceil_div(1000) }
 
 // An east or a north, in metres.
 pub fn figure(millimetres: Int, decimals: Decimals) -> Text {

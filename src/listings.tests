@@ -1,6 +1,6 @@
 import ./model
-import ./samples { at, random_survey, strip }
-import ./survey { Survey }
+import ./samples { at, coarse_survey, random_survey, strip }
+import ./survey { Survey, Zone }
 
 fn rows(text: Str) -> List<List<Text>> {
   text.lines()[1..].map(row => row.split(',').map(cell => Text(cell)))
@@ -128,4 +128,57 @@ fn shortened(text: Str, from_column: Int, decimals: Int) -> List<List<Text>> {
   rows(text).map(row => {
     row[..from_column] + row[from_column..].map(cell => model.shorten(cell, decimals))
   })
+}
+
+// Whether a ship could touch a margin by following a line's files, with this many decimals.
+fn strays(plan: Plan, line: SailLine, decimals: Decimals) -> Bool {
+  points = rows(point_file(plan.grid, line, decimals)).map(row => read_position(row[2..]))
+  track = line.track(plan.grid)
+  ends = [track.from, track.to].map(end => {
+    read_position(cells(end, decimals).split(',').map(cell => Text(cell)))
+  }) + [points[0], points[points.size - 1]]
+
+  legs = List.filled_by(points.size - 1, index => (points[index], points[index + 1]))
+    + ends.flat_map(from => ends.map(to => (from, to)))
+  plan.survey.zones.any(zone => legs.any(((from, to)) => model.touches(from, to, zone)))
+}
+
+fn read_position(figures: [Text]) -> Position {
+  lengths = figures.map(text => Metres.read(text) else panic("a cell holds a length"))
+  Position { east: lengths[0].units, north: lengths[1].units }
+}
+
+test "no line enters a margin as it's written, and only one that would have is changed" (
+  seed: u32,
+) {
+  set_time_limit(120s)
+  survey = coarse_survey(seed, decimals: each(0..3))
+  (plan, full) = (Plan(survey), Plan(Survey { ..survey, decimals: 3 }))
+  expect not plan.lines.any(line => strays(plan, line, survey.decimals))
+
+  changed = full.lines.filter(line => strays(full, line, survey.decimals)).map(line => line.line)
+  expect plan.lines.filter(line => not changed.has(line.line))
+    == full.lines.filter(line => not changed.has(line.line))
+  expect plan.gaps.filter(gap => not changed.has(gap.line))
+    == full.gaps.filter(gap => not changed.has(gap.line))
+}
+
+test "a point is only said to be in a margin if rounding could take it there" (seed: u32) {
+  (decimals, leeway) = each((0, 722), (1, 85), (2, 22))
+  plan = Plan(coarse_survey(seed, decimals))
+  for gap in plan.gaps {
+    :in_zone(index) = gap.loss else continue
+    zone = plan.survey.zones[index]
+    for point in gap.low..=gap.high {
+      position = plan.grid.point_position(gap.line, point)
+      expect model.touches(position, position, Zone { ..zone, margin: zone.margin + leeway })
+    }
+  }
+}
+
+test "the coarse samples would often be rounded into a margin" {
+  decimals = each(0, 1)
+  plans =
+    List.filled_by(20, seed => Plan(Survey { ..coarse_survey(u32(seed), decimals), decimals: 3 }))
+  expect plans.count(plan => plan.lines.any(line => strays(plan, line, decimals))) >= 8
 }

@@ -527,6 +527,21 @@ test "approaches and run-outs are rounded too" with scenarios {
   })
 }
 
+test "a line gives up a point that whole metres would put on a margin" with scenarios {
+  survey = Survey {
+    ..block([site("Rig", 5010, 1500)]),
+    origin: Position { east: -400, north: 2_000_000 },
+  }
+
+  with_tool(() => {
+    expect run_survey(Survey { ..survey, decimals: 1 }).exit_code == 0
+    expect saved_rows("bridge.csv")[1][11..] == ["4799.6", "1500.0"]
+    expect run_survey(Survey { ..survey, decimals: 0 }).exit_code == 0
+    expect saved_rows("bridge.csv")[1][11..] == ["4775", "1500"]
+    expect saved_gaps()[0] == "1002: 1193 to 1209, in Rig or its margin"
+  })
+}
+
 test "three decimals give the files of a survey that doesn't ask" with scenarios {
   source = with_decimals(`3, "alternate": true`).replace("Tenths", "Millimetres")
   with_tool(() => {

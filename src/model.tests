@@ -53,6 +53,11 @@ fn enters(from: Place, to: Place, zone: Zone, extra: F64) -> Bool {
   }
 }
 
+// Whether a straight leg touches a zone or its margin, to within a micron.
+pub fn touches(from: Position, to: Position, zone: Zone) -> Bool {
+  enters(place(from), place(to), zone, extra: 1e-6)
+}
+
 fn locate(survey: Survey, origin: Position, line: Int, point: Int, ahead: F64 = 0.0) -> Place {
   along = metres((point - 1001) * survey.point_spacing) + ahead
   across = metres((line - 1001) * survey.line_spacing)

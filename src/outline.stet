@@ -7,6 +7,11 @@ pub data Span { low: Int, high: Int } where low <= high
 
 pub spec fn Span.holds(self, along: Int) -> Bool { @low <= along <= @high }
 
+pub fn Span.overlap(self, other: Span) -> Span? {
+  (low, high) = (max(@low, other.low), min(@high, other.high))
+  if low <= high { Span { low, high } } else { none }
+}
+
 // Each span ends before any later one begins.
 pub spec fn are_separate(spans: [Span]) -> Bool {
   every later in 0..spans.size {

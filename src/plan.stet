@@ -1,12 +1,14 @@
 // Fills a survey's boundary with sail lines, and keeps a record of the points that are lost.
-import ./clearance
+import ./clearance { Route }
+import ./decimals { Decimals, farthest_shift, rounded }
 import ./geometry { Position, Segment }
 import ./grid { Grid, Offset, boundary_tolerance }
+import ./listings
 import ./outline { Outline, Span }
 import ./stretches { Course, Loss, Obstacle, Section, times_held }
 import ./survey { Survey, Zone }
 
-part plan_rules
+part leeway, plan_rules
 
 // Lines are planned this many millimetres beyond a margin, which is more than all the rounding on
 // the way into the grid's frame and back.
@@ -126,11 +128,21 @@ pub fn Plan.new(survey: Survey) -> Plan {
     panic("a line was planned through an exclusion zone")
   }
 
+  if survey.could_round_into_zone()
+      and not lines.all(line => is_clear_as_written(line, grid, survey)) {
+    panic("a line was rounded into an exclusion zone")
+  }
+
   Plan { survey, grid, lines, gaps }
 }
 
 fn is_clear(track: Segment, zones: [Zone]) -> Bool {
   zones.all(zone => clearance.is_clear(track, zone))
+}
+
+fn is_clear_as_written(line: SailLine, grid: Grid, survey: Survey) -> Bool {
+  route = Route(line.as_written(grid, survey.decimals), grid.ahead)
+  survey.zones.all(zone => route.is_clear(zone))
 }
 
 // A survey with its boundary and zones turned to the grid.
@@ -224,6 +236,20 @@ fn Frame.lay_line(self, line: Int, edit lines: List<SailLine>, edit gaps: List<G
 fn Frame.is_reversed(self, line: Int) -> Bool { @survey.alternate and line % 2 == 0 }
 
 fn Frame.course(self, line: Int) -> Course {
+  course = @course_on_grid(line)
+  if not @survey.could_round_into_zone() { return course }
+
+  passes = @boundary.spans(@grid.line_offset(line))
+  Lane {
+    line,
+    passes,
+    zones: @survey.zones,
+    outlines: @zones,
+    decimals: @survey.decimals,
+  }.with_leeway(course)
+}
+
+fn Frame.course_on_grid(self, line: Int) -> Course {
   claim result.grid == @grid and result.min_length == @survey.min_line_length
 
   // Room is left for one whole approach and run-out, going a way that the survey allows.

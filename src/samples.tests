@@ -1,8 +1,9 @@
 // Surveys for other tests to start from. These helpers take whole metres.
 import random
+import ./decimals { Decimals }
 import ./geometry { Metres, Position }
 import ./polygon { Polygon }
-import ./survey { Survey, Zone }
+import ./survey { Shape, Survey, Zone }
 
 pub fn at(east: Int, north: Int) -> Position { Position { east: east * 1000, north: north * 1000 } }
 
@@ -115,6 +116,43 @@ pub fn crowded_survey(seed: u32) -> Survey {
   }
 
   survey
+}
+
+// This survey's points are so close together that rounding often takes a line into a margin.
+pub fn coarse_survey(seed: u32, decimals: Decimals) -> Survey {
+  var rng = random.new(seed)
+  drawn = if rng.below(2) == 0 { random_survey(seed) } else { crowded_survey(seed) }
+  scale = (10 + rng.below(40)) * Int(10).pow(decimals)
+  Survey {
+    ..drawn,
+    boundary: shrunk_ring(drawn.boundary, scale),
+    line_spacing: drawn.line_spacing / scale,
+    point_spacing: drawn.point_spacing / scale,
+    cable_length: drawn.cable_length.ceil_div(scale),
+    run_out: drawn.run_out / scale,
+    min_line_length: drawn.min_line_length.ceil_div(scale),
+    zones: drawn.zones.map(zone => shrunk_zone(zone, scale)),
+    decimals,
+  }
+}
+
+fn shrunk(position: Position, scale: Int) -> Position {
+  Position { east: position.east / scale, north: position.north / scale }
+}
+
+fn shrunk_ring(polygon: Polygon, scale: Int) -> Polygon {
+  Polygon(polygon.corners.map(corner => shrunk(corner, scale))) catch _ {
+    panic("not a simple ring")
+  }
+}
+
+fn shrunk_zone(zone: Zone, scale: Int) -> Zone {
+  shape: Shape = match zone.shape {
+    :circle(centre, radius) => :circle(shrunk(centre, scale), radius / scale)
+    :polygon(polygon) => :polygon(shrunk_ring(polygon, scale))
+  }
+
+  Zone { ..zone, shape, margin: zone.margin / scale }
 }
 
 fn random_zone(edit rng: random.Rng, step: Int) -> Zone {

@@ -1,5 +1,5 @@
 // What the navigator asks for, once it has been read and checked. Lengths are in millimetres.
-import ./decimals { Decimals }
+import ./decimals { Decimals, all_decimals }
 import ./geometry { Position, Segment }
 import ./polygon { Polygon }
 
@@ -29,6 +29,10 @@ pub data Survey {
 }
 
 pub fn Survey.has_run_out(self) -> Bool { @run_out > 0 }
+
+pub fn Survey.could_round_into_zone(self) -> Bool {
+  @decimals < all_decimals and not @zones.is_empty()
+}
 
 pub data Zone { name: Text, shape: Shape, margin: Size }
 

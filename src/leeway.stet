@@ -1,0 +1,92 @@
+// Keeps lines out of the zones once their positions are rounded to fewer decimals, which can move
+// them by far more than `margin_allowance`. A line is only changed if rounding would take it in.
+part of plan
+
+// Every straight leg that a ship could take from the files: from point to point, and between any
+// two of the bridge list's positions.
+fn SailLine.as_written(self, grid: Grid, decimals: Decimals) -> List<Position> {
+  track = @track(grid)
+  (start, end) = (rounded(track.from, decimals), rounded(track.to, decimals))
+  points = listings.points(grid, self).map(point => rounded(point.position, decimals))
+  (first, last) = (points[0], points[points.size - 1])
+  points + [end, start, first, last, start, end, first]
+}
+
+// One line of the grid, and what it has to keep out of. There's an outline for each zone.
+data Lane { line: Int, passes: [Span], zones: [Zone], outlines: [Outline], decimals: Decimals }
+
+// Returns the course, with enough more of it closed that its pieces are clear as they're written.
+fn Lane.with_leeway(self, course: Course) -> Course {
+  usual = @cleared(Course { ..course, either_way: false })
+  if not course.either_way { return usual }
+
+  // Water that's closed for a piece that was turned around mustn't cost a point of the usual ones.
+  either = @cleared(course)
+  if loses_any(either.divide_all(@passes), @pieces(usual)) { usual } else { either }
+}
+
+fn loses_any(sections: [Section], pieces: [SailLine]) -> Bool {
+  sections.any(section => {
+    section.outcome is :lost(_)
+      and pieces.any(piece => piece.low <= section.high and section.low <= piece.high)
+  })
+}
+
+// A piece that's cut back has new ends, which are rounded differently, so it's tried again. Each
+// round closes some water that was open, so they come to an end.
+fn Lane.cleared(self, take course: Course) -> Course {
+  loop {
+    hazards = @pieces(course).flat_map(piece => @hazards(piece, course.grid))
+    if hazards.is_empty() { return course }
+    for hazard in hazards { hazard.close(edit course.obstacles) }
+  }
+}
+
+fn Lane.pieces(self, course: Course) -> List<SailLine> {
+  (approach, run_out) = (course.approach, course.run_out)
+  course.divide_all(@passes).filter_map(section => {
+    Section { low, high, outcome: :sailed(is_reversed) } = section else return none
+    SailLine { line: @line, low, high, is_reversed, approach, run_out }
+  })
+}
+
+// A part of the line that's `near` enough to a zone to be rounded into its margin, and how much of
+// that part is `used` by a piece that does enter it.
+data Hazard { zone: Size, near: Span, used: Span }
+
+fn Lane.hazards(self, piece: SailLine, grid: Grid) -> List<Hazard> {
+  route = Route(piece.as_written(grid, @decimals), grid.ahead)
+  var hazards = List<Hazard>()
+  for zone, outline in @outlines {
+    if route.is_clear(@zones[zone]) { continue }
+
+    wider = Outline { edges: copy outline.edges, reach: outline.reach + farthest_shift(@decimals) }
+    for near in wider.spans(grid.line_offset(@line)) {
+      if near.overlap(piece.span(grid)) is some(used) { hazards.push(Hazard { zone, near, used }) }
+    }
+  }
+
+  hazards
+}
+
+// If the zone has an obstacle there already, that one grows, so that the account has a single gap.
+fn Hazard.close(self, edit obstacles: List<Obstacle>) {
+  for edit obstacle in obstacles {
+    if obstacle.zone == @zone and obstacle.span.overlap(@near) is not none {
+      obstacle.span = Span {
+        low: min(obstacle.span.low, @used.low),
+        high: max(obstacle.span.high, @used.high),
+      }
+
+      return
+    }
+  }
+
+  obstacles.push(Obstacle { zone: @zone, span: @used })
+}
+
+// The part of its line that a piece uses, with its approach and run-out.
+fn SailLine.span(self, grid: Grid) -> Span {
+  (below, above) = if @is_reversed { (@run_out, @approach) } else { (@approach, @run_out) }
+  Span { low: grid.point_offset(@low) - below, high: grid.point_offset(@high) + above }
+}
