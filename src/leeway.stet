@@ -12,8 +12,12 @@ fn SailLine.as_written(self, grid: Grid, decimals: Decimals) -> List<Position> {
   points + [end, start, first, last, start, end, first]
 }
 
-// One line of the grid, and what it has to keep out of. There's an outline for each zone.
-data Lane { line: Int, passes: [Span], zones: [Zone], outlines: [Outline], decimals: Decimals }
+fn widened(zones: [Outline], decimals: Decimals) -> List<Outline> {
+  zones.map(zone => Outline { ..zone, reach: zone.reach + farthest_shift(decimals) })
+}
+
+// One line of the grid, and the parts of it that are `near` enough to be rounded into a margin.
+data Lane { line: Int, passes: [Span], zones: [Zone], near: [Obstacle], decimals: Decimals }
 
 // Returns the course, with enough more of it closed that its pieces are clear as they're written.
 fn Lane.with_leeway(self, course: Course) -> Course {
@@ -50,23 +54,18 @@ fn Lane.pieces(self, course: Course) -> List<SailLine> {
   })
 }
 
-// A part of the line that's `near` enough to a zone to be rounded into its margin, and how much of
-// that part is `used` by a piece that does enter it.
+// One of those parts, and how much of it is `used` by a piece that does enter the margin.
 data Hazard { zone: Size, near: Span, used: Span }
 
 fn Lane.hazards(self, piece: SailLine, grid: Grid) -> List<Hazard> {
+  suspects = @near.filter_map(near => {
+    Hazard { zone: near.zone, near: near.span, used: try near.span.overlap(piece.span(grid)) }
+  })
+
+  if suspects.is_empty() { return [] }
+
   route = Route(piece.as_written(grid, @decimals), grid.ahead)
-  var hazards = List<Hazard>()
-  for zone, outline in @outlines {
-    if route.is_clear(@zones[zone]) { continue }
-
-    wider = Outline { edges: copy outline.edges, reach: outline.reach + farthest_shift(@decimals) }
-    for near in wider.spans(grid.line_offset(@line)) {
-      if near.overlap(piece.span(grid)) is some(used) { hazards.push(Hazard { zone, near, used }) }
-    }
-  }
-
-  hazards
+  suspects.filter(suspect => not route.is_clear(@zones[suspect.zone]))
 }
 
 // If the zone has an obstacle there already, that one grows, so that the account has a single gap.

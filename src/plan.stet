@@ -146,7 +146,13 @@ fn is_clear_as_written(line: SailLine, grid: Grid, survey: Survey) -> Bool {
 }
 
 // A survey with its boundary and zones turned to the grid.
-data Frame { survey: read Survey, grid: Grid, boundary: Outline, zones: List<Outline> }
+data Frame {
+  survey: read Survey,
+  grid: Grid,
+  boundary: Outline,
+  zones: List<Outline>,
+  surroundings: List<Outline>,  // All that fewer decimals could round into each zone.
+}
 
 fn Frame.new(survey: Survey, grid: Grid) -> Frame {
   // A loss names a zone by its index, so none may be dropped or moved.
@@ -155,11 +161,13 @@ fn Frame.new(survey: Survey, grid: Grid) -> Frame {
     result.zones[at].edges == Outline(grid, zone.edges(), reach: 0).edges
   }
 
+  zones = survey.zones.map(zone => Outline(grid, zone.edges(), zone.reach() + margin_allowance))
   Frame {
     survey,
     grid,
     boundary: Outline(grid, survey.boundary.edges(), boundary_tolerance),
-    zones: survey.zones.map(zone => Outline(grid, zone.edges(), zone.reach() + margin_allowance)),
+    surroundings: if survey.could_round_into_zone() { widened(zones, survey.decimals) } else { [] },
+    zones,
   }
 }
 
@@ -239,14 +247,9 @@ fn Frame.course(self, line: Int) -> Course {
   course = @course_on_grid(line)
   if not @survey.could_round_into_zone() { return course }
 
-  passes = @boundary.spans(@grid.line_offset(line))
-  Lane {
-    line,
-    passes,
-    zones: @survey.zones,
-    outlines: @zones,
-    decimals: @survey.decimals,
-  }.with_leeway(course)
+  across = @grid.line_offset(line)
+  (passes, near) = (@boundary.spans(across), obstacles_at(across, @surroundings))
+  Lane { line, passes, zones: @survey.zones, near, decimals: @survey.decimals }.with_leeway(course)
 }
 
 fn Frame.course_on_grid(self, line: Int) -> Course {

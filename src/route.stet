@@ -74,7 +74,11 @@ fn Route.misses_edges(self, polygon: Polygon, distance: Size) -> Bool {
 
   var previous = polygon.corners[polygon.corners.size - 1]
   for corner in polygon.corners {
-    if not @misses(Segment { from: previous, to: corner }, distance) { return false }
+    edge = Segment { from: previous, to: corner }
+    if not @bounds.is_beyond(edge.bounds(), distance) and not @misses(edge, distance) {
+      return false
+    }
+
     previous = corner
   }
 

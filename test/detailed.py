@@ -18,11 +18,11 @@ def limit_time():
     resource.setrlimit(resource.RLIMIT_CPU, (MAX_SECONDS, MAX_SECONDS))
 
 
-def expect_quick(name, boundary, zones, spacings=(100, 100), expected_code=0):
+def expect_quick(name, boundary, zones, spacings=(100, 100), expected_code=0, **options):
     with open("survey.json", "w") as file:
         json.dump({
             "name": name, "heading": 80, "line_spacing": spacings[0], "point_spacing": spacings[1],
-            "cable_length": 150, "boundary": boundary, "zones": zones,
+            "cable_length": 150, "boundary": boundary, "zones": zones, **options,
         }, file)
     command = [os.environ["PROGRAM"], "survey.json", "plan", "--replace"]
     code = subprocess.run(command, preexec_fn=limit_time).returncode
@@ -68,6 +68,7 @@ failures = []
 shore = coast(100_000)
 expect_quick("Oil field", BOX, wells(4000, 100))
 expect_quick("Coast as a zone", BOX, wells(8000, 3) + [zone(shore + [[WIDTH, 0]])])
+expect_quick("Coast in metres", BOX, wells(2000, 3) + [zone(shore + [[WIDTH, 0]])], (100, 10), decimals=0)
 expect_quick("Coast as the boundary", shore + [[0, HEIGHT]], wells(4000, 3))
 expect_quick("Square boundary", subdivided(BOX, 100_000), [])
 expect_quick("Wedge as a zone", BOX, [zone(subdivided([[0, 0], [9000, 0], [0, HEIGHT]], 100_000))])

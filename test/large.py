@@ -61,28 +61,31 @@ def plan_and_audit(**options):
     assert sorted(os.listdir("plan/points")) == sorted(entry["name"] + ".csv" for entry in bridge)
     assert sum(int(entry["points"]) for entry in bridge) > 2_000_000
     for entry in bridge:
-        audit(entry, options.get("run_out", 0))
+        audit(entry, options.get("run_out", 0), options.get("decimals", 3))
 
 
-def audit(entry, run_out):
+def audit(entry, run_out, decimals):
+    error = 2 / 10**decimals
     points = read_rows(f"plan/points/{entry['name']}.csv")
     assert len(points) == int(entry["points"]), entry
     for prefix, row in ("first_", points[0]), ("last_", points[-1]):
         assert row["point"] == entry[prefix + "point"], entry
         assert position(row) == position(entry, prefix), entry
     for row in points[::20]:
+        assert all(len(row[axis].partition(".")[2]) == decimals for axis in ("east", "north")), row
         expected = grid_position(int(row["line"]), int(row["point"]))
-        assert math.dist(position(row), expected) < 0.002, row
+        assert math.dist(position(row), expected) < error, row
 
     start, first, last = (position(entry, prefix) for prefix in ("approach_", "first_", "last_"))
-    assert abs(math.dist(start, first) - CABLE) < 0.002, entry
-    assert distance_to_segment(first, start, last) < 0.002, entry
+    assert abs(math.dist(start, first) - CABLE) < error, entry
+    assert distance_to_segment(first, start, last) < error, entry
 
     end = position(entry, "run_out_") if run_out else last
-    assert abs(math.dist(last, end) - run_out) < 0.002, entry
-    assert distance_to_segment(last, start, end) < 0.002, entry
+    assert abs(math.dist(last, end) - run_out) < error, entry
+    assert distance_to_segment(last, start, end) < error, entry
     assert all(distance_to_segment(rig, start, end) > 250 for rig in rigs), entry
 
 
 plan_and_audit()
 plan_and_audit(run_out=RUN_OUT, either_way=True)
+plan_and_audit(run_out=RUN_OUT, either_way=True, decimals=0)
