@@ -17,18 +17,25 @@ table step(decimals: Decimals) -> Int {
   3 => 1
 }
 
+// Whether `length` is the nearest with this many decimals, when a half goes away from zero.
+spec fn is_rounding(length: Int, millimetres: Int, decimals: Decimals) -> Bool {
+  scale = Int(10).pow(decimals)
+  error = (length - millimetres).abs() * scale
+  (length * scale) % 1000 == 0
+    and (error < 500 or (error == 500 and length.abs() > millimetres.abs()))
+}
+
 fn nearest_steps(millimetres: Int, decimals: Decimals) -> Int {
-  // It's the nearest, and a half goes away from zero.
-  spec rounded = result * step(decimals)
-  spec error = (rounded - millimetres).abs()
-  claim 2 * error <= step(decimals)
-  claim if 2 * error == step(decimals) { rounded.abs() > millimetres.abs() }
+  claim is_rounding(result * step(decimals), millimetres, decimals)
 
   millimetres.mul_div(1, step(decimals), :half_up) else panic("dividing makes nothing larger")
 }
 
 // Where a position is once it has been written.
 pub fn rounded(position: Position, decimals: Decimals) -> Position {
+  claim is_rounding(result.east, position.east, decimals)
+  claim is_rounding(result.north, position.north, decimals)
+
   Position {
     east: nearest_steps(position.east, decimals) * step(decimals),
     north: nearest_steps(position.north, decimals) * step(decimals),

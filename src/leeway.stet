@@ -21,24 +21,39 @@ data Lane { line: Int, passes: [Span], zones: [Zone], near: [Obstacle], decimals
 
 // Returns the course, with enough more of it closed that its pieces are clear as they're written.
 fn Lane.with_leeway(self, course: Course) -> Course {
+  proved require are_separate(@passes)
+  claim result == Course { ..course, obstacles: result.obstacles, either_way: result.either_way }
+  claim course.either_way or not result.either_way
+  claim if @cleared(Course { ..course, either_way: false }) returns own {
+    result == own
+      or (course.either_way and not loses_any(result.divide_all(@passes), own.divide_all(@passes)))
+  }
+
   usual = @cleared(Course { ..course, either_way: false })
   if not course.either_way { return usual }
 
   // Water that's closed for a piece that was turned around mustn't cost a point of the usual ones.
   either = @cleared(course)
-  if loses_any(either.divide_all(@passes), @pieces(usual)) { usual } else { either }
+  if loses_any(either.divide_all(@passes), usual.divide_all(@passes)) { usual } else { either }
 }
 
-fn loses_any(sections: [Section], pieces: [SailLine]) -> Bool {
+fn loses_any(sections: [Section], usual: [Section]) -> Bool {
   sections.any(section => {
     section.outcome is :lost(_)
-      and pieces.any(piece => piece.low <= section.high and section.low <= piece.high)
+      and usual.any(
+        piece => piece.outcome is :sailed(_)
+          and piece.low <= section.high
+          and section.low <= piece.high
+      )
   })
 }
 
 // A piece that's cut back has new ends, which are rounded differently, so it's tried again. Each
 // round closes some water that was open, so they come to an end.
 fn Lane.cleared(self, take course: Course) -> Course {
+  proved require are_separate(@passes)
+  claim result == Course { ..old course, obstacles: result.obstacles }
+
   loop {
     hazards = @pieces(course).flat_map(piece => @hazards(piece, course.grid))
     if hazards.is_empty() { return course }
@@ -47,6 +62,8 @@ fn Lane.cleared(self, take course: Course) -> Course {
 }
 
 fn Lane.pieces(self, course: Course) -> List<SailLine> {
+  proved require are_separate(@passes)
+
   (approach, run_out) = (course.approach, course.run_out)
   course.divide_all(@passes).filter_map(section => {
     Section { low, high, outcome: :sailed(is_reversed) } = section else return none

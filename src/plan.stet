@@ -4,7 +4,7 @@ import ./decimals { Decimals, farthest_shift, rounded }
 import ./geometry { Position, Segment }
 import ./grid { Grid, Offset, boundary_tolerance }
 import ./listings
-import ./outline { Outline, Span }
+import ./outline { Outline, Span, are_separate }
 import ./stretches { Course, Loss, Obstacle, Section, times_held }
 import ./survey { Survey, Zone }
 
@@ -29,6 +29,15 @@ pub type Plan {
   claim every line in @lines {
     every zone in @survey.zones {
       clearance.keeps_out(line.track(@grid), zone, clearance.rounding_room)
+    }
+  }
+
+  // With fewer decimals, no leg between a line's rounded positions enters a zone or its margin.
+  claim every line in @lines {
+    every zone in @survey.zones {
+      if @survey.decimals < 3 and line.as_written(@grid, @survey.decimals) returns positions {
+        clearance.legs_keep_out(positions, zone)
+      }
     }
   }
 
@@ -104,6 +113,7 @@ pub proof fn either_way_costs_no_point(usual: Plan, plan: Plan, piece: SailLine,
   }
 
   prove usual_frame.boundary == frame.boundary and usual_frame.zones == frame.zones
+  prove usual_frame.surroundings == frame.surroundings
   if plan.grid.line_offset(gap.line) returns across
       and frame.boundary.spans(across) returns passes {
     if usual_frame.course(gap.line) returns usual_course and frame.course(gap.line) returns course {
@@ -114,7 +124,14 @@ pub proof fn either_way_costs_no_point(usual: Plan, plan: Plan, piece: SailLine,
         outcome: :sailed(piece.is_reversed),
       }
 
-      course.loses_no_usual_point(lost, usual_course, sailed, passes)
+      // If rounding has closed different water for each, `with_leeway` has compared their points.
+      if usual_course == Course { ..course, either_way: false } {
+        course.loses_no_usual_point(lost, usual_course, sailed, passes)
+      } else {
+        prove plan.survey.could_round_into_zone()
+        prove not loses_any(course.divide_all(passes), usual_course.divide_all(passes))
+        prove course.divide_all(passes).has(lost) and usual_course.divide_all(passes).has(sailed)
+      }
     }
   }
 }
@@ -244,6 +261,13 @@ fn Frame.lay_line(self, line: Int, edit lines: List<SailLine>, edit gaps: List<G
 fn Frame.is_reversed(self, line: Int) -> Bool { @survey.alternate and line % 2 == 0 }
 
 fn Frame.course(self, line: Int) -> Course {
+  // Fewer decimals may close more of the line, or keep it to its own way, and nothing else.
+  claim if @course_on_grid(line) returns on_grid {
+    result == Course { ..on_grid, obstacles: result.obstacles, either_way: result.either_way }
+      and (on_grid.either_way or not result.either_way)
+      and (@survey.decimals < 3 or result == on_grid)
+  }
+
   course = @course_on_grid(line)
   if not @survey.could_round_into_zone() { return course }
 

@@ -43,7 +43,10 @@ spec fn fills(lines: [SailLine], gaps: [Gap], frame: Frame) -> Bool {
 
 spec fn Frame.explains(self, line: Int, section: Section) -> Bool {
   if @grid.line_offset(line) returns across and @boundary.spans(across) returns passes {
-    if @course(line) returns course { course.explains(section, passes) }
+    if @course(line) returns course {
+      course.explains(section, passes)
+        and if course.divide_all(passes) returns sections { sections.has(section) }
+    }
   }
 }
 

@@ -64,18 +64,76 @@ pub fn Route.is_clear(self, zone: Zone) -> Bool {
 
   match zone.shape {
     :circle(centre, _) => @misses(Segment { from: centre, to: centre }, zone.reach())
-    :polygon(polygon) =>
-      not polygon.surrounds(@positions[0]) and @misses_edges(polygon, zone.reach())
+    :polygon(polygon) => {
+      if polygon.surrounds(@positions[0]) or not @misses_edges(polygon, zone.margin) {
+        return false
+      }
+
+      proof stays_outside(@positions, polygon, zone.margin, @positions.size)
+      true
+    }
+  }
+}
+
+// A route that starts outside a polygon, and touches no edge, never gets inside.
+proof fn stays_outside(positions: [Position], polygon: Polygon, distance: Size, count: Int) {
+  require 1 <= count <= positions.size, not polygon.encloses(positions[0])
+  require every at in 1..positions.size { clears_edges(leg_to(positions, at), polygon, distance) }
+  decreases count
+
+  claim every at in 0..count { not polygon.encloses(positions[at]) }
+
+  if count > 1 {
+    stays_outside(positions, polygon, distance, count - 1)
+    ends_are_on_one_side(leg_to(positions, count - 1), polygon, distance)
+  }
+}
+
+spec fn Route.stays_from(self, edge: Segment, distance: Int) -> Bool {
+  every at in 1..@positions.size { stay_apart(leg_to(@positions, at), edge, distance) }
+}
+
+proof fn Route.bounds_keep_from(self, edge: Segment, around: Bounds, distance: Size) {
+  require around.holds(edge.from), around.holds(edge.to), @bounds.is_beyond(around, distance)
+
+  claim @stays_from(edge, distance)
+
+  prove every at in 1..@positions.size { stay_apart(leg_to(@positions, at), edge, distance) } by {
+    bounds_keep_apart(leg_to(@positions, at), edge, @bounds, around, distance)
+  }
+}
+
+proof fn Route.band_keeps_from(self, edge: Segment, band: Band, distance: Size) {
+  require band == @along or band == @across, band.is_beyond(edge, distance)
+
+  claim @stays_from(edge, distance)
+
+  prove every at in 1..@positions.size { stay_apart(leg_to(@positions, at), edge, distance) } by {
+    shadows_keep_apart(band.axis, leg_to(@positions, at), edge, distance)
   }
 }
 
 fn Route.misses_edges(self, polygon: Polygon, distance: Size) -> Bool {
-  if @bounds.is_beyond(polygon.bounds, distance) { return true }
+  claim if result {
+    every at in 0..polygon.corners.size { @stays_from(polygon.edge_to(at), distance) }
+  }
+
+  if @bounds.is_beyond(polygon.bounds, distance) {
+    prove every at in 0..polygon.corners.size { @stays_from(polygon.edge_to(at), distance) } by {
+      @bounds_keep_from(polygon.edge_to(at), polygon.bounds, distance)
+    }
+
+    return true
+  }
 
   var previous = polygon.corners[polygon.corners.size - 1]
-  for corner in polygon.corners {
+  for at, corner in polygon.corners {
+    invariant previous == polygon.corners[if at == 0 { polygon.corners.size - 1 } else { at - 1 }]
+
     edge = Segment { from: previous, to: corner }
-    if not @bounds.is_beyond(edge.bounds(), distance) and not @misses(edge, distance) {
+    if @bounds.is_beyond(edge.bounds(), distance) {
+      proof @bounds_keep_from(edge, edge.bounds(), distance)
+    } else if not @misses(edge, distance) {
       return false
     }
 
@@ -87,11 +145,22 @@ fn Route.misses_edges(self, polygon: Polygon, distance: Size) -> Bool {
 
 // Only an edge that's right beside the route is compared with each of its legs.
 fn Route.misses(self, edge: Segment, distance: Size) -> Bool {
-  if @across.is_beyond(edge, distance) or @along.is_beyond(edge, distance) { return true }
+  claim if result { @stays_from(edge, distance) }
+
+  if @across.is_beyond(edge, distance) or @along.is_beyond(edge, distance) {
+    proof @band_keeps_from(
+      edge,
+      if @across.is_beyond(edge, distance) { @across } else { @along },
+      distance,
+    )
+    return true
+  }
 
   for at in 1..@positions.size {
     leg = Segment { from: @positions[at - 1], to: @positions[at] }
-    if not leg.bounds().is_beyond(edge.bounds(), distance) and not are_apart(leg, edge, distance) {
+    if leg.bounds().is_beyond(edge.bounds(), distance) {
+      proof bounds_keep_apart(leg, edge, leg.bounds(), edge.bounds(), distance)
+    } else if not are_apart(leg, edge, distance) {
       return false
     }
   }
