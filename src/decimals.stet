@@ -47,6 +47,8 @@ pub fn farthest_shift(decimals: Decimals) -> Int { (step(decimals) * 708).ceil_d
 
 // An east or a north, in metres.
 pub fn figure(millimetres: Int, decimals: Decimals) -> Text {
+  claim result.bytes == fixed_point_text(nearest_steps(millimetres, decimals), decimals)
+
   match decimals {
     0 => "{nearest_steps(millimetres, decimals)}"
     1 => Tenths.units(nearest_steps(millimetres, decimals)).text()

@@ -42,7 +42,7 @@ pub fn bridge_entry(grid: Grid, line: SailLine) -> BridgeEntry {
   }
 }
 
-pub proof fn bridge_list_agrees_with_point_file(grid: Grid, line: SailLine, decimals: Decimals) {
+pub proof fn bridge_list_agrees_with_point_file(grid: Grid, line: SailLine) {
   claim bridge_entry(grid, line).first == points(grid, line).first()
   claim bridge_entry(grid, line).last == points(grid, line).last()
   claim bridge_entry(grid, line).count == points(grid, line).size
@@ -131,5 +131,8 @@ fn heading_of(plan: Plan, line: SailLine) -> F64 {
 }
 
 fn cells(position: Position, decimals: Decimals) -> Text {
+  claim result.bytes
+    == figure(position.east, decimals).bytes + [','] + figure(position.north, decimals).bytes
+
   "{figure(position.east, decimals)},{figure(position.north, decimals)}"
 }
