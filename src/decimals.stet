@@ -28,6 +28,7 @@ spec fn is_rounding(length: Int, millimetres: Int, decimals: Decimals) -> Bool {
 fn nearest_steps(millimetres: Int, decimals: Decimals) -> Int {
   claim is_rounding(result * step(decimals), millimetres, decimals)
 
+  if decimals == all_decimals { return millimetres }  // This spares most plans a division.
   millimetres.mul_div(1, step(decimals), :half_up) else panic("dividing makes nothing larger")
 }
 
@@ -45,14 +46,18 @@ pub fn rounded(position: Position, decimals: Decimals) -> Position {
 // Rounding moves a position by at most half the diagonal of a step.
 pub fn farthest_shift(decimals: Decimals) -> Int { (step(decimals) * 708).ceil_div(1000) }
 
-// An east or a north, in metres.
-pub fn figure(millimetres: Int, decimals: Decimals) -> Text {
-  claim result.bytes == fixed_point_text(nearest_steps(millimetres, decimals), decimals)
+// A position's two cells in a row, in metres.
+pub fn cells(position: Position, decimals: Decimals) -> Text {
+  claim result.bytes
+    == fixed_point_text(nearest_steps(position.east, decimals), decimals)
+      + [',']
+      + fixed_point_text(nearest_steps(position.north, decimals), decimals)
 
+  (east, north) = (nearest_steps(position.east, decimals), nearest_steps(position.north, decimals))
   match decimals {
-    0 => "{nearest_steps(millimetres, decimals)}"
-    1 => Tenths.units(nearest_steps(millimetres, decimals)).text()
-    2 => Hundredths.units(nearest_steps(millimetres, decimals)).text()
-    3 => Metres.units(millimetres).text()
+    0 => "{east},{north}"
+    1 => "{Tenths.units(east)},{Tenths.units(north)}"
+    2 => "{Hundredths.units(east)},{Hundredths.units(north)}"
+    3 => "{Metres.units(east)},{Metres.units(north)}"
   }
 }

@@ -1,5 +1,12 @@
 import ./model
 
+fn figure(millimetres: Int, decimals: Decimals) -> Text {
+  text = cells(Position { east: millimetres, north: millimetres }, decimals)
+  (east, north) = text.cut(',')
+  expect north == east
+  east
+}
+
 fn figures(millimetres: Int) -> List<Text> {
   [0, 1, 2, 3].map(decimals => figure(millimetres, decimals))
 }

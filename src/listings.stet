@@ -1,5 +1,5 @@
 // The point files and the bridge list. They're CSV, and hold nothing that would need quoting.
-import ./decimals { Decimals, figure }
+import ./decimals { Decimals, cells }
 import ./geometry { Metres, Position }
 import ./grid { Grid }
 import ./plan { Plan, SailLine }
@@ -128,11 +128,4 @@ fn run_out_cells(plan: Plan, line: SailLine) -> Text {
 fn heading_of(plan: Plan, line: SailLine) -> F64 {
   heading = plan.survey.heading + if line.is_reversed { 180.0 } else { 0.0 }
   if heading >= 360.0 { heading - 360.0 } else { heading }
-}
-
-fn cells(position: Position, decimals: Decimals) -> Text {
-  claim result.bytes
-    == figure(position.east, decimals).bytes + [','] + figure(position.north, decimals).bytes
-
-  "{figure(position.east, decimals)},{figure(position.north, decimals)}"
 }
