@@ -28,7 +28,7 @@ largest = {
 expect_refusal({**largest, "point_spacing": 0.001}, "has more than 20,000,000 points")
 expect_refusal({**largest, "line_spacing": 0.001}, "is more than 100,000 lines wide")
 
-for options in {}, {"run_out": 100_000_000, "either_way": True}:
+for options in {}, {"run_out": 100_000_000, "either_way": True}, {"decimals": 0}:
     done = run({**largest, **options})
     assert done.stdout == "Largest: 100,000 lines, 20,000,000 points, 0 m² uncovered (0.00%)\n", done
     assert len(os.listdir("plan/points")) == 100_000
