@@ -42,6 +42,8 @@
 - Touching a margin counts as entering it. Lines are planned about 1 cm beyond it, for rounding.
 - Lengths, the shortest line and the boundary go by the grid. As it's written with fewer decimals, a
   line or an approach can be a little shorter, and a point can be just outside the boundary.
+- With fewer decimals, a point that's lost "in" a margin can be up to 72 cm outside it. A new zone can
+  win such a point back, if it changes the piece that was rounded into the margin.
 - Points that are closer together than the last decimal can be written at the same position.
 - A point within about 1 cm of the boundary is inside, so a line along an edge is kept whole.
 - A line ends wherever it leaves the boundary or meets a margin, even between two of its points.

@@ -47,6 +47,7 @@ Positions and lengths are in metres, up to 100,000,000, with at most three decim
 | `alternate` | Optional. If `true`, even-numbered lines are sailed against the heading. |
 | `either_way` | Optional. If `true`, a piece may be sailed against its line's own way, which `heading` and `alternate` give. |
 | `origin` | Optional. The position of line 1001, point 1001. |
+| `decimals` | Optional. How many decimals positions are written with: 0, 1, 2 or 3. The default is 3. |
 
 Point numbers rise along the heading, and line numbers to starboard of it. Without an `origin`, the
 lines are centred on the boundary, and numbered from its port side and its rear. Zones never move
@@ -77,6 +78,21 @@ approach and run-out. They're chosen by these rules, in order:
 A piece's name, heading and point order follow the way that it's really sailed, and an arrowhead on
 the map shows that way.
 
+### Fewer decimals
+Every east and north in the point files and the bridge list has just `decimals` decimals, and with 0
+there's no decimal point. It's the millimetre figure, rounded to the nearest. A half goes away from
+zero, and zero has no sign, so with one decimal -12.250 is -12.3, and -0.040 is 0.0. Headings,
+lengths and areas still come from the grid, the account's origin keeps its millimetres, and the
+survey's own figures may still have three decimals. `--replace` works whatever decimals a plan has.
+
+**Fewer decimals can cost points beside a zone.** Whole metres move a position by up to 71 cm, tenths
+by 7.1 cm and hundredths by 8 mm. If that would put a line, approach or run-out in a margin, then
+the margin counts as that much wider where that piece comes near it, and the grid line is planned
+again. The account and the map charge the loss to that zone. This covers the way from each point to
+the next, and between any two positions in a row of the bridge list. Every other grid line has the
+pieces that it has with three decimals. If planning a line again would break the first rule of
+`either_way`, which is rare, that line is planned as it is without `either_way`.
+
 ### Why a point is lost
 For a lost point outside every margin, the account gives the first of these that's true:
 1. "too short to use", if its approach and run-out would both be clear in some way that's allowed.
@@ -96,15 +112,19 @@ Proved, for any run that doesn't panic:
   inside is sailed or lost, and no other is. What's lost is in the zone that's blamed, or is given
   the first of the three reasons above that's true. Without `either_way`, a piece only ends at the
   boundary or for a zone. Finding those parts of a line is only tested, against a point-by-point
-  model that also compares the pieces, their ways, the reasons and the zones that are blamed.
-- No point that's sailed without `either_way` is lost with it.
+  model that also compares the pieces, their ways, the reasons and the zones that are blamed. With
+  fewer decimals, the reasons go by the wider margins and the ways that are described above.
+- No point that's sailed without `either_way` is lost with it, whatever the decimals.
 - A stretch's pieces are the best by the four rules above, out of all the ways to sail its points.
   That the whole plan is made of those best pieces is only tested, against the same model, which
   tries every place to cut a stretch in two.
 - A point file's text has one row for each of its line's points, in sailing order. The bridge list's
   text has one row for each line, written from that file's first point, last point and count. The
-  column titles, each line's heading, the run-out's columns, how a position is spelled, and saving
-  each text under its name are only tested.
+  column titles, each line's heading, the run-out's columns, and saving each text under its name
+  are only tested.
+- Each east and north in those rows is the millimetre figure rounded to the nearest, with a half
+  going away from zero, and is spelled with just the given decimals. That the point files are given
+  the survey's `decimals` is only tested.
 - Files are only written by saving the output folder as a whole, after it has been checked. That
   check, which tells a plan's files from your own, and passing `--replace` on to it, are only tested.
 - No survey is planned or saved until it has passed the check of its size. That the check refuses
@@ -113,14 +133,18 @@ Proved, for any run that doesn't panic:
 Checked on every run, before anything is written:
 - No line, approach or run-out enters a zone or its margin. If one did, the program would panic. The
   check is in exact arithmetic. It's proved to pass only a plan in which all of each line, approach
-  and run-out, including every point as it's rounded, is outside every zone and beyond its margin.
-  That the planner always passes the check is only tested.
+  and run-out, including every point as it's rounded to the millimetre, is outside every zone and
+  beyond its margin. With fewer decimals, it's proved of every leg in a list of the line's rounded
+  positions too. That the list has all the files' legs, and that the planner always passes the
+  check, are only tested.
 
 Only tested:
 - Reading the survey, the areas, the account's text and the map. The map's shading is read back and
   compared with the plan, cell by cell.
 - That a survey which uses neither `run_out` nor `either_way` gets the same files as it did before
-  there were such fields.
+  there were such fields, unless it asks for fewer decimals.
+- That `"decimals": 3` changes nothing, that fewer only change the pieces of a grid line that would
+  be rounded into a margin, and that a margin is widened by no more than rounding can move a position.
 - That the folder holds one whole plan after a crash, a failing disk or two runs at once.
 - That zones and boundaries with hundreds of thousands of corners are planned in seconds, and that
   such a boundary is refused in seconds if it's over a limit.
