@@ -105,26 +105,26 @@ Proved, for any run that doesn't panic:
   from the survey's spacings and origin, to the nearest millimetre. Turning the heading into a
   direction, and choosing an origin when the survey gives none, are only tested.
 - Every line is at least the minimum length, and has an approach of one cable length on the side
-  that the ship comes from, and a whole run-out on the other. Without `either_way`, it goes its own
-  way.
+  that the ship comes from, and a whole run-out on the other. These lengths are on the grid: written
+  in whole metres, one can be about 1.4 m shorter.
+- Without `either_way`, every piece goes its line's own way.
 - No point is sailed twice, lost twice, or both sailed and lost.
-- Given where each grid line is inside the boundary and where each zone closes it, every point
-  inside is sailed or lost, and no other is. What's lost is in the zone that's blamed, or is given
-  the first of the three reasons above that's true. Without `either_way`, a piece only ends at the
-  boundary or for a zone. Finding those parts of a line is only tested, against a point-by-point
-  model that also compares the pieces, their ways, the reasons and the zones that are blamed. With
-  fewer decimals, the reasons go by the wider margins and the ways that are described above.
 - No point that's sailed without `either_way` is lost with it, whatever the decimals.
-- A stretch's pieces are the best by the four rules above, out of all the ways to sail its points.
-  That the whole plan is made of those best pieces is only tested, against the same model, which
-  tries every place to cut a stretch in two.
-- A point file's text has one row for each of its line's points, in sailing order. The bridge list's
-  text has one row for each line, written from that file's first point, last point and count. The
-  column titles, each line's heading, the run-out's columns, and saving each text under its name
-  are only tested.
-- Each east and north in those rows is the millimetre figure rounded to the nearest, with a half
-  going away from zero, and is spelled with just the given decimals. That the point files are given
-  the survey's `decimals` is only tested.
+- Three rules are proved once it's known where each grid line is inside the boundary, and where each
+  zone closes it. Finding those places is only tested. So is planning a line again for fewer
+  decimals: no proof limits how much more of it is closed, or when it gives up `either_way`.
+  - Every point inside the boundary is sailed or lost, and no other is.
+  - A lost point is in the zone that's blamed, or in its margin, or else is given the first true
+    reason under "Why a point is lost".
+  - Without `either_way`, a piece only ends at the boundary or because of a zone.
+- The pieces that are chosen for a stretch are the best by the four rules under "Sailing either
+  way". That the whole plan is made of those pieces is only tested.
+- A point file has one row for each of its line's points, in sailing order. The bridge list has one
+  row for each line, with that file's first point, last point and count. The column titles, each
+  line's name and heading, and saving each file under its name are only tested.
+- Each east and north of a point or an approach is the millimetre figure rounded to the nearest,
+  with a half going away from zero, and is written with just the given decimals. That the point
+  files are given the survey's `decimals` is only tested, and so are the run-out's two columns.
 - Files are only written by saving the output folder as a whole, after it has been checked. That
   check, which tells a plan's files from your own, and passing `--replace` on to it, are only tested.
 - No survey is planned or saved until it has passed the check of its size. That the check refuses
@@ -132,13 +132,14 @@ Proved, for any run that doesn't panic:
 
 Checked on every run, before anything is written:
 - No line, approach or run-out enters a zone or its margin. If one did, the program would panic. The
-  check is in exact arithmetic. It's proved to pass only a plan in which all of each line, approach
-  and run-out, including every point as it's rounded to the millimetre, is outside every zone and
-  beyond its margin. With fewer decimals, it's proved of every leg in a list of the line's rounded
-  positions too. That the list has all the files' legs, and that the planner always passes the
-  check, are only tested.
+  check is in exact arithmetic, and is proved never to pass such a plan, even once its points are
+  rounded to the millimetre. With fewer decimals, it also takes the straight legs between written
+  positions, and is proved never to pass one that enters. That it's given every leg in the files,
+  and that the planner always passes the check, are only tested.
 
 Only tested:
+- Where the boundary and the zones cut each line. Plans are compared with a point-by-point model,
+  which tries every place to cut a stretch in two, for their pieces, ways, reasons and blamed zones.
 - Reading the survey, the areas, the account's text and the map. The map's shading is read back and
   compared with the plan, cell by cell.
 - That a survey which uses neither `run_out` nor `either_way` gets the same files as it did before
@@ -147,4 +148,5 @@ Only tested:
   be rounded into a margin, and that a margin is widened by no more than rounding can move a position.
 - That the folder holds one whole plan after a crash, a failing disk or two runs at once.
 - That zones and boundaries with hundreds of thousands of corners are planned in seconds, and that
-  such a boundary is refused in seconds if it's over a limit.
+  such a boundary is refused in seconds if it's over a limit. With fewer decimals and a margin of
+  kilometres, such a zone can take minutes, which is a bug in REVIEWS.md.
