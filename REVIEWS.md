@@ -79,3 +79,95 @@ README.md or NOTES.md allows each of these. Each was tried, and could hurt a use
 
 The maps were parsed as XML, but not viewed. A file that arrives during the swap, which README.md
 warns of, wasn't tried.
+
+## 2027-01-08, at 7de468d
+This looked where the review above didn't: at many zones, the map as it's drawn, and a failing disk.
+It found three more bugs, all with the default three decimals. None breaks SPEC.md's three rules.
+Bugs 1 and 2 weren't tried again, since the code hasn't changed. Times are processor time.
+
+### Bug 3: tens of thousands of small zones take minutes
+This prints a 20 km by 15 km site with as many boulders as its argument says, each a small circle.
+
+    import json, random, sys
+    random.seed(1)
+    print(json.dumps({
+        "name": "Site", "heading": 30, "line_spacing": 10, "point_spacing": 6.25, "cable_length": 100,
+        "boundary": [[0, 0], [20000, 0], [20000, 15000], [0, 15000]],
+        "zones": [{"name": f"B{i}", "margin": 10, "circle": {"radius": 2,
+                   "centre": [random.randrange(20000), random.randrange(15000)]}}
+                  for i in range(int(sys.argv[1]))]}))
+
+**Right answer:** a plan in seconds. The survey has a quarter of the points that the limit allows,
+nothing limits the zones, and each boulder touches only two or three grid lines.
+
+**What it did,** printing nothing meanwhile:
+
+| Boulders | Time | Sail lines |
+|-|-|-|
+| 1,000 | 1.3 s | 4,758 |
+| 10,000 | 23 s | 22,107 |
+| 30,000 | 152 s | 43,291 |
+| 100,000, with a 50 m cable | stopped after nearly 10 minutes | |
+
+### Bug 4: a detailed boundary or coast takes over a minute once there are many lines
+This prints a winding corridor, 300 km by 2 km, with 400,000 corners and a line across it every 10 m.
+
+    import json, math
+    side = lambda north: [[1.5 * i, round(north + 2000 * math.sin(i / 3000), 3)] for i in range(200000)]
+    print(json.dumps({
+        "name": "Route", "heading": 0, "line_spacing": 10, "point_spacing": 12.5, "cable_length": 100,
+        "boundary": side(0) + side(2000)[::-1]}))
+
+**Right answer:** a plan in seconds, as README.md says of zones and boundaries with hundreds of
+thousands of corners. The survey is well within both limits, and README.md only excepts fewer decimals.
+
+**What it did:** it took 103 s, for 30,000 lines and 4,800,117 points. Bug 1's coast, with the
+arguments `400000 22224 3` and a `line_spacing` of 25, took 68 s for 1,600 lines.
+
+### Bug 5: a very small polygon vanishes from the map, and so does its whole margin
+
+    {"name": "Well", "heading": 90, "line_spacing": 500, "point_spacing": 25, "cable_length": 6000,
+     "boundary": [[0, 0], [100000, 0], [100000, 80000], [0, 80000]],
+     "zones": [{"name": "Wellhead", "margin": 2000, "polygon":
+       [[30000, 82500], [30000.5, 82500], [30000.5, 82500.5], [30000, 82500.5]]}]}
+
+**Right answer:** the map shows a margin 4 km across, which is 34 pixels, 500 m north of the boundary.
+README.md says that the map holds the zones and margins. It shows this one if it's given as a circle.
+
+**What it did:** as librsvg draws it, the map is the same, pixel for pixel, as with no zone at all.
+Inside the boundary, such a zone leaves a patch of "Uncovered", with no zone or margin on it. The
+lines still keep clear. It takes a polygon under about a metre across on a survey 100 km long, and
+depends on its place: one of the same size at [50000, 40000] is drawn.
+
+### For the owner to decide
+Each of these was tried, and could hurt a user. README.md or NOTES.md allows the first three.
+- **A file that arrives during the swap is deleted,** with exit code 0 and no warning. This was seen
+  with the swap held up for 1.5 s. Without `--replace`, the save is refused and the file is kept.
+- **A slip in a survey can empty a good plan.** With `--replace` and a cable of 10,000 m in place of
+  100, no line fitted, and the old point files and an edit to the account were gone.
+- **A team's shared folder stops being shared.** An empty one with mode 2775 came back as 755.
+- **A very detailed map doesn't open in librsvg,** with its default limits, though it's valid XML. A
+  round boundary of 300,000 corners or zone of 350,000 gave "Premature end of data". One of 250,000
+  opened. Should the map leave out detail that's too fine to see?
+
+### What else was tried, with no fault found
+- About 70,000 drawn surveys on a lattice, so that corners, edges and margins tie with lines and
+  points. They ran from millimetres to 80,000 km across, out to the largest coordinates, with every
+  option. None panicked. In about 59,000 of them:
+  - Copying the account's origin gave the same files, unless it was beyond 100,000 km and refused.
+  - Reversing the corners and the zones, and entering a zone twice, gave the same bridge list.
+  - Arrowheads pointed along the bridge list's headings. With three decimals, the map's approaches and
+    run-outs were at its positions, by the scale bar.
+
+  The rest, all under a metre across, had a line end off the map, and weren't checked further.
+- Maps drawn by librsvg and looked at: run-outs, `either_way`, 3,432 lines, wide margins and a pipeline.
+- An error forced into each write, flush, close and open of a `--replace` in turn, and into its swap,
+  and a disk that can't swap. The folder always held one whole plan, which was the new one after exit
+  code 0. If the flush after the swap fails, it's the new one with exit code 3, and the message says
+  that it "may or may not have been done".
+- About 50 odd fields: exponents, numbers in quotes, nulls, repeated and misspelled keys, and names
+  with emoji, markup or invisible characters.
+- Folder names that are long, aren't UTF-8 or end in `..`, one plan inside another, running from
+  inside the plan, and a bridge list with a byte order mark and Windows line endings.
+
+There's no browser here, so the map wasn't seen in one, and hovering wasn't tried.
