@@ -542,6 +542,38 @@ test "a line gives up a point that whole metres would put on a margin" with scen
   })
 }
 
+// The line runs at east 10.4, beside the quay's edge at 9.8 and then, beyond a jetty, at 10.1.
+const quay = `{"name": "Quay", "heading": 0, "line_spacing": 100, "point_spacing": 25,`
+  + ` "cable_length": 100, "origin": [10.4, 0], "boundary": [[0, 0], [50, 0], [50, 6000], [0, 6000]],`
+  + ` "decimals": 0, "zones": [{"name": "Quay", "margin": 0, "polygon": [[-50, 0], [30, 0], [30, 10],`
+  + ` [9.8, 10], [9.8, 5010], [30, 5010], [30, 5020], [10.1, 5020], [10.1, 6000], [-50, 6000]]}]}`
+
+test "whole metres keep a piece that stays clear, though the next is rounded into the same zone"
+    with scenarios {
+  with_tool(() => {
+    expect run_source(quay)
+      == CommandResult { stdout: "Quay: 1 line, 196 points, 55,000 m² uncovered (18.33%)\n" }
+    expect saved_rows("bridge.csv").map(row => row.join(","))
+      == ["L1001_P1006,1001,0.000,1006,1201,196,4875.000,10,25,10,125,10,5000"]
+    expect saved_gaps() == [
+      "1001: 1001 to 1001, in Quay or its margin",
+      "1001: 1002 to 1005, approach blocked by Quay",
+      "1001: 1202 to 1241, in Quay or its margin",
+    ]
+  })
+}
+
+test "tenths keep such a piece too, with its run-out" with scenarios {
+  source = quay.replace("10.4", "10.04").replace("9.8", "9.97").replace("10.1", "10.01")
+  with_tool(() => {
+    expect run_source(source.replace(`"decimals": 0`, `"decimals": 1, "run_out": 50`))
+      == CommandResult { stdout: "Quay: 1 line, 194 points, 57,500 m² uncovered (19.17%)\n" }
+    expect saved_rows("bridge.csv").map(row => row.join(",")) == [
+      "L1001_P1006,1001,0.000,1006,1199,194,4825.000,10.0,25.0,10.0,125.0,10.0,4950.0,10.0,5000.0",
+    ]
+  })
+}
+
 test "three decimals give the files of a survey that doesn't ask" with scenarios {
   source = with_decimals(`3, "alternate": true`).replace("Tenths", "Millimetres")
   with_tool(() => {
