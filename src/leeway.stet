@@ -57,7 +57,7 @@ fn Lane.cleared(self, take course: Course) -> Course {
   loop {
     hazards = @pieces(course).flat_map(piece => @hazards(piece, course.grid))
     if hazards.is_empty() { return course }
-    for hazard in hazards { hazard.close(edit course.obstacles) }
+    for hazard in hazards { hazard.close(edit course.obstacles, course.grid) }
   }
 }
 
@@ -86,7 +86,16 @@ fn Lane.hazards(self, piece: SailLine, grid: Grid) -> List<Hazard> {
 }
 
 // If the zone has an obstacle there already, that one grows, so that the account has a single gap.
-fn Hazard.close(self, edit obstacles: List<Obstacle>) {
+fn Hazard.close(self, edit obstacles: List<Obstacle>, _grid: Grid) {
+  // The zone gains the points that the piece used, and no zone gains or loses any other.
+  claim every zone: Size {
+    every point: Int {
+      spec along = _grid.along(point)
+      closes(obstacles, zone, along)
+        == (closes(old obstacles, zone, along) or (zone == @zone and @used.holds(along)))
+    }
+  }
+
   for edit obstacle in obstacles {
     if obstacle.zone == @zone and obstacle.span.overlap(@near) is not none {
       obstacle.span = Span {

@@ -62,3 +62,8 @@ spec fn are_explained(lines: [SailLine], gaps: [Gap], frame: Frame) -> Bool {
       frame.explains(gap.line, Section { low: gap.low, high: gap.high, outcome: :lost(gap.loss) })
     }
 }
+
+// Whether one of this zone's obstacles holds the place at `along`.
+spec fn closes(obstacles: [Obstacle], zone: Int, along: Int) -> Bool {
+  any obstacle in obstacles { obstacle.zone == zone and obstacle.span.holds(along) }
+}

@@ -136,6 +136,39 @@ pub fn coarse_survey(seed: u32, decimals: Decimals) -> Survey {
   }
 }
 
+// The strip's middle line runs so close beside a quay that rounding takes it into some berths, but
+// not others. The jetties between them break it into pieces.
+pub fn quay_survey(seed: u32, decimals: Decimals) -> Survey {
+  var rng = random.new(seed)
+  step = Int(10).pow(3 - decimals)
+  var corners: List<Position> = [at(100, 1100), at(100, -100)], north = -100_000
+  while north < 1_000_000 {
+    berth = 150_000 + (rng.below(7) - 4) * step / 10
+    jetty = north + 20_000 + rng.below(70_000) + rng.below(2) * rng.below(200_000)
+    end = jetty + 1 + rng.below(9000)
+    if end >= 1_100_000 { break }
+    corners.extend([(berth, north), (berth, jetty), (170_000, jetty), (170_000, end)].map(to_position))
+    north = end
+  }
+
+  corners.extend([(120_000, north), (120_000, 1_100_000)].map(to_position))
+  quay = Polygon(corners) catch _ { panic("not a simple ring") }
+  Survey {
+    ..strip([Zone { name: "Quay", shape: :polygon(quay), margin: 0 }]),
+    origin: Position { east: 50_000 + step * 4 / 10, north: rng.below(25_000) },
+    alternate: rng.below(2) == 0,
+    point_spacing: 100 + rng.below(9000),
+    cable_length: 1 + rng.below(20_000),
+    run_out: rng.below(2) * rng.below(20_000),
+    min_line_length: 1 + rng.below(20_000),
+    decimals,
+  }
+}
+
+fn to_position(millimetres: (Int, Int)) -> Position {
+  Position { east: millimetres.0, north: millimetres.1 }
+}
+
 fn shrunk(position: Position, scale: Int) -> Position {
   Position { east: position.east / scale, north: position.north / scale }
 }
