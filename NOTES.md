@@ -1,10 +1,7 @@
 # Notes
 
 ## Open questions about the spec
-- What should happen when `decimals` would round a line into a margin? Whole metres move a position
-  by up to 71 cm, and the ticket doesn't mention zones. Rule 1 is kept: just there, the line gives up
-  points, so such a survey's lengths and areas differ from those that it has with three decimals.
-  The other choice was to refuse the survey.
+None.
 
 ## Rules that must always hold
 1. No line, approach or run-out enters an exclusion zone or its margin, whichever way it's sailed,
@@ -25,6 +22,8 @@
 13. Every position in the point files and the bridge list has the decimals that were asked for. It's
    the millimetre figure rounded to the nearest, with a half going away from zero, and no sign on zero.
 14. A survey without `decimals`, or with 3, gets the files that it got before there was such a field.
+15. With fewer decimals, a margin is widened only along a piece that would be rounded into it, with
+   that piece's approach and run-out. The line gives up points there, and the survey isn't refused.
 
 ## Other rules that a user would notice
 - An approach or a run-out is never shortened, since the cables wouldn't be straight. The line gives

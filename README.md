@@ -87,11 +87,12 @@ survey's own figures may still have three decimals. `--replace` works whatever d
 
 **Fewer decimals can cost points beside a zone.** Whole metres move a position by up to 71 cm, tenths
 by 7.1 cm and hundredths by 8 mm. If that would put a line, approach or run-out in a margin, then
-the margin counts as that much wider where that piece comes near it, and the grid line is planned
-again. The account and the map charge the loss to that zone. This covers the way from each point to
-the next, and between any two positions in a row of the bridge list. Every other grid line has the
-pieces that it has with three decimals. If planning a line again would break the first rule of
-`either_way`, which is rare, that line is planned as it is without `either_way`.
+the margin counts as that much wider along that piece, with its approach and run-out, and nowhere
+else. The grid line is then planned again. The account and the map charge the loss to that zone. This
+covers the way from each point to the next, and between any two positions in a row of the bridge
+list. Every other grid line has the pieces that it has with three decimals. If planning a line again
+would break the first rule of `either_way`, which is rare, that line is planned as it is without
+`either_way`.
 
 ### Why a point is lost
 For a lost point outside every margin, the account gives the first of these that's true:

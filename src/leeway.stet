@@ -85,19 +85,22 @@ fn Lane.hazards(self, piece: SailLine, grid: Grid) -> List<Hazard> {
   suspects.filter(suspect => not route.is_clear(@zones[suspect.zone]))
 }
 
-// If the zone has an obstacle there already, that one grows, so that the account has a single gap.
-fn Hazard.close(self, edit obstacles: List<Obstacle>, _grid: Grid) {
+// If the zone has an obstacle there already, with no point between it and the water that's used,
+// that one grows, so that the account has a single gap.
+fn Hazard.close(self, edit obstacles: List<Obstacle>, grid: Grid) {
   // The zone gains the points that the piece used, and no zone gains or loses any other.
   claim every zone: Size {
     every point: Int {
-      spec along = _grid.along(point)
+      spec along = grid.along(point)
       closes(obstacles, zone, along)
         == (closes(old obstacles, zone, along) or (zone == @zone and @used.holds(along)))
     }
   }
 
   for edit obstacle in obstacles {
-    if obstacle.zone == @zone and obstacle.span.overlap(@near) is not none {
+    if obstacle.zone == @zone
+        and obstacle.span.overlap(@near) is not none
+        and not has_point_between(obstacle.span, @used, grid) {
       obstacle.span = Span {
         low: min(obstacle.span.low, @used.low),
         high: max(obstacle.span.high, @used.high),
@@ -108,6 +111,10 @@ fn Hazard.close(self, edit obstacles: List<Obstacle>, _grid: Grid) {
   }
 
   obstacles.push(Obstacle { zone: @zone, span: @used })
+}
+
+fn has_point_between(one: Span, other: Span, grid: Grid) -> Bool {
+  grid.last_point_by(min(one.high, other.high)) < grid.last_point_by(max(one.low, other.low) - 1)
 }
 
 // The part of its line that a piece uses, with its approach and run-out.

@@ -147,7 +147,9 @@ pub fn quay_survey(seed: u32, decimals: Decimals) -> Survey {
     jetty = north + 20_000 + rng.below(70_000) + rng.below(2) * rng.below(200_000)
     end = jetty + 1 + rng.below(9000)
     if end >= 1_100_000 { break }
-    corners.extend([(berth, north), (berth, jetty), (170_000, jetty), (170_000, end)].map(to_position))
+    corners.extend(
+      [(berth, north), (berth, jetty), (170_000, jetty), (170_000, end)].map(to_position)
+    )
     north = end
   }
 
