@@ -112,12 +112,15 @@ Proved, for any run that doesn't panic:
 - No point is sailed twice, lost twice, or both sailed and lost.
 - No point that's sailed without `either_way` is lost with it, whatever the decimals.
 - Three rules are proved once it's known where each grid line is inside the boundary, and where each
-  zone closes it. Finding those places is only tested. So is planning a line again for fewer
-  decimals: no proof limits how much more of it is closed, or when it gives up `either_way`.
+  zone closes it. Finding those places is only tested.
   - Every point inside the boundary is sailed or lost, and no other is.
   - A lost point is in the zone that's blamed, or in its margin, or else is given the first true
     reason under "Why a point is lost".
   - Without `either_way`, a piece only ends at the boundary or because of a zone.
+- With fewer decimals, those rules count whatever more is closed for a zone as its margin. All of
+  that lies where the zone's widened margin was found to meet the line, and nothing that was closed
+  is opened. Finding those places is only tested. So are closing them only along a piece that would
+  be rounded in, and when a line gives up `either_way`.
 - The pieces that are chosen for a stretch are the best by the four rules under "Sailing either
   way". That the whole plan is made of those pieces is only tested.
 - A point file has one row for each of its line's points, in sailing order. The bridge list has one

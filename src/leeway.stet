@@ -23,6 +23,7 @@ data Lane { line: Int, passes: [Span], zones: [Zone], near: [Obstacle], decimals
 fn Lane.with_leeway(self, course: Course) -> Course {
   proved require are_separate(@passes)
   claim result == Course { ..course, obstacles: result.obstacles, either_way: result.either_way }
+  claim is_widening(result.obstacles, course.obstacles, @near)
   claim course.either_way or not result.either_way
   claim if @cleared(Course { ..course, either_way: false }) returns own {
     result == own
@@ -53,11 +54,18 @@ fn loses_any(sections: [Section], usual: [Section]) -> Bool {
 fn Lane.cleared(self, take course: Course) -> Course {
   proved require are_separate(@passes)
   claim result == Course { ..old course, obstacles: result.obstacles }
+  claim is_widening(result.obstacles, (old course).obstacles, @near)
 
   loop {
+    invariant is_widening(course.obstacles, (old course).obstacles, @near)
+
     hazards = @pieces(course).flat_map(piece => @hazards(piece, course.grid))
     if hazards.is_empty() { return course }
-    for hazard in hazards { hazard.close(edit course.obstacles, course.grid) }
+    for hazard in hazards {
+      invariant is_widening(course.obstacles, (old course).obstacles, @near)
+
+      hazard.close(edit course.obstacles, course.grid)
+    }
   }
 }
 
@@ -73,8 +81,11 @@ fn Lane.pieces(self, course: Course) -> List<SailLine> {
 
 // One of those parts, and how much of it is `used` by a piece that does enter the margin.
 data Hazard { zone: Size, near: Span, used: Span }
+  where near.low <= used.low and used.high <= near.high
 
 fn Lane.hazards(self, piece: SailLine, grid: Grid) -> List<Hazard> {
+  claim every hazard in result { @near.has(Obstacle { zone: hazard.zone, span: hazard.near }) }
+
   suspects = @near.filter_map(near => {
     Hazard { zone: near.zone, near: near.span, used: try near.span.overlap(piece.span(grid)) }
   })
@@ -88,6 +99,8 @@ fn Lane.hazards(self, piece: SailLine, grid: Grid) -> List<Hazard> {
 // If the zone has an obstacle there already, with no point between it and the water that's used,
 // that one grows, so that the account has a single gap.
 fn Hazard.close(self, edit obstacles: List<Obstacle>, grid: Grid) {
+  claim is_widening(obstacles, old obstacles, [Obstacle { zone: @zone, span: @near }])
+
   // The zone gains the points that the piece used, and no zone gains or loses any other.
   claim every zone: Size {
     every point: Int {

@@ -178,6 +178,14 @@ fn Frame.new(survey: Survey, grid: Grid) -> Frame {
     result.zones[at].edges == Outline(grid, zone.edges(), reach: 0).edges
   }
 
+  // A zone's widened margin has its edges, and only reaches as much further as rounding needs.
+  claim result.surroundings.size <= survey.zones.size
+  claim every at, outline in result.surroundings {
+    outline.edges == result.zones[at].edges
+      and outline.reach
+        == survey.zones[at].reach() + margin_allowance + farthest_shift(survey.decimals)
+  }
+
   zones = survey.zones.map(zone => Outline(grid, zone.edges(), zone.reach() + margin_allowance))
   Frame {
     survey,
@@ -266,6 +274,19 @@ fn Frame.course(self, line: Int) -> Course {
     result == Course { ..on_grid, obstacles: result.obstacles, either_way: result.either_way }
       and (on_grid.either_way or not result.either_way)
       and (@survey.decimals < 3 or result == on_grid)
+  }
+
+  // Nothing is opened, and whatever more is closed for a zone lies where that zone's widened margin
+  // was found to meet the line.
+  claim if @course_on_grid(line) returns on_grid {
+    every zone: Size {
+      every along: Int {
+        closes(result.obstacles, zone, along) == closes(on_grid.obstacles, zone, along)
+          or (closes(result.obstacles, zone, along)
+            and zone < @surroundings.size
+            and @surroundings[zone].spans(@grid.line_offset(line)).any(span => span.holds(along)))
+      }
+    }
   }
 
   course = @course_on_grid(line)
