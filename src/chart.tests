@@ -24,6 +24,49 @@ test "zones are drawn with their margins and the gaps that they cause" {
   expect map.contains("Line 1002, points 1035 to 1039: in Rig or its margin")
 }
 
+// The map spans 106 km, so a hundredth of a pixel is over a metre.
+fn well(zone: Zone) -> Plan {
+  Plan(Survey {
+    ..block([zone]),
+    name: "Well",
+    boundary: ring([(0, 0), (100_000, 0), (100_000, 80_000), (0, 80_000)]),
+    origin: none,
+    point_spacing: 250_000,
+    cable_length: 6_000_000,
+    min_line_length: 6_000_000,
+  })
+}
+
+// The name that the map gives for a zone or a margin at this position, if it shows one there.
+fn Shading.name_at(self, position: Position, ink: Ink) -> Text? {
+  @picture.at(@view.pixel(position)).last_where(((fill, _)) => fill == ink.colour).map(top => top.1)
+}
+
+test "a wellhead half a metre across is marked, with a margin 4 km across" {
+  (north, summary) = each(
+    (82_500, "Well: 160 lines, 64,160 points, 0 m² uncovered (0.00%)"),
+    (40_000, "Well: 168 lines, 63,868 points, 36,500,000 m² uncovered (0.46%)"),
+  )
+
+  site = at(30_000, north)
+  corners = [(0, 0), (500, 0), (500, 500), (0, 500)].map(((eastward, northward)) => Position {
+    east: site.east + eastward,
+    north: site.north + northward,
+  })
+
+  plan = well(Zone { name: "Wellhead", shape: :polygon(Polygon(corners[..])), margin: 2_000_000 })
+  expect account.summary(plan, Coverage(plan)) == summary
+
+  shading = Shading(plan)
+  expect shading.name_at(site, :zone) == "Wellhead"
+  for (eastward, northward) in [(1, 0), (0, 1), (-1, 0), (0, -1)] {
+    inside = at(30_000 + 1995 * eastward, north + 1995 * northward)
+    outside = at(30_000 + 2005 * eastward, north + 2005 * northward)
+    expect shading.name_at(inside, :margin) == "Wellhead"
+    expect shading.name_at(outside, :margin) is none
+  }
+}
+
 test "a name can't break the markup" { expect drawn([]).contains("A &lt;&amp;&gt; B") }
 
 // Line 1002 is sailed west, and is broken by the rig. The map spans 12 km, at 75 pixels to each,
