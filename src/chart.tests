@@ -1,3 +1,4 @@
+import random
 import ./coverage { Coverage }
 import ./model
 import ./picture { Picture, Pixel }
@@ -25,8 +26,8 @@ test "zones are drawn with their margins and the gaps that they cause" {
 }
 
 // The map spans 106 km, so a hundredth of a pixel is over a metre.
-fn well(zone: Zone) -> Plan {
-  Plan(Survey {
+fn well(zone: Zone) -> Survey {
+  Survey {
     ..block([zone]),
     name: "Well",
     boundary: ring([(0, 0), (100_000, 0), (100_000, 80_000), (0, 80_000)]),
@@ -34,7 +35,7 @@ fn well(zone: Zone) -> Plan {
     point_spacing: 250_000,
     cable_length: 6_000_000,
     min_line_length: 6_000_000,
-  })
+  }
 }
 
 // The name that the map gives for a zone or a margin at this position, if it shows one there.
@@ -54,7 +55,8 @@ test "a wellhead half a metre across is marked, with a margin 4 km across" {
     north: site.north + northward,
   })
 
-  plan = well(Zone { name: "Wellhead", shape: :polygon(Polygon(corners[..])), margin: 2_000_000 })
+  wellhead = Zone { name: "Wellhead", shape: :polygon(Polygon(corners[..])), margin: 2_000_000 }
+  plan = Plan(well(wellhead))
   expect account.summary(plan, Coverage(plan)) == summary
 
   shading = Shading(plan)
@@ -64,6 +66,51 @@ test "a wellhead half a metre across is marked, with a margin 4 km across" {
     outside = at(30_000 + 2005 * eastward, north + 2005 * northward)
     expect shading.name_at(inside, :margin) == "Wellhead"
     expect shading.name_at(outside, :margin) is none
+  }
+}
+
+fn any_length(edit rng: random.Rng) -> Int { 1 + rng.below(Int(10).pow(rng.below(8))) }
+
+fn moved(position: Position, distance: Int, angle: F64) -> Position {
+  Position {
+    east: position.east + (F64(distance) * angle.sin()).round().to_int_clamped(-distance, distance),
+    north: position.north
+      + (F64(distance) * angle.cos()).round().to_int_clamped(-distance, distance),
+  }
+}
+
+fn is_within(position: Position, zone: Zone, margin: Size) -> Bool {
+  model.touches(position, position, Zone { ..zone, margin })
+}
+
+// A pixel of this map is 118 m. Nothing is drawn under a pixel wide, so that it can be seen.
+test "every zone is marked, with its margin to scale and its name, however small or thin" (
+  seed: u32,
+) {
+  set_time_limit(120s)
+  var rng = random.new(seed)
+  site = Position { east: rng.below(100_000_000), north: rng.below(80_000_000) }
+  angle = rng.float() * 7.0
+  (length, width) = (any_length(edit rng), any_length(edit rng))
+  corners = [site, moved(site, length, angle), moved(site, width, angle + 1.0 + rng.float())]
+  triangle = Polygon(corners[..]) catch _ { return }  // The program refuses a flat one.
+  zone = Zone {
+    name: "Wreck",
+    shape: each(:polygon(triangle), :circle(site, length)),
+    margin: each(0, any_length(edit rng), 2_000_000),
+  }
+
+  shading = Shading(Plan(Survey { ..well(zone), line_spacing: 20_000_000 }))
+  expect shading.name_at(site, :zone) == "Wreck"
+  for corner in corners {
+    for distance in [zone.reach() - 20_000, zone.reach() + 20_000, zone.reach() + 140_000] {
+      position = moved(corner, max(distance, 0), rng.float() * 7.0)
+      if is_within(position, zone, max(zone.margin - 15_000, 0)) {
+        expect shading.name_at(position, :margin) == "Wreck"
+      } else if not is_within(position, zone, max(zone.margin + 15_000, 135_000)) {
+        expect shading.name_at(position, :margin) is none
+      }
+    }
   }
 }
 
