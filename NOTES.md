@@ -24,6 +24,8 @@ None.
 14. A survey without `decimals`, or with 3, gets the files that it got before there was such a field.
 15. With fewer decimals, a margin is widened only along a piece that would be rounded into it, with
    that piece's approach and run-out. The line gives up points there, and the survey isn't refused.
+16. Every zone in the map's view is drawn, with its margin to scale and its name, however small or
+   thin it is. This comes before rules 12 and 14.
 
 ## Other rules that a user would notice
 - An approach or a run-out is never shortened, since the cables wouldn't be straight. The line gives
@@ -60,6 +62,8 @@ None.
 - The output folder is made afresh, so one that was there loses its group and any access list.
 - A run that's killed leaves `.partial-tree-of-FOLDER` beside the folder, until the next save there.
 - The map is drawn to a hundredth of a pixel, which is about a metre on a survey 100 km long.
+- No zone or margin is drawn under a pixel wide. A polygon that's under a tenth of a pixel each way
+  is drawn as a dot, with a round margin.
 - The map's view holds all the water that an approach or a run-out might need, used or not.
 - With `either_way`, every piece has an arrowhead at its middle. Without it, none has.
 - The map shows U+FFFD for a character in a name that XML forbids.

@@ -145,7 +145,7 @@ Only tested:
 - Where the boundary and the zones cut each line. Plans are compared with a point-by-point model,
   which tries every place to cut a stretch in two, for their pieces, ways, reasons and blamed zones.
 - Reading the survey, the areas, the account's text and the map. The map's shading is read back and
-  compared with the plan, cell by cell.
+  compared with the plan, cell by cell, and so are zones and margins of every size.
 - That a survey which uses neither `run_out` nor `either_way` gets the same files as it did before
   there were such fields, unless it asks for fewer decimals.
 - That `"decimals": 3` changes nothing, that fewer only change the pieces of a grid line that would

@@ -2,7 +2,7 @@
 import markup
 import ./account
 import ./coverage { Cells }
-import ./geometry { Position }
+import ./geometry { Bounds, Position }
 import ./grid { Grid, Offset }
 import ./plan { Gap, Plan, SailLine }
 import ./survey { Survey, Zone }
@@ -12,6 +12,11 @@ const map_size = 1000.0
 const padding = 50.0
 const label_height = 14.0
 const key_width = 990
+
+// A polygon that's under this many pixels each way is drawn as a dot. Its corners could all fall on
+// one spot, as they're written or as the map is shrunk, and an outline with no length isn't
+// stroked.
+const smallest_polygon = 0.1
 
 // This keeps a path under 10 MB, which is the longest attribute that some XML readers accept.
 const max_rings_in_path = 100_000
@@ -153,15 +158,22 @@ fn View.ring(self, grid: Grid, offsets: [(F64, F64)]) -> Text {
 fn View.zone(self, zone: Zone, margin: Int) -> Html {
   title: Html = "<title>{zone.name}</title>"
   match zone.shape {
-    :circle(centre, radius) => {
-      drawn = max(@pixels(radius + margin), 1.0).to_fixed(2)
-      "<circle cx='{@x(centre)}' cy='{@y(centre)}' r='{drawn}' stroke='none'>{title}</circle>\n"
-    }
+    :circle(centre, radius) => @disc(centre, radius + margin, title)
     :polygon(polygon) => {
+      Bounds { west, east, south, north } = polygon.bounds
+      if @pixels(max(east - west, north - south)) < smallest_polygon {
+        return @disc(polygon.bounds.centre(), margin, title)
+      }
+
       width = max(@pixels(2 * margin), 1.0).to_fixed(2)
       "<polygon points='{@points(polygon.corners)}' stroke-width='{width}'>{title}</polygon>\n"
     }
   }
+}
+
+fn View.disc(self, centre: Position, radius: Int, title: Html) -> Html {
+  drawn = max(@pixels(radius), 1.0).to_fixed(2)
+  "<circle cx='{@x(centre)}' cy='{@y(centre)}' r='{drawn}' stroke='none'>{title}</circle>\n"
 }
 
 fn View.approach(self, plan: Plan, line: SailLine) -> Html {

@@ -55,6 +55,10 @@ pub fn Bounds.around(positions: [Position]) -> Bounds {
   bounds
 }
 
+pub fn Bounds.centre(self) -> Position {
+  Position { east: (@west + @east) / 2, north: (@south + @north) / 2 }
+}
+
 // Whether one rectangle is more than `distance` east, west, north or south of the other.
 pub fn Bounds.is_beyond(self, other: Bounds, distance: Int) -> Bool {
   @west - other.east > distance

@@ -15,7 +15,9 @@ data Style { fill: Text, stroke: Text?, has_round_joins: Bool, clip: Ring?, clip
 
 pub fn Picture.new(svg: Str) -> Picture {
   var patches = List<Patch>(), clips = Map<Text, Ring>()
-  var styles: List<Style> = [Style { fill: "black", stroke: none, has_round_joins: false, clip: none, clip_id: none }]
+  var styles: List<Style> = [
+    Style { fill: "black", stroke: none, has_round_joins: false, clip: none, clip_id: none },
+  ]
   for piece in svg.replace("\"", "'").split('<') {
     (tag, some(text)) = piece.cut('>') else continue
     if tag.starts_with("/") {
