@@ -136,6 +136,47 @@ pub fn coarse_survey(seed: u32, decimals: Decimals) -> Survey {
   }
 }
 
+// This survey's boundary and islands have up to a thousand corners, and lie among many boulders.
+pub fn detailed_survey(seed: u32) -> Survey {
+  var rng = random.new(seed)
+  drawn = random_survey(seed)
+  islands = List.filled_by(rng.below(4), _ => Zone {
+    name: "Island",
+    shape: :polygon(island(edit rng, at(rng.below(2400) - 1200, rng.below(2400) - 1200), 300_000)),
+    margin: rng.below(Int(10).pow(3 + rng.below(4))),
+  })
+
+  boulders = List.filled_by(rng.below(150), index => Zone {
+    ..circle(rng.below(2000) - 1000, rng.below(2000) - 1000, rng.below(3), margin: rng.below(12)),
+    name: "Boulder {index}",
+  })
+
+  Survey {
+    ..drawn,
+    boundary: island(edit rng, at(0, 0), 900_000),
+    zones: drawn.zones + islands + boulders,
+    line_spacing: drawn.line_spacing / 2,
+    point_spacing: drawn.point_spacing / 4,
+    decimals: rng.below(4),
+  }
+}
+
+// Its shore is smooth, wavy or jagged.
+fn island(edit rng: random.Rng, centre: Position, size: Int) -> Polygon {
+  count = 3 + rng.below(1000)
+  (bays, depth, roughness) = (rng.below(12), rng.below(3), rng.below(3))
+  Polygon(List.filled_by(count, corner => {
+    angle = (F64(corner) * 360.0 / F64(count)).to_radians()
+    share = 0.6 + 0.1 * (F64(depth) * (F64(bays) * angle).sin() + F64(roughness) * rng.float())
+    Position {
+      east: centre.east + snapped(F64(size) * share * angle.sin(), 1),
+      north: centre.north + snapped(F64(size) * share * angle.cos(), 1),
+    }
+  })) catch _ {
+    panic("not a simple ring")
+  }
+}
+
 // The strip's middle line runs so close beside a quay that rounding takes it into some berths, but
 // not others. The jetties between them break it into pieces.
 pub fn quay_survey(seed: u32, decimals: Decimals) -> Survey {
