@@ -73,6 +73,21 @@ expect_quick("Coast as the boundary", shore + [[0, HEIGHT]], wells(4000, 3))
 expect_quick("Square boundary", subdivided(BOX, 100_000), [])
 expect_quick("Wedge as a zone", BOX, [zone(subdivided([[0, 0], [9000, 0], [0, HEIGHT]], 100_000))])
 
+# Whatever the detail is in, it mustn't cost more for each line or point, in any decimals.
+shore = coast(400_000)
+land = zone(shore + [[WIDTH, 0]])
+sites = [corner(random.uniform(0, WIDTH), random.uniform(0, HEIGHT)) for _ in range(60_000)]
+boulders = [{"name": "Boulder", "margin": 0.3, "circle": {"centre": at, "radius": 0}} for at in sites]
+for name, boundary, zones in [
+    ("Many lines in a coast", shore + [[0, HEIGHT]], []),
+    ("Many lines by a coast", BOX, [land]),
+    ("Many lines by a wide margin", BOX, [{**land, "margin": 22_224}]),
+    ("Many lines among boulders", BOX, boulders),
+]:
+    expect_quick(name, boundary, zones, (8, 1000))
+    expect_quick(f"{name}, in metres", boundary, zones, (8, 1000), decimals=0, either_way=True)
+expect_quick("Many points by a wide margin", BOX, [{**land, "margin": 22_224}], (100, 5), decimals=0)
+
 # These have nearly 100,000 lines, and only the last few take them over 20,000,000 points.
 expect_quick("Too many in a square", subdivided(BOX, 100_000), [], (1.1, 270), expected_code=2)
 expect_quick("Too many by a coast", shore + [[0, HEIGHT]], [], (1, 148), expected_code=2)
