@@ -20,7 +20,7 @@ pub fn summary(plan: Plan, coverage: Coverage) -> Text {
   lines = plan.lines.size.with_noun("line")
   points = coverage.covered.points.with_noun("point")
   uncovered = coverage.uncovered()
-  "{plan.survey.name}: {lines}, {points}, {area(uncovered)} m² uncovered ({share(uncovered, coverage)})"
+  "{plan.survey.name}: {lines}, {points}, {area(uncovered.area)} m² uncovered ({share(uncovered, coverage)})"
 }
 
 fn introduction(plan: Plan, coverage: Coverage) -> Text {
@@ -60,7 +60,7 @@ fn totals(survey: Survey, coverage: Coverage) -> Text {
 
   var rows: List<List<Text>> = [["Area", "Points", "m²", "Share"]]
   for (title, tally) in parts {
-    rows.push([title, tally.points.with_commas(), area(tally), share(tally, coverage)])
+    rows.push([title, tally.points.with_commas(), area(tally.area), share(tally, coverage)])
   }
 
   unicode.format_table(rows, [:left, :right, :right, :right])
@@ -70,16 +70,12 @@ fn losses_by_zone(survey: Survey, coverage: Coverage) -> Text {
   var titles: List<Text> = ["Zone", "m² in zone", "m² for approaches"]
   if survey.has_run_out() { titles.push("m² for run-outs") }
 
+  areas = coverage.areas_lost()
   var rows: List<List<Text>> = [titles]
   for index, zone in survey.zones {
-    inside = coverage.lost(loss => loss == :in_zone(index))
-    approaches = coverage.lost(loss => loss == :no_approach(index))
-    var row: List<Text> = [zone.name, area(inside), area(approaches)]
-    if survey.has_run_out() {
-      row.push(area(coverage.lost(loss => loss == :no_run_out(index))))
-    }
-
-    rows.push(row)
+    var losses: List<Loss> = [:in_zone(index), :no_approach(index)]
+    if survey.has_run_out() { losses.push(:no_run_out(index)) }
+    rows.push([zone.name] + losses.map(loss => area(areas.get(loss) else 0.0)))
   }
 
   unicode.format_table(rows, [:left, :right, :right, :right])
@@ -89,7 +85,7 @@ fn gap_list(zones: [Zone], coverage: Coverage) -> Text {
   var rows: List<List<Text>> = [["Line", "From", "To", "Points", "m²", "Reason"]]
   for (gap, lost) in coverage.gaps {
     numbers = [gap.line, gap.low, gap.high, lost.points].map(number => "{number}")
-    rows.push(numbers + [area(lost), reason(zones, gap.loss)])
+    rows.push(numbers + [area(lost.area), reason(zones, gap.loss)])
   }
 
   unicode.format_table(rows, [:right, :right, :right, :right, :right])
@@ -108,7 +104,7 @@ pub fn length(millimetres: Int) -> Text {
   "{Metres.units(millimetres).text().without_trailing_zeros().with_commas()} m"
 }
 
-fn area(tally: Tally) -> Text { tally.area.to_fixed(0).with_commas() }
+fn area(square_metres: F64) -> Text { square_metres.to_fixed(0).with_commas() }
 
 fn share(tally: Tally, coverage: Coverage) -> Text {
   // A boundary that's under a millimetre wide can be rounded to no area at all.
