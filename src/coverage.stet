@@ -13,11 +13,11 @@ pub data Tally { points: Int, area: F64 }
 pub data Coverage { boundary_area: F64, covered: Tally, gaps: List<(Gap, Tally)> }
 
 pub fn Coverage.new(plan: Plan) -> Coverage {
-  edges = Outline(plan.grid, plan.survey.boundary.edges(), reach: 0).edges
+  boundary = Outline(plan.grid, plan.survey.boundary.edges(), reach: 0)
   Coverage {
-    boundary_area: area_inside(edges),
-    covered: total(plan.lines.map(line => tally(plan, edges, line.line, line.low, line.high))),
-    gaps: plan.gaps.map(gap => (gap, tally(plan, edges, gap.line, gap.low, gap.high))),
+    boundary_area: area_inside(boundary.edges),
+    covered: total(plan.lines.map(line => tally(plan, boundary, line.line, line.low, line.high))),
+    gaps: plan.gaps.map(gap => (gap, tally(plan, boundary, gap.line, gap.low, gap.high))),
   }
 }
 
@@ -93,8 +93,10 @@ pub fn unsailed(plan: Plan, extent: Cells) -> List<Cells> {
   parts.filter(cells => cells.rear < cells.front and cells.port < cells.starboard)
 }
 
-fn tally(plan: Plan, edges: [Edge], line: Int, low: Int, high: Int) -> Tally {
+fn tally(plan: Plan, boundary: Outline, line: Int, low: Int, high: Int) -> Tally {
   cells = Cells(plan.grid, line, low, high)
+  (across, half_width) = (plan.grid.line_offset(line), plan.grid.line_spacing.ceil_div(2))
+  edges = boundary.edges_near(across - half_width, across + half_width)
   area = edges.sum(edge => cells.area_behind(edge)).abs()
   Tally { points: high - low + 1, area: area / square_millimetres_per_square_metre }
 }

@@ -1,5 +1,5 @@
 import ./grid { Offset }
-import ./samples { at, circle, random_survey, ring, strip }
+import ./samples { at, circle, detailed_survey, random_survey, ring, strip }
 import ./survey { Survey }
 
 test "open water in a rectangle is all covered" {
@@ -26,13 +26,24 @@ test "water that's nearest to a line outside the boundary is fringe" {
 
 test "cells that tile the grid add up to the boundary's area" (seed: u32) {
   plan = Plan(random_survey(seed))
-  edges = Outline(plan.grid, plan.survey.boundary.edges(), reach: 0).edges
+  boundary = Outline(plan.grid, plan.survey.boundary.edges(), reach: 0)
   var tiled = 0.0
   for line in 950..1050 {
-    for low in 900..1100 by 10 { tiled += tally(plan, edges, line, low, low + 9).area }
+    for low in 900..1100 by 10 { tiled += tally(plan, boundary, line, low, low + 9).area }
   }
 
   expect (tiled - Coverage(plan).boundary_area).abs() < 0.001
+}
+
+test "a gap's area is just what trying every edge of the boundary gives" (seed: u32) {
+  set_time_limit(120s)
+  drawn = detailed_survey(seed)
+  plan = Plan(Survey { ..drawn, line_spacing: drawn.line_spacing + each(0, 1) })
+  edges = Outline(plan.grid, plan.survey.boundary.edges(), reach: 0).edges
+  for (gap, lost) in Coverage(plan).gaps {
+    cells = Cells(plan.grid, gap.line, gap.low, gap.high)
+    expect lost.area == edges.sum(edge => cells.area_behind(edge)).abs() / 1e6
+  }
 }
 
 test "the covered area agrees with soundings taken across each cell" {

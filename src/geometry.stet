@@ -55,6 +55,19 @@ pub fn Bounds.around(positions: [Position]) -> Bounds {
   bounds
 }
 
+pub spec fn Bounds.contains(self, other: Bounds) -> Bool {
+  @west <= other.west and other.east <= @east and @south <= other.south and other.north <= @north
+}
+
+pub fn Bounds.joined(self, other: Bounds) -> Bounds {
+  Bounds {
+    west: min(@west, other.west),
+    east: max(@east, other.east),
+    south: min(@south, other.south),
+    north: max(@north, other.north),
+  }
+}
+
 pub fn Bounds.centre(self) -> Position {
   Position { east: (@west + @east) / 2, north: (@south + @north) / 2 }
 }

@@ -1,5 +1,6 @@
 // Shapes turned into the grid's frame, and the parts of a line that they cover.
-import ./geometry { Segment }
+import ./box_tree { BoxTree, Extent }
+import ./geometry { Bounds, Segment }
 import ./grid { Grid, Offset }
 
 // The offsets from `low` to `high`, including both.
@@ -21,14 +22,23 @@ pub spec fn are_separate(spans: [Span]) -> Bool {
 
 pub data Edge { from: Offset, to: Offset }
 
-// All that's inside a ring of edges, or within `reach` of one of them.
-pub data Outline { edges: List<Edge>, reach: Int }
-
-pub fn Outline.new(grid: Grid, edges: [Segment], reach: Int) -> Outline {
-  Outline {
-    edges: edges.map(edge => Edge { from: grid.offset_of(edge.from), to: grid.offset_of(edge.to) }),
-    reach,
+// In the grid's frame, north is along the heading and east is to starboard.
+fn Edge.bounds(self) -> Bounds {
+  Bounds {
+    west: min(@from.across, @to.across),
+    east: max(@from.across, @to.across),
+    south: min(@from.along, @to.along),
+    north: max(@from.along, @to.along),
   }
+}
+
+// All that's inside a ring of edges, or within `reach` of one of them.
+pub data Outline { edges: List<Edge>, tree: BoxTree, reach: Int }
+
+pub fn Outline.new(grid: Grid, segments: [Segment], reach: Int) -> Outline {
+  edges =
+    segments.map(edge => Edge { from: grid.offset_of(edge.from), to: grid.offset_of(edge.to) })
+  Outline { tree: BoxTree(edges.map(edge => Extent { bounds: edge.bounds() })), edges, reach }
 }
 
 // The offsets across the grid that this reaches.
@@ -53,14 +63,13 @@ pub spec fn Outline.reaches(self, across: Int) -> Bool {
   }
 }
 
-// Leaves out the edges that don't reach this band of the grid, which changes no line's spans there.
-pub fn Outline.near(self, band: Span) -> Outline {
-  edges = @edges.filter(edge => {
-    min(edge.from.across, edge.to.across) - @reach <= band.high
-      and band.low <= max(edge.from.across, edge.to.across) + @reach
-  })
+// The edges that reach this band of the grid, in their order.
+pub fn Outline.edges_near(self, port: Int, starboard: Int) -> List<Edge> {
+  claim every edge in result { @edges.has(edge) }
 
-  Outline { edges, reach: @reach }
+  @tree
+    .near(extent => extent.bounds.east + @reach < port or starboard < extent.bounds.west - @reach)
+    .map(at => @edges[at])
 }
 
 // What this covers of the line at `across`.
@@ -69,7 +78,7 @@ pub fn Outline.spans(self, across: Int) -> List<Span> {
   claim @reaches(across) or result.is_empty()
 
   var spans = List<Span>(), crossings = List<F64>()
-  for edge in @edges {
+  for edge in @edges_near(across, across) {
     invariant @reaches(across) or (spans.is_empty() and crossings.is_empty())
 
     port = min(edge.from.across, edge.to.across)

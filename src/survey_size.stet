@@ -1,6 +1,6 @@
 // Refuses a survey that's too large to plan, as one is whose spacings were given in kilometres.
 import ./grid { Grid, boundary_tolerance }
-import ./outline { Outline, Span }
+import ./outline { Outline }
 import ./survey { Survey }
 
 const max_width = 100_000  // In line spacings.
@@ -28,21 +28,12 @@ pub fn check(survey: Survey) {
 
 fn has_more_points(grid: Grid, boundary: Outline, limit: Int) -> Bool {
   width = boundary.width()
-  (first, last) = (grid.last_line_by(width.low), grid.last_line_by(width.high))
-  count_points(grid, boundary, first, last, limit) > limit
-}
-
-// Counts the points inside the boundary on the lines `first` to `last`, but may stop once it's past
-// `limit`. It halves the lines again and again, so that each only meets the edges that are near it.
-fn count_points(grid: Grid, boundary: Outline, first: Int, last: Int, limit: Int) -> Int {
-  if first == last {
-    passes = boundary.spans(grid.line_offset(first))
-    return passes.sum(pass => grid.last_point_by(pass.high) - grid.last_point_by(pass.low - 1))
+  var count = 0
+  for line in grid.last_line_by(width.low)..=grid.last_line_by(width.high) {
+    passes = boundary.spans(grid.line_offset(line))
+    count += passes.sum(pass => grid.last_point_by(pass.high) - grid.last_point_by(pass.low - 1))
+    if count > limit { return true }
   }
 
-  near = boundary.near(Span { low: grid.line_offset(first), high: grid.line_offset(last) })
-  middle = first + (last - first) / 2
-  to_port = count_points(grid, near, first, middle, limit)
-  if to_port > limit { return to_port }
-  to_port + count_points(grid, near, middle + 1, last, limit - to_port)
+  false
 }

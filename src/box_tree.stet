@@ -1,0 +1,115 @@
+// Finds the few of many things that are near a place, without trying them all.
+import ./geometry { Bounds }
+
+// How many extents are gathered into each one of the level above.
+const group_size = 8
+
+// All that's within `reach` of a rectangle.
+pub data Extent { bounds: Bounds, reach: Size = 0 }
+
+pub spec fn Extent.holds(self, other: Extent) -> Bool {
+  @bounds.contains(other.bounds) and @reach >= other.reach
+}
+
+fn Extent.around(extents: [Extent]) -> Extent {
+  require extents.size > 0
+  claim every extent in extents { result.holds(extent) }
+
+  var around = extents[0]
+  for extent in extents {
+    around = Extent {
+      bounds: around.bounds.joined(extent.bounds),
+      reach: max(around.reach, extent.reach),
+    }
+  }
+
+  around
+}
+
+// The first level has an extent for each item, and the last has only one group of them. Items that
+// are close in the list should be close on the water, as a ring's edges are.
+pub type BoxTree { levels: List<List<Extent>> } where levels.size > 0
+  claim every level in 1..@levels.size { are_groups(@levels[level], @levels[level - 1]) }
+  claim @levels[@levels.size - 1].size <= group_size
+
+spec fn are_groups(groups: [Extent], members: [Extent]) -> Bool {
+  every at, member in members {
+    at / group_size < groups.size and groups[at / group_size].holds(member)
+  }
+}
+
+pub spec fn BoxTree.items(self) -> [Extent] { @levels[0] }
+
+pub fn BoxTree.new(take items: List<Extent>) -> BoxTree {
+  claim result.items() == old items
+
+  var levels: List<List<Extent>> = [items]
+  while levels[levels.size - 1].size > group_size { levels.push(grouped(levels[levels.size - 1])) }
+
+  BoxTree { levels }
+}
+
+fn grouped(members: [Extent]) -> List<Extent> {
+  claim are_groups(result, members)
+
+  List.filled_by(members.size.ceil_div(group_size), group => {
+    Extent.around(members[group * group_size..min((group + 1) * group_size, members.size)])
+  })
+}
+
+// The indexes of the items that are left, in order, once all that `is_far` has been ruled out.
+pub fn BoxTree.near(self, is_far: fn(Extent) -> Bool) -> List<Size> {
+  claim every at in result { at < @items().size }
+  claim are_rising(result)
+
+  // An item is only left out if something that holds it is far.
+  claim every at, item in @items() {
+    result.has(at) or any outer: Extent { outer.holds(item) and is_far(outer) }
+  }
+
+  var found: List<Size> = [0]
+  for level, extents in reverse @levels {
+    invariant are_rising(found)
+    invariant if level == @levels.size {
+      found == [0]
+    } else {
+      every at in found { at < @levels[level].size } and every at, item in @levels[level] {
+        found.has(at) or any outer: Extent { outer.holds(item) and is_far(outer) }
+      }
+    }
+
+    found = members_of(found, extents.size)
+    found.retain(at => not is_far(extents[at]))
+  }
+
+  found
+}
+
+pub spec fn are_rising(indexes: [Size]) -> Bool {
+  every later in 0..indexes.size {
+    every earlier in 0..later { indexes[earlier] < indexes[later] }
+  }
+}
+
+// The indexes in these groups, on a level of `count` extents.
+fn members_of(groups: [Size], count: Size) -> List<Size> {
+  proved require are_rising(groups)
+  claim are_rising(result) and every at in result { at < count }
+  claim every at in 0..count {
+    if groups.has(at / group_size) { result.has(at) }
+  }
+
+  var members = List<Size>()
+  for done, group in groups {
+    invariant are_rising(members)
+    invariant every member in members { done > 0 and member < (groups[done - 1] + 1) * group_size }
+
+    for at in group * group_size..min((group + 1) * group_size, count) {
+      invariant are_rising(members) and every member in members { member < at }
+
+      members.push(at)
+    }
+  }
+
+  members
+}
