@@ -85,6 +85,24 @@ pub fn BoxTree.near(self, is_far: fn(Extent) -> Bool) -> List<Size> {
   found
 }
 
+// Some items in a row, of which the first has this index.
+pub data Group { first: Size, extent: Extent }
+
+// Lets `prune` drop groups, a level at a time and the largest first. Returns the indexes of the
+// items in those that are left.
+pub fn BoxTree.pruned(self, prune: fn(edit List<Group>)) -> List<Size> {
+  var found: List<Size> = [0]
+  for level in reverse 1..@levels.size {
+    (extents, size) = (@levels[level], Int(group_size).pow(level))
+    var groups =
+      members_of(found, extents.size).map(at => Group { first: at * size, extent: extents[at] })
+    prune(edit groups)
+    found = groups.map(group => group.first / size)
+  }
+
+  members_of(found, @levels[0].size)
+}
+
 pub spec fn are_rising(indexes: [Size]) -> Bool {
   every later in 0..indexes.size {
     every earlier in 0..later { indexes[earlier] < indexes[later] }
@@ -93,19 +111,23 @@ pub spec fn are_rising(indexes: [Size]) -> Bool {
 
 // The indexes in these groups, on a level of `count` extents.
 fn members_of(groups: [Size], count: Size) -> List<Size> {
-  proved require are_rising(groups)
-  claim are_rising(result) and every at in result { at < count }
+  claim if are_rising(groups) { are_rising(result) }
+  claim every at in result { at < count }
   claim every at in 0..count {
     if groups.has(at / group_size) { result.has(at) }
   }
 
   var members = List<Size>()
   for done, group in groups {
-    invariant are_rising(members)
-    invariant every member in members { done > 0 and member < (groups[done - 1] + 1) * group_size }
+    invariant if are_rising(groups) {
+      are_rising(members)
+        and every member in members { done > 0 and member < (groups[done - 1] + 1) * group_size }
+    }
 
     for at in group * group_size..min((group + 1) * group_size, count) {
-      invariant are_rising(members) and every member in members { member < at }
+      invariant if are_rising(groups) {
+        are_rising(members) and every member in members { member < at }
+      }
 
       members.push(at)
     }

@@ -33,9 +33,9 @@ fn Edge.bounds(self) -> Bounds {
 }
 
 // All that's inside a ring of edges, or within `reach` of one of them.
-pub data Outline { edges: List<Edge>, tree: BoxTree, reach: Int }
+pub data Outline { edges: List<Edge>, tree: BoxTree, reach: Size }
 
-pub fn Outline.new(grid: Grid, segments: [Segment], reach: Int) -> Outline {
+pub fn Outline.new(grid: Grid, segments: [Segment], reach: Size) -> Outline {
   edges =
     segments.map(edge => Edge { from: grid.offset_of(edge.from), to: grid.offset_of(edge.to) })
   Outline { tree: BoxTree(edges.map(edge => Extent { bounds: edge.bounds() })), edges, reach }
@@ -65,8 +65,6 @@ pub spec fn Outline.reaches(self, across: Int) -> Bool {
 
 // The edges that reach this band of the grid, in their order.
 pub fn Outline.edges_near(self, port: Int, starboard: Int) -> List<Edge> {
-  claim every edge in result { @edges.has(edge) }
-
   @tree
     .near(extent => extent.bounds.east + @reach < port or starboard < extent.bounds.west - @reach)
     .map(at => @edges[at])
@@ -77,23 +75,53 @@ pub fn Outline.spans(self, across: Int) -> List<Span> {
   claim are_separate(result)
   claim @reaches(across) or result.is_empty()
 
-  var spans = List<Span>(), crossings = List<F64>()
-  for edge in @edges_near(across, across) {
+  // A wide margin reaches the line from much of a coast, but most of those edges add nothing. So
+  // the first edge of each group is tried, and a group is dropped if all that it could add is
+  // known.
+  var spans = List<Span>()
+  unknown = @tree.pruned((edit groups) => {
+    invariant @reaches(across) or spans.is_empty()
+
+    for group in groups {
+      if @edges[group.first].span_within(@reach, across) is some(span) { spans.push(span) }
+    }
+
+    spans = merged(spans)
+    groups.retain(group => @could_add_to(spans, group.extent.bounds, across))
+  })
+
+  var crossings = List<F64>()
+  for at in unknown {
     invariant @reaches(across) or (spans.is_empty() and crossings.is_empty())
 
-    port = min(edge.from.across, edge.to.across)
-    starboard = max(edge.from.across, edge.to.across)
-    if across < port - @reach or across > starboard + @reach { continue }
-
     // Leaving out one end counts a corner once if the ring passes through the line there.
-    if port <= across < starboard { crossings.push(edge.along_at(F64(across))) }
-    if edge.span_within(F64(@reach), across) is some(span) { spans.push(span) }
+    edge = @edges[at]
+    if edge.bounds().west <= across < edge.bounds().east {
+      crossings.push(edge.along_at(F64(across)))
+    }
+
+    if edge.span_within(@reach, across) is some(span) { spans.push(span) }
   }
 
   crossings.sort_by(along => along)
   for pair in crossings.chunks(2) { spans.push(span_around(pair[0], pair[1])) }
   merged(spans)
 }
+
+// Whether edges within these bounds could cross the line, or reach any of it outside `spans`.
+fn Outline.could_add_to(self, spans: [Span], bounds: Bounds, across: Int) -> Bool {
+  aside = max(bounds.west - across, across - bounds.east)
+  if aside <= 0 { return true }
+  if aside > @reach { return false }
+
+  // The extra millimetre is far more than the floating-point error of any edge's span.
+  beyond = half_chord(F64(@reach + 1), F64(aside))
+  most = span_around(F64(bounds.south) - beyond, F64(bounds.north) + beyond)
+  known = spans.get(spans.partition_point(span => span.high < most.high)) else return true
+  most.low < known.low
+}
+
+fn half_chord(radius: F64, aside: F64) -> F64 { ((radius - aside) * (radius + aside)).sqrt() }
 
 // Where an edge that isn't parallel to the lines meets the one at `across`.
 pub fn Edge.along_at(self, across: F64) -> F64 {
@@ -103,13 +131,16 @@ pub fn Edge.along_at(self, across: F64) -> F64 {
 
 // The water near an edge is convex. It's bounded by a circle around each end, and by a copy of the
 // edge on either side, so the span runs between the outermost places where the line meets those.
-fn Edge.span_within(self, reach: F64, across: Int) -> Span? {
+fn Edge.span_within(self, distance: Size, across: Int) -> Span? {
+  if across < @bounds().west - distance or across > @bounds().east + distance { return none }
+
+  reach = F64(distance)
   var meetings = List<F64>()
   for end in [@from, @to] {
     aside = F64(across - end.across).abs()
     if aside > reach { continue }
-    half_chord = ((reach - aside) * (reach + aside)).sqrt()
-    meetings.extend([F64(end.along) - half_chord, F64(end.along) + half_chord])
+    beyond = half_chord(reach, aside)
+    meetings.extend([F64(end.along) - beyond, F64(end.along) + beyond])
   }
 
   if @from.across != @to.across {
