@@ -11,6 +11,11 @@ pub spec fn Extent.holds(self, other: Extent) -> Bool {
   @bounds.contains(other.bounds) and @reach >= other.reach
 }
 
+// Something that holds this has been found to be far.
+pub spec fn Extent.is_ruled_out(self, is_far: fn(Extent) -> Bool) -> Bool {
+  any outer: Extent { outer.holds(self) and is_far(outer) }
+}
+
 fn Extent.around(extents: [Extent]) -> Extent {
   require extents.size > 0
   claim every extent in extents { result.holds(extent) }
@@ -40,6 +45,8 @@ spec fn are_groups(groups: [Extent], members: [Extent]) -> Bool {
 
 pub spec fn BoxTree.items(self) -> [Extent] { @levels[0] }
 
+pub fn BoxTree.bounds(self) -> Bounds { Extent.around(@levels[@levels.size - 1]).bounds }
+
 pub fn BoxTree.new(take items: List<Extent>) -> BoxTree {
   claim result.items() == old items
 
@@ -61,11 +68,7 @@ fn grouped(members: [Extent]) -> List<Extent> {
 pub fn BoxTree.near(self, is_far: fn(Extent) -> Bool) -> List<Size> {
   claim every at in result { at < @items().size }
   claim are_rising(result)
-
-  // An item is only left out if something that holds it is far.
-  claim every at, item in @items() {
-    result.has(at) or any outer: Extent { outer.holds(item) and is_far(outer) }
-  }
+  claim every at, item in @items() { result.has(at) or item.is_ruled_out(is_far) }
 
   var found: List<Size> = [0]
   for level, extents in reverse @levels {
@@ -73,9 +76,8 @@ pub fn BoxTree.near(self, is_far: fn(Extent) -> Bool) -> List<Size> {
     invariant if level == @levels.size {
       found == [0]
     } else {
-      every at in found { at < @levels[level].size } and every at, item in @levels[level] {
-        found.has(at) or any outer: Extent { outer.holds(item) and is_far(outer) }
-      }
+      every at in found { at < @levels[level].size }
+        and every at, item in @levels[level] { found.has(at) or item.is_ruled_out(is_far) }
     }
 
     found = members_of(found, extents.size)

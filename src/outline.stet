@@ -65,10 +65,15 @@ pub spec fn Outline.reaches(self, across: Int) -> Bool {
 
 // The edges that reach this band of the grid, in their order.
 pub fn Outline.edges_near(self, port: Int, starboard: Int) -> List<Edge> {
-  @tree
-    .near(extent => extent.bounds.east + @reach < port or starboard < extent.bounds.west - @reach)
-    .map(at => @edges[at])
+  @tree.near(extent => is_aside(extent.bounds, @reach, port, starboard)).map(at => @edges[at])
 }
+
+// Whether all that's within `reach` of these bounds is to one side of a band of the grid.
+pub fn is_aside(bounds: Bounds, reach: Size, port: Int, starboard: Int) -> Bool {
+  bounds.east + reach < port or starboard < bounds.west - reach
+}
+
+pub fn Outline.extent(self) -> Extent { Extent { bounds: @tree.bounds(), reach: @reach } }
 
 // What this covers of the line at `across`.
 pub fn Outline.spans(self, across: Int) -> List<Span> {

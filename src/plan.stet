@@ -4,7 +4,8 @@ import ./decimals { Decimals, farthest_shift, rounded }
 import ./geometry { Position, Segment }
 import ./grid { Grid, Offset, boundary_tolerance }
 import ./listings
-import ./outline { Outline, Span, are_separate }
+import ./outline { Outline, Span, are_separate, is_aside }
+import ./scatter { Scatter }
 import ./stretches { Course, Loss, Obstacle, Section, times_held }
 import ./survey { Survey, Zone }
 
@@ -113,7 +114,7 @@ pub proof fn either_way_costs_no_point(usual: Plan, plan: Plan, piece: SailLine,
   }
 
   prove usual_frame.boundary == frame.boundary and usual_frame.zones == frame.zones
-  prove usual_frame.surroundings == frame.surroundings
+  prove usual_frame.surroundings == frame.surroundings and usual_frame.extents == frame.extents
   if plan.grid.line_offset(gap.line) returns across
       and frame.boundary.spans(across) returns passes {
     if usual_frame.course(gap.line) returns usual_course and frame.course(gap.line) returns course {
@@ -169,6 +170,7 @@ data Frame {
   boundary: Outline,
   zones: List<Outline>,
   surroundings: List<Outline>,  // All that fewer decimals could round into each zone.
+  extents: Scatter,  // Of each zone's surroundings if there are any, or else of the zone.
 }
 
 fn Frame.new(survey: Survey, grid: Grid) -> Frame {
@@ -187,11 +189,14 @@ fn Frame.new(survey: Survey, grid: Grid) -> Frame {
   }
 
   zones = survey.zones.map(zone => Outline(grid, zone.edges(), zone.reach() + margin_allowance))
+  surroundings = if survey.could_round_into_zone() { widened(zones, survey.decimals) } else { [] }
+  widest = if surroundings.is_empty() { zones[..] } else { surroundings[..] }
   Frame {
     survey,
     grid,
     boundary: Outline(grid, survey.boundary.edges(), boundary_tolerance),
-    surroundings: if survey.could_round_into_zone() { widened(zones, survey.decimals) } else { [] },
+    extents: Scatter(widest.map(outline => outline.extent())),
+    surroundings,
     zones,
   }
 }
@@ -293,7 +298,7 @@ fn Frame.course(self, line: Int) -> Course {
   if not @survey.could_round_into_zone() { return course }
 
   across = @grid.line_offset(line)
-  (passes, near) = (@boundary.spans(across), obstacles_at(across, @surroundings))
+  (passes, near) = (@boundary.spans(across), @obstacles_at(across, @surroundings))
   Lane { line, passes, zones: @survey.zones, near, decimals: @survey.decimals }.with_leeway(course)
 }
 
@@ -312,7 +317,7 @@ fn Frame.course_on_grid(self, line: Int) -> Course {
 
   Course {
     grid: @grid,
-    obstacles: obstacles_at(@grid.line_offset(line), @zones),
+    obstacles: @obstacles_at(@grid.line_offset(line), @zones),
     is_reversed: @is_reversed(line),
     either_way: @survey.either_way,
     approach: @survey.cable_length,
@@ -321,14 +326,14 @@ fn Frame.course_on_grid(self, line: Int) -> Course {
   }
 }
 
-fn obstacles_at(across: Int, zones: [Outline]) -> List<Obstacle> {
+fn Frame.obstacles_at(self, across: Int, zones: [Outline]) -> List<Obstacle> {
   claim every obstacle in result {
     obstacle.zone < zones.size and zones[obstacle.zone].spans(across).has(obstacle.span)
   }
 
   var obstacles = List<Obstacle>()
-  for zone, outline in zones {
-    for span in outline.spans(across) { obstacles.push(Obstacle { zone, span }) }
+  for zone in @extents.near(extent => is_aside(extent.bounds, extent.reach, across, across)) {
+    for span in zones[zone].spans(across) { obstacles.push(Obstacle { zone, span }) }
   }
 
   obstacles

@@ -1,5 +1,7 @@
 import ./model { Fate, Verdict, Verdicts }
-import ./samples { at, circle, coarse_survey, crowded_survey, random_survey, reef, ring, strip }
+import ./samples {
+  at, circle, coarse_survey, crowded_survey, detailed_survey, random_survey, reef, ring, strip,
+}
 
 fn Plan.ranges(self) -> List<(Int, Int, Int)> {
   @lines.map(line => (line.line, line.first_point(), line.last_point()))
@@ -185,6 +187,28 @@ test "without either_way, one more zone only takes points away, and turns no lin
         and whole.low <= piece.low
         and piece.high <= whole.high
     })
+  }
+}
+
+test "a line has just the obstacles that trying every zone gives, in the zones' order" (seed: u32) {
+  set_time_limit(120s)
+  survey = detailed_survey(seed)
+  frame = Frame(survey, Grid(survey))
+  outlines = if each(false, true) and survey.could_round_into_zone() {
+    frame.surroundings
+  } else {
+    frame.zones
+  }
+
+  for touched in outlines.first_items(20) {
+    for across in [touched.width().low, touched.width().high] {
+      var expected = List<Obstacle>()
+      for zone, outline in outlines {
+        for span in outline.spans(across) { expected.push(Obstacle { zone, span }) }
+      }
+
+      expect frame.obstacles_at(across, outlines) == expected
+    }
   }
 }
 
