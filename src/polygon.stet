@@ -1,9 +1,19 @@
 // Polygons whose edges never cross or touch, so that there's no doubt about what's inside.
+import ./box_tree { BoxTree, Extent }
 import ./geometry { Bounds, Position, Segment }
 
-pub type Polygon { pub readonly corners: List<Position>, pub readonly bounds: Bounds }
-  where corners.size >= 3
+pub type Polygon {
+  pub readonly corners: List<Position>,
+  pub readonly bounds: Bounds,
+  tree: BoxTree,
+} where corners.size >= 3
   claim every corner in @corners { @bounds.holds(corner) }
+
+  // The tree has the edge that ends at each corner.
+  claim @tree.items().size == @corners.size
+  claim every at, item in @tree.items() {
+    item == Extent { bounds: edge_into(@corners, at).bounds() }
+  }
 
 pub type Flaw = too_few_corners | edges_meet(Segment, Segment)
 
@@ -14,7 +24,9 @@ pub fn Polygon.new(take corners: List<Position>) -> Polygon {
   if corners.size > 1 and corners[0] == corners[corners.size - 1] { _ = corners.pop() }
   if corners.size < 3 { fail Flaw.too_few_corners }
 
-  polygon = Polygon { bounds: Bounds.around(corners), corners }
+  tree =
+    BoxTree(List.filled_by(corners.size, at => Extent { bounds: edge_into(corners, at).bounds() }))
+  polygon = Polygon { bounds: Bounds.around(corners), corners, tree }
   edges = polygon.edges()
   check_within(edges, Chain(edges, 0, edges.size))
   polygon
@@ -85,6 +97,12 @@ pub spec fn Polygon.edge_to(self, at: Int) -> Segment {
   Segment { from: @corners[if at == 0 { @corners.size - 1 } else { at - 1 }], to: @corners[at] }
 }
 
+fn edge_into(corners: [Position], at: Size) -> Segment {
+  require at < corners.size
+
+  Segment { from: corners[if at == 0 { corners.size - 1 } else { at - 1 }], to: corners[at] }
+}
+
 // Whether an odd number of the first `count` edges are due east of `position`.
 pub spec fn Polygon.has_odd_crossings(self, position: Position, count: Int) -> Bool {
   require 0 <= count <= @corners.size
@@ -101,21 +119,34 @@ pub spec fn Polygon.encloses(self, position: Position) -> Bool {
 pub fn Polygon.surrounds(self, position: Position) -> Bool {
   claim result == @encloses(position)
 
-  if not @bounds.south <= position.north < @bounds.north { return false }
+  level = @tree.near(extent => not extent.bounds.south <= position.north < extent.bounds.north)
+  var is_inside = false
+  for done, at in level {
+    invariant is_inside
+      == @has_odd_crossings(position, if done == 0 { 0 } else { level[done - 1] + 1 })
 
-  var is_inside = false, previous = @corners[@corners.size - 1]
-  for at, corner in @corners {
-    invariant is_inside == @has_odd_crossings(position, at)
-    invariant previous == @corners[if at == 0 { @corners.size - 1 } else { at - 1 }]
-
-    edge = Segment { from: previous, to: corner }
+    proof @none_cross(position, if done == 0 { 0 } else { level[done - 1] + 1 }, at)
+    edge = edge_into(@corners, at)
     if edge.bounds().south <= position.north < edge.bounds().north {
-      western_side = if corner.north > previous.north { 1 } else { -1 }
+      western_side = if edge.to.north > edge.from.north { 1 } else { -1 }
       if edge.side_of(position) == western_side { is_inside = not is_inside }
     }
-
-    previous = corner
   }
 
+  proof @none_cross(
+    position,
+    if level.is_empty() { 0 } else { level[level.size - 1] + 1 },
+    @corners.size,
+  )
   is_inside
+}
+
+proof fn Polygon.none_cross(self, position: Position, first: Int, end: Int) {
+  require 0 <= first <= end <= @corners.size
+  require every at in first..end { not @edge_to(at).is_due_east_of(position) }
+  decreases end - first
+
+  claim @has_odd_crossings(position, end) == @has_odd_crossings(position, first)
+
+  if first < end { @none_cross(position, first, end - 1) }
 }

@@ -64,3 +64,17 @@ test "a U surrounds its arms and its base, but not its notch" {
     expect not shape.surrounds(Position { east, north })
   }
 }
+
+test "a comb with many teeth surrounds each of them, and no gap between two" {
+  teeth = List.filled_by(500, at => 4 * at)
+  shape = ring(
+    teeth.flat_map(east => [(east, 1), (east, 9 + east), (east + 2, 9 + east), (east + 2, 1)])
+      + [(1998, -5), (0, -5)]
+  )
+
+  for east in teeth {
+    expect shape.surrounds(Position { east: east + 1, north: 8 + east })
+    expect not shape.surrounds(Position { east: east + 1, north: 10 + east })
+    expect not shape.surrounds(Position { east: east + 3, north: 8 + east })
+  }
+}
