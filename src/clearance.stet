@@ -1,11 +1,11 @@
 // An exact check that a track keeps out of a zone. It works in the survey's own coordinates, so it
 // doesn't depend on the rotation and the square roots that placed the track.
-import ./geometry { Bounds, Direction, Position, Segment, direction_unit }
+import ./geometry { Bounds, Direction, Position, Segment, Shadow, direction_unit }
 import ./grid { Grid, rounds_to }
 import ./polygon { Polygon }
 import ./survey { Zone }
 
-part clearance_lemmas, crossing_lemmas, rounding_lemmas, route
+part clearance_lemmas, crossing_lemmas, rounding_lemmas, route, strip
 
 // A place on each of two segments, `one` and `other` steps along them, out of `steps` in all.
 spec data Places { one: Int, other: Int, steps: Int }
@@ -67,55 +67,6 @@ pub spec fn keeps_out(track: Segment, zone: Zone, room: Int) -> Bool {
 // A position is outside a zone, and beyond its margin.
 pub spec fn is_safe(position: Position, zone: Zone) -> Bool {
   keeps_out(Segment { from: position, to: position }, zone, room: 0)
-}
-
-pub fn is_clear(track: Segment, zone: Zone) -> Bool {
-  claim if result { keeps_out(track, zone, rounding_room) }
-
-  distance = zone.reach() + rounding_room
-  match zone.shape {
-    :circle(centre, _) => are_apart(track, Segment { from: centre, to: centre }, distance)
-    :polygon(polygon) => {
-      if polygon.surrounds(track.from) or not misses_edges(track, polygon, distance) {
-        return false
-      }
-
-      proof ends_are_on_one_side(track, polygon, distance)
-      true
-    }
-  }
-}
-
-// Every track is checked against every zone, so the cheapest tests come first.
-fn misses_edges(track: Segment, polygon: Polygon, distance: Size) -> Bool {
-  claim if result { clears_edges(track, polygon, distance) }
-
-  bounds = track.bounds()
-  if bounds.is_beyond(polygon.bounds, distance) {
-    prove every at in 0..polygon.corners.size {
-      stay_apart(track, polygon.edge_to(at), distance)
-    } by {
-      bounds_keep_apart(track, polygon.edge_to(at), bounds, polygon.bounds, distance)
-    }
-
-    return true
-  }
-
-  var previous = polygon.corners[polygon.corners.size - 1]
-  for at, corner in polygon.corners {
-    invariant previous == polygon.corners[if at == 0 { polygon.corners.size - 1 } else { at - 1 }]
-
-    edge = Segment { from: previous, to: corner }
-    if bounds.is_beyond(edge.bounds(), distance) {
-      proof bounds_keep_apart(track, edge, bounds, edge.bounds(), distance)
-    } else if not are_apart(track, edge, distance) {
-      return false
-    }
-
-    previous = corner
-  }
-
-  true
 }
 
 // The shortest way between two segments is square to one of them, or runs from an end to an end.

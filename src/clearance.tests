@@ -1,7 +1,18 @@
-import ./samples { at, circle, reef }
+import random
+import ./model
+import ./samples { at, circle, detailed_survey, reef }
+import ./survey { Shape }
 
 fn track(from: (Int, Int), to: (Int, Int)) -> Segment {
   Segment { from: at(from.0, from.1), to: at(to.0, to.1) }
+}
+
+fn any_way_ahead() -> Direction {
+  Direction.toward(each(0.0, 1.0, -9.0), 1.0) else panic("that's a direction")
+}
+
+fn is_clear(track: Segment, zone: Zone) -> Bool {
+  Route([track.from, track.to], any_way_ahead()).is_clear(zone, rounding_room)
 }
 
 test "touching a margin is entering it, and 3 mm more is clear" {
@@ -32,21 +43,60 @@ test "a track may reach into a zone's bay" {
 }
 
 fn route(positions: [(Int, Int)]) -> Route {
-  ahead = Direction.toward(each(0.0, 1.0, -9.0), 1.0) else panic("that's a direction")
-  Route(positions.map(((east, north)) => at(east, north)), ahead)
+  Route(positions.map(((east, north)) => at(east, north)), any_way_ahead())
 }
 
 test "a route may not touch a margin, at a position or between two, and 1 mm more is clear" {
   zone = each(circle(0, 0, radius: 2, margin: 3), reef([(0, 0), (-9, 9), (-9, -9)], margin: 5))
   bend = each(0, 7)
   touching = route([(6, -900), (5, -bend), (5, bend), (6, 900)])
-  expect not touching.is_clear(zone)
-  expect touching.is_clear(Zone { ..zone, margin: zone.margin - 1 })
+  expect not touching.is_clear(zone, room: 0)
+  expect touching.is_clear(Zone { ..zone, margin: zone.margin - 1 }, room: 0)
 }
 
 test "a route may go around a zone, but not through it or wholly inside it" {
   square = reef([(0, 0), (100, 0), (100, 100), (0, 100)], margin: 0)
-  expect route([(-1, 50), (-1, 101), (101, 101), (101, 50)]).is_clear(square)
-  expect not route([(-1, 101), (-1, 50), (101, 50)]).is_clear(square)
-  expect not route([(40, 40), (60, 60), (60, 40)]).is_clear(square)
+  expect route([(-1, 50), (-1, 101), (101, 101), (101, 50)]).is_clear(square, room: 0)
+  expect not route([(-1, 101), (-1, 50), (101, 50)]).is_clear(square, room: 0)
+  expect not route([(40, 40), (60, 60), (60, 40)]).is_clear(square, room: 0)
+}
+
+// It's straight, but for a wobble like that of rounding.
+fn random_route(edit rng: random.Rng, ahead: Direction) -> Route {
+  grid = Grid {
+    origin: at(rng.below(3000) - 1500, rng.below(3000) - 1500),
+    ahead,
+    line_spacing: 1 + rng.below(700),
+    point_spacing: 1 + rng.below(20_000),
+  }
+
+  Route(
+    List.filled_by(2 + rng.below(60), at => grid.point_position(1001 + rng.below(2), 1001 + at)),
+    ahead,
+  )
+}
+
+test "beside a detailed zone, a route is clear of just the margins that the model says" (
+  seed: u32,
+) {
+  set_time_limit(120s)
+  var rng = random.new(seed)
+  survey = detailed_survey(seed)
+  route = random_route(edit rng, Grid(survey).ahead)
+  shape = each(Shape.polygon(survey.boundary), :circle(at(0, 0), 0))
+  zone = Zone { name: "Island", shape, margin: 0 }
+
+  // The narrowest margin that the route isn't clear of.
+  var low = 0, high = 10_000_000
+  while low < high {
+    margin = (low + high) / 2
+    if route.is_clear(Zone { ..zone, margin }, room: 0) { low = margin + 1 } else { high = margin }
+  }
+
+  expect route.touches(Zone { ..zone, margin: low })
+  if low > 1 { expect not route.touches(Zone { ..zone, margin: low - 2 }) }
+}
+
+fn Route.touches(self, zone: Zone) -> Bool {
+  any at in 1..@positions.size { model.touches(@positions[at - 1], @positions[at], zone) }
 }

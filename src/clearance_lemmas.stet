@@ -107,3 +107,96 @@ proof fn square_grows(small: Int, large: Int) {
 
   claim small * small < large * large
 }
+
+spec fn abeam(ahead: Direction) -> Direction { Direction { east: ahead.north, north: -ahead.east } }
+
+// Two segments are apart by the gaps between their shadows along and across, taken together.
+proof fn gaps_keep_apart(
+  ahead: Direction,
+  one: Segment,
+  other: Segment,
+  along: Int,
+  across: Int,
+  distance: Int,
+) {
+  spec (length, width) = (along / direction_unit, across / direction_unit)
+
+  require distance >= 0
+  require shadow_gap(ahead, one, other) >= along, shadow_gap(abeam(ahead), one, other) >= across
+  require max(along, across) > distance * direction_unit
+    or (min(along, across) > 0 and is_longer(length, width, distance))
+
+  claim stay_apart(one, other, distance)
+
+  if max(along, across) > distance * direction_unit {
+    shadows_keep_apart(if along > across { ahead } else { abeam(ahead) }, one, other, distance)
+  } else {
+    prove every places: Places {
+      if places.are_on_segments() { places.are_beyond(one, other, distance) }
+    } by {
+      spec (east, north) = (places.east_apart(one, other), places.north_apart(one, other))
+      places_span_the_gap(ahead, one, other, places)
+      places_span_the_gap(abeam(ahead), one, other, places)
+      mul_monotonic(length * direction_unit, shadow_gap(ahead, one, other), places.steps)
+      mul_monotonic(width * direction_unit, shadow_gap(abeam(ahead), one, other), places.steps)
+      scaling_keeps_longer(length, width, distance, places.steps)
+      is_as_long_as_both_shadows(
+        ahead,
+        east,
+        north,
+        length * places.steps,
+        width * places.steps,
+        distance * places.steps,
+      )
+    }
+  }
+}
+
+proof fn scaling_keeps_longer(east: Int, north: Int, length: Int, scale: Int) {
+  require is_longer(east, north, length), scale > 0
+
+  claim is_longer(east * scale, north * scale, length * scale)
+
+  mul_monotonic(length * length + 1, east * east + north * north, scale * scale)
+}
+
+proof fn is_as_long_as_both_shadows(
+  ahead: Direction,
+  east: Int,
+  north: Int,
+  length: Int,
+  width: Int,
+  distance: Int,
+) {
+  spec (along, across) = (shadow(ahead, east, north), shadow(abeam(ahead), east, north))
+
+  require 0 <= length * direction_unit <= along.abs(), 0 <= width * direction_unit <= across.abs()
+  require is_longer(length, width, distance)
+
+  claim is_longer(east, north, distance)
+
+  spec axis_squared = ahead.east * ahead.east + ahead.north * ahead.north
+  spec squared = east * east + north * north
+  prove along * along + across * across == axis_squared * squared
+  mul_monotonic(axis_squared, direction_unit * direction_unit, squared)
+  square_keeps_order(length * direction_unit, along.abs())
+  square_keeps_order(width * direction_unit, across.abs())
+}
+
+// A shadow is furthest out at one of a rectangle's corners.
+proof fn Strip.holds_all_in(self, bounds: Bounds, position: Position) {
+  require bounds.holds(position), every corner in bounds.corners() { @holds(corner) }
+
+  claim @holds(position)
+
+  product_is_between(@ahead.east, bounds.west, position.east, bounds.east)
+  product_is_between(@ahead.north, bounds.west, position.east, bounds.east)
+  product_is_between(@ahead.east, bounds.south, position.north, bounds.north)
+  product_is_between(@ahead.north, bounds.south, position.north, bounds.north)
+}
+
+proof fn product_is_between(factor: Int, low: Int, number: Int, high: Int) {
+  require low <= number <= high
+
+  claim min(factor * low, factor * high) <= factor * number <= max(factor * low, factor * high)
+}

@@ -68,6 +68,15 @@ pub fn Bounds.joined(self, other: Bounds) -> Bounds {
   }
 }
 
+pub fn Bounds.corners(self) -> [Position; 4] {
+  [
+    Position { east: @west, north: @south },
+    Position { east: @west, north: @north },
+    Position { east: @east, north: @north },
+    Position { east: @east, north: @south },
+  ]
+}
+
 pub fn Bounds.centre(self) -> Position {
   Position { east: (@west + @east) / 2, north: (@south + @north) / 2 }
 }
@@ -115,7 +124,13 @@ pub fn Direction.toward(east: F64, north: F64) -> Direction? {
 
 pub fn Direction.to_starboard(self) -> Direction { Direction { east: @north, north: -@east } }
 
-// How far `position` is in this direction from [0, 0], in millimetres times `direction_unit`.
-pub fn Direction.measure(self, position: Position) -> i128 {
+// Millimetres times `direction_unit`. This range holds any position's.
+pub type Shadow = i128 where -(1 << 120) <= it <= 1 << 120
+
+// How far `position` is in this direction from [0, 0].
+pub fn Direction.measure(self, position: Position) -> Shadow {
+  claim never panics
+
+  prove @east.abs() <= direction_unit and @north.abs() <= direction_unit
   i128(@east) * position.east + i128(@north) * position.north
 }

@@ -93,7 +93,7 @@ fn Lane.hazards(self, piece: SailLine, grid: Grid) -> List<Hazard> {
   if suspects.is_empty() { return [] }
 
   route = Route(piece.as_written(grid, @decimals), grid.ahead)
-  suspects.filter(suspect => not route.is_clear(@zones[suspect.zone]))
+  suspects.filter(suspect => not route.is_clear(@zones[suspect.zone], room: 0))
 }
 
 // If the zone has an obstacle there already, with no point between it and the water that's used,

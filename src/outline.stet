@@ -70,7 +70,7 @@ pub fn Outline.edges_near(self, port: Int, starboard: Int) -> List<Edge> {
 
 // Whether all that's within `reach` of these bounds is to one side of a band of the grid.
 pub fn is_aside(bounds: Bounds, reach: Size, port: Int, starboard: Int) -> Bool {
-  bounds.east + reach < port or starboard < bounds.west - reach
+  i128(bounds.east) + reach < port or starboard < i128(bounds.west) - reach
 }
 
 pub fn Outline.extent(self) -> Extent { Extent { bounds: @tree.bounds(), reach: @reach } }

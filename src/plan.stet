@@ -37,7 +37,7 @@ pub type Plan {
   claim every line in @lines {
     every zone in @survey.zones {
       if @survey.decimals < 3 and line.as_written(@grid, @survey.decimals) returns positions {
-        clearance.legs_keep_out(positions, zone)
+        clearance.legs_keep_out(positions, zone, room: 0)
       }
     }
   }
@@ -142,7 +142,7 @@ pub fn Plan.new(survey: Survey) -> Plan {
 
   grid = Grid(survey)
   (lines, gaps) = Frame(survey, grid).lay_out()
-  if not lines.all(line => is_clear(line.track(grid), survey.zones)) {
+  if not lines.all(line => is_clear(line.track(grid), grid, survey.zones)) {
     panic("a line was planned through an exclusion zone")
   }
 
@@ -154,13 +154,18 @@ pub fn Plan.new(survey: Survey) -> Plan {
   Plan { survey, grid, lines, gaps }
 }
 
-fn is_clear(track: Segment, zones: [Zone]) -> Bool {
-  zones.all(zone => clearance.is_clear(track, zone))
+fn is_clear(track: Segment, grid: Grid, zones: [Zone]) -> Bool {
+  claim if result {
+    every zone in zones { clearance.keeps_out(track, zone, clearance.rounding_room) }
+  }
+
+  route = Route([track.from, track.to], grid.ahead)
+  zones.all(zone => route.is_clear(zone, clearance.rounding_room))
 }
 
 fn is_clear_as_written(line: SailLine, grid: Grid, survey: Survey) -> Bool {
   route = Route(line.as_written(grid, survey.decimals), grid.ahead)
-  survey.zones.all(zone => route.is_clear(zone))
+  survey.zones.all(zone => route.is_clear(zone, room: 0))
 }
 
 // A survey with its boundary and zones turned to the grid.

@@ -97,6 +97,15 @@ pub spec fn Polygon.edge_to(self, at: Int) -> Segment {
   Segment { from: @corners[if at == 0 { @corners.size - 1 } else { at - 1 }], to: @corners[at] }
 }
 
+// The edges that are left once all that `is_far` has been ruled out.
+pub fn Polygon.edges_near(self, is_far: fn(Extent) -> Bool) -> List<Segment> {
+  claim every at in 0..@corners.size {
+    result.has(@edge_to(at)) or Extent { bounds: @edge_to(at).bounds() }.is_ruled_out(is_far)
+  }
+
+  @tree.near(is_far).map(at => edge_into(@corners, at))
+}
+
 fn edge_into(corners: [Position], at: Size) -> Segment {
   require at < corners.size
 

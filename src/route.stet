@@ -1,51 +1,19 @@
-// The exact check for a line that has been rounded too coarsely to be taken as one straight track.
+// The exact check itself. A route is a line's track, or all the legs between its written positions.
 part of clearance
 
+// A route with more positions than this is halved, so that each edge only meets the legs near it.
+const few_positions = 8
+
 // A ship's way through some positions, straight from each to the next.
-pub type Route { pub readonly positions: List<Position>, bounds: Bounds, along: Band, across: Band }
-  where positions.size > 0
-  claim every position in @positions {
-    @bounds.holds(position) and @along.holds(position) and @across.holds(position)
-  }
+pub type Route { pub readonly positions: List<Position>, strip: Strip } where positions.size > 0
+  claim every position in @positions { @strip.holds(position) }
 
 // Any `ahead` gives the same answers, but the way that the route runs gives them soonest.
 pub fn Route.new(take positions: List<Position>, ahead: Direction) -> Route {
   require positions.size > 0
   claim result.positions == old positions
 
-  Route {
-    bounds: Bounds.around(positions),
-    along: Band.around(positions, ahead),
-    across: Band.around(positions, ahead.to_starboard()),
-    positions,
-  }
-}
-
-// All the water whose shadow on `axis` is from `low` to `high`.
-data Band { axis: Direction, low: i128, high: i128 }
-
-spec fn Band.holds(self, position: Position) -> Bool {
-  @low <= shadow(@axis, position.east, position.north) <= @high
-}
-
-fn Band.around(positions: [Position], axis: Direction) -> Band {
-  require positions.size > 0
-  claim every position in positions { result.holds(position) }
-
-  var low = axis.measure(positions[0]), high = low
-  for position in positions {
-    measured = axis.measure(position)
-    low = min(low, measured)
-    high = max(high, measured)
-  }
-
-  Band { axis, low, high }
-}
-
-fn Band.is_beyond(self, edge: Segment, distance: Size) -> Bool {
-  (from, to) = (@axis.measure(edge.from), @axis.measure(edge.to))
-  gap = i128(distance) * direction_unit
-  min(from, to) - @high > gap or @low - max(from, to) > gap
+  Route { strip: Strip.around(positions, ahead), positions }
 }
 
 spec fn leg_to(positions: [Position], at: Int) -> Segment {
@@ -54,22 +22,23 @@ spec fn leg_to(positions: [Position], at: Int) -> Segment {
   Segment { from: positions[at - 1], to: positions[at] }
 }
 
-// Each position, and all the water from it to the next, is outside a zone and beyond its margin.
-pub spec fn legs_keep_out(positions: [Position], zone: Zone) -> Bool {
-  every at in 1..positions.size { keeps_out(leg_to(positions, at), zone, room: 0) }
+// Each position, and all the water from it to the next, is outside a zone and more than `room`
+// beyond its margin.
+pub spec fn legs_keep_out(positions: [Position], zone: Zone, room: Int) -> Bool {
+  every at in 1..positions.size { keeps_out(leg_to(positions, at), zone, room) }
 }
 
-pub fn Route.is_clear(self, zone: Zone) -> Bool {
-  claim if result { legs_keep_out(@positions, zone) }
+pub fn Route.is_clear(self, zone: Zone, room: Size) -> Bool {
+  claim if result { legs_keep_out(@positions, zone, room) }
 
+  distance = zone.reach() + room
   match zone.shape {
-    :circle(centre, _) => @misses(Segment { from: centre, to: centre }, zone.reach())
+    :circle(centre, _) =>
+      misses(@positions, @strip, [Segment { from: centre, to: centre }], distance)
     :polygon(polygon) => {
-      if polygon.surrounds(@positions[0]) or not @misses_edges(polygon, zone.margin) {
-        return false
-      }
+      if polygon.surrounds(@positions[0]) or not @misses_edges(polygon, distance) { return false }
 
-      proof stays_outside(@positions, polygon, zone.margin, @positions.size)
+      proof stays_outside(@positions, polygon, distance, @positions.size)
       true
     }
   }
@@ -89,75 +58,48 @@ proof fn stays_outside(positions: [Position], polygon: Polygon, distance: Size, 
   }
 }
 
-spec fn Route.stays_from(self, edge: Segment, distance: Int) -> Bool {
-  every at in 1..@positions.size { stay_apart(leg_to(@positions, at), edge, distance) }
-}
-
-proof fn Route.bounds_keep_from(self, edge: Segment, around: Bounds, distance: Size) {
-  require around.holds(edge.from), around.holds(edge.to), @bounds.is_beyond(around, distance)
-
-  claim @stays_from(edge, distance)
-
-  prove every at in 1..@positions.size { stay_apart(leg_to(@positions, at), edge, distance) } by {
-    bounds_keep_apart(leg_to(@positions, at), edge, @bounds, around, distance)
-  }
-}
-
-proof fn Route.band_keeps_from(self, edge: Segment, band: Band, distance: Size) {
-  require band == @along or band == @across, band.is_beyond(edge, distance)
-
-  claim @stays_from(edge, distance)
-
-  prove every at in 1..@positions.size { stay_apart(leg_to(@positions, at), edge, distance) } by {
-    shadows_keep_apart(band.axis, leg_to(@positions, at), edge, distance)
-  }
+spec fn stays_from(positions: [Position], edge: Segment, distance: Int) -> Bool {
+  every at in 1..positions.size { stay_apart(leg_to(positions, at), edge, distance) }
 }
 
 fn Route.misses_edges(self, polygon: Polygon, distance: Size) -> Bool {
   claim if result {
-    every at in 0..polygon.corners.size { @stays_from(polygon.edge_to(at), distance) }
+    every at in 0..polygon.corners.size { stays_from(@positions, polygon.edge_to(at), distance) }
   }
 
-  if @bounds.is_beyond(polygon.bounds, distance) {
-    prove every at in 0..polygon.corners.size { @stays_from(polygon.edge_to(at), distance) } by {
-      @bounds_keep_from(polygon.edge_to(at), polygon.bounds, distance)
-    }
-
-    return true
-  }
-
-  var previous = polygon.corners[polygon.corners.size - 1]
-  for at, corner in polygon.corners {
-    invariant previous == polygon.corners[if at == 0 { polygon.corners.size - 1 } else { at - 1 }]
-
-    edge = Segment { from: previous, to: corner }
-    if @bounds.is_beyond(edge.bounds(), distance) {
-      proof @bounds_keep_from(edge, edge.bounds(), distance)
-    } else if not @misses(edge, distance) {
-      return false
-    }
-
-    previous = corner
-  }
-
-  true
+  near = polygon.edges_near(extent => @strip.misses_all_in(extent.bounds, distance))
+  misses(@positions, @strip, near, distance)
 }
 
-// Only an edge that's right beside the route is compared with each of its legs.
-fn Route.misses(self, edge: Segment, distance: Size) -> Bool {
-  claim if result { @stays_from(edge, distance) }
-
-  if @across.is_beyond(edge, distance) or @along.is_beyond(edge, distance) {
-    proof @band_keeps_from(
-      edge,
-      if @across.is_beyond(edge, distance) { @across } else { @along },
-      distance,
-    )
-    return true
+fn misses(positions: [Position], strip: Strip, edges: [Segment], distance: Size) -> Bool {
+  proved require every position in positions { strip.holds(position) }
+  claim if result {
+    every edge in edges { stays_from(positions, edge, distance) }
   }
 
-  for at in 1..@positions.size {
-    leg = Segment { from: @positions[at - 1], to: @positions[at] }
+  near = edges.filter(edge => not strip.misses(edge, distance))
+  if near.is_empty() or positions.size <= few_positions {
+    return near.all(edge => legs_miss(positions, edge, distance))
+  }
+
+  middle = positions.size / 2
+  (first, second) = (positions[..middle + 1], positions[middle..])
+  is_clear = misses(first, Strip.around(first, strip.ahead), near, distance)
+    and misses(second, Strip.around(second, strip.ahead), near, distance)
+
+  prove every at in 1..positions.size {
+    leg_to(positions, at)
+      == if at <= middle { leg_to(first, at) } else { leg_to(second, at - middle) }
+  }
+
+  is_clear
+}
+
+fn legs_miss(positions: [Position], edge: Segment, distance: Size) -> Bool {
+  claim if result { stays_from(positions, edge, distance) }
+
+  for at in 1..positions.size {
+    leg = Segment { from: positions[at - 1], to: positions[at] }
     if leg.bounds().is_beyond(edge.bounds(), distance) {
       proof bounds_keep_apart(leg, edge, leg.bounds(), edge.bounds(), distance)
     } else if not are_apart(leg, edge, distance) {
