@@ -1,11 +1,13 @@
 // An exact check that a track keeps out of a zone. It works in the survey's own coordinates, so it
 // doesn't depend on the rotation and the square roots that placed the track.
+import ./box_tree { Extent }
 import ./geometry { Bounds, Direction, Position, Segment, Shadow, direction_unit }
 import ./grid { Grid, rounds_to }
 import ./polygon { Polygon }
+import ./scatter { Scatter }
 import ./survey { Zone }
 
-part clearance_lemmas, crossing_lemmas, rounding_lemmas, route, strip
+part clearance_lemmas, crossing_lemmas, exclusions, rounding_lemmas, route, strip
 
 // A place on each of two segments, `one` and `other` steps along them, out of `steps` in all.
 spec data Places { one: Int, other: Int, steps: Int }

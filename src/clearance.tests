@@ -100,3 +100,15 @@ test "beside a detailed zone, a route is clear of just the margins that the mode
 fn Route.touches(self, zone: Zone) -> Bool {
   any at in 1..@positions.size { model.touches(@positions[at - 1], @positions[at], zone) }
 }
+
+test "a route is allowed just if it's clear of each zone in turn" (seed: u32) {
+  set_time_limit(120s)
+  var rng = random.new(seed)
+  survey = detailed_survey(seed)
+  exclusions = Exclusions(survey.zones, room: each(0, rounding_room))
+  for _ in 0..20 {
+    route = random_route(edit rng, Grid(survey).ahead)
+    expect exclusions.allow(route)
+      == survey.zones.all(zone => route.is_clear(zone, exclusions.room))
+  }
+}

@@ -1,5 +1,5 @@
 // Fills a survey's boundary with sail lines, and keeps a record of the points that are lost.
-import ./clearance { Route }
+import ./clearance { Exclusions, Route }
 import ./decimals { Decimals, farthest_shift, rounded }
 import ./geometry { Position, Segment }
 import ./grid { Grid, Offset, boundary_tolerance }
@@ -142,30 +142,33 @@ pub fn Plan.new(survey: Survey) -> Plan {
 
   grid = Grid(survey)
   (lines, gaps) = Frame(survey, grid).lay_out()
-  if not lines.all(line => is_clear(line.track(grid), grid, survey.zones)) {
+  if not are_clear(lines, grid, survey.zones) {
     panic("a line was planned through an exclusion zone")
   }
 
-  if survey.could_round_into_zone()
-      and not lines.all(line => is_clear_as_written(line, grid, survey)) {
+  if survey.could_round_into_zone() and not are_clear_as_written(lines, grid, survey) {
     panic("a line was rounded into an exclusion zone")
   }
 
   Plan { survey, grid, lines, gaps }
 }
 
-fn is_clear(track: Segment, grid: Grid, zones: [Zone]) -> Bool {
-  claim if result {
-    every zone in zones { clearance.keeps_out(track, zone, clearance.rounding_room) }
-  }
-
-  route = Route([track.from, track.to], grid.ahead)
-  zones.all(zone => route.is_clear(zone, clearance.rounding_room))
+fn are_clear(lines: [SailLine], grid: Grid, zones: [Zone]) -> Bool {
+  exclusions = Exclusions(zones, clearance.rounding_room)
+  lines.all(line => is_clear(line.track(grid), grid, exclusions))
 }
 
-fn is_clear_as_written(line: SailLine, grid: Grid, survey: Survey) -> Bool {
-  route = Route(line.as_written(grid, survey.decimals), grid.ahead)
-  survey.zones.all(zone => route.is_clear(zone, room: 0))
+fn is_clear(track: Segment, grid: Grid, exclusions: Exclusions) -> Bool {
+  claim if result {
+    every zone in exclusions.zones { clearance.keeps_out(track, zone, exclusions.room) }
+  }
+
+  exclusions.allow(Route([track.from, track.to], grid.ahead))
+}
+
+fn are_clear_as_written(lines: [SailLine], grid: Grid, survey: Survey) -> Bool {
+  exclusions = Exclusions(survey.zones, room: 0)
+  lines.all(line => exclusions.allow(Route(line.as_written(grid, survey.decimals), grid.ahead)))
 }
 
 // A survey with its boundary and zones turned to the grid.

@@ -159,3 +159,17 @@ proof fn Polygon.none_cross(self, position: Position, first: Int, end: Int) {
 
   if first < end { @none_cross(position, first, end - 1) }
 }
+
+// From west of a ring, the ray crosses every edge that's level with it, and those come in pairs.
+pub proof fn Polygon.only_encloses_its_bounds(self, position: Position, count: Int) {
+  require not @bounds.holds(position), 0 <= count <= @corners.size
+  decreases count
+
+  spec start = @corners[@corners.size - 1]
+  spec reached = if count == 0 { start } else { @corners[count - 1] }
+  claim @has_odd_crossings(position, count)
+    == (position.east < @bounds.west
+      and (start.north > position.north) != (reached.north > position.north))
+
+  if count > 0 { @only_encloses_its_bounds(position, count - 1) }
+}

@@ -34,6 +34,12 @@ spec fn Strip.keeps_from(self, edge: Segment, distance: Int) -> Bool {
   }
 }
 
+spec fn Strip.keeps_from_all_in(self, bounds: Bounds, distance: Int) -> Bool {
+  every edge: Segment {
+    if bounds.holds(edge.from) and bounds.holds(edge.to) { @keeps_from(edge, distance) }
+  }
+}
+
 fn Strip.misses(self, edge: Segment, distance: Size) -> Bool {
   claim if result { @keeps_from(edge, distance) }
 
@@ -42,11 +48,7 @@ fn Strip.misses(self, edge: Segment, distance: Size) -> Bool {
 
 fn Strip.misses_all_in(self, bounds: Bounds, distance: Size) -> Bool {
   claim never panics
-  claim if result {
-    every edge: Segment {
-      if bounds.holds(edge.from) and bounds.holds(edge.to) { @keeps_from(edge, distance) }
-    }
-  }
+  claim if result { @keeps_from_all_in(bounds, distance) }
 
   around = Strip.around(bounds.corners(), @ahead)
   prove every position: Position {

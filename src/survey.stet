@@ -1,6 +1,6 @@
 // What the navigator asks for, once it has been read and checked. Lengths are in millimetres.
 import ./decimals { Decimals, all_decimals }
-import ./geometry { Position, Segment }
+import ./geometry { Bounds, Position, Segment }
 import ./polygon { Polygon }
 
 // 100,000 km holds any map grid on Earth, even with a zone number in front of its eastings, and
@@ -44,6 +44,14 @@ pub fn Zone.edges(self) -> List<Segment> {
   match @shape {
     :circle(centre, _) => [Segment { from: centre, to: centre }]
     :polygon(polygon) => polygon.edges()
+  }
+}
+
+// The rectangle that holds its edges.
+pub fn Zone.bounds(self) -> Bounds {
+  match @shape {
+    :circle(centre, _) => Bounds.around([centre])
+    :polygon(polygon) => polygon.bounds
   }
 }
 
