@@ -1,6 +1,6 @@
 import random
 import ./model
-import ./samples { at, circle, detailed_survey, reef }
+import ./samples { at, circle, detailed_survey, reef, ring }
 import ./survey { Shape }
 
 fn track(from: (Int, Int), to: (Int, Int)) -> Segment {
@@ -76,14 +76,13 @@ fn random_route(edit rng: random.Rng, ahead: Direction) -> Route {
   )
 }
 
-test "beside a detailed zone, a route is clear of just the margins that the model says" (
-  seed: u32,
-) {
+test "a long route is clear of just the margins that the model says" (seed: u32) {
   set_time_limit(120s)
   var rng = random.new(seed)
   survey = detailed_survey(seed)
   route = random_route(edit rng, Grid(survey).ahead)
-  shape = each(Shape.polygon(survey.boundary), :circle(at(0, 0), 0))
+  pipeline = ring([(-9000, -4000), (9000, 4000), (9000, 4001)])
+  shape = each(Shape.polygon(survey.boundary), :polygon(pipeline), :circle(at(0, 0), 0))
   zone = Zone { name: "Island", shape, margin: 0 }
 
   // The narrowest margin that the route isn't clear of.

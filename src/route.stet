@@ -77,10 +77,14 @@ fn misses(positions: [Position], strip: Strip, edges: [Segment], distance: Size)
     every edge in edges { stays_from(positions, edge, distance) }
   }
 
-  near = edges.filter(edge => not strip.misses(edge, distance))
+  var near = edges.filter(edge => not strip.misses(edge, distance))
   if near.is_empty() or positions.size <= few_positions {
     return near.all(edge => legs_miss(positions, edge, distance))
   }
+
+  bounds = Bounds.around(positions)
+  near.retain(edge => not is_to_one_side(bounds, edge, distance))
+  if near.is_empty() { return true }
 
   middle = positions.size / 2
   (first, second) = (positions[..middle + 1], positions[middle..])
@@ -93,6 +97,18 @@ fn misses(positions: [Position], strip: Strip, edges: [Segment], distance: Size)
   }
 
   is_clear
+}
+
+// A long edge that slants across the lines, as a pipeline does, is only far by its own direction.
+fn is_to_one_side(bounds: Bounds, edge: Segment, distance: Size) -> Bool {
+  claim if result {
+    every leg: Segment {
+      if bounds.holds(leg.from) and bounds.holds(leg.to) { stay_apart(leg, edge, distance) }
+    }
+  }
+
+  along = direction(edge.from, edge.to) else return false
+  Strip.around_all_in(bounds, along).misses(edge, distance)
 }
 
 fn legs_miss(positions: [Position], edge: Segment, distance: Size) -> Bool {

@@ -27,6 +27,22 @@ fn Strip.around(positions: [Position], ahead: Direction) -> Strip {
   Strip { ahead, rear, front, port, starboard }
 }
 
+fn Strip.around_all_in(bounds: Bounds, ahead: Direction) -> Strip {
+  claim result.ahead == ahead
+  claim every position: Position {
+    if bounds.holds(position) { result.holds(position) }
+  }
+
+  around = Strip.around(bounds.corners(), ahead)
+  prove every position: Position {
+    if bounds.holds(position) { around.holds(position) }
+  } by {
+    around.holds_all_in(bounds, position)
+  }
+
+  around
+}
+
 // Every leg in the strip is more than `distance` from the edge.
 spec fn Strip.keeps_from(self, edge: Segment, distance: Int) -> Bool {
   every leg: Segment {
@@ -50,14 +66,7 @@ fn Strip.misses_all_in(self, bounds: Bounds, distance: Size) -> Bool {
   claim never panics
   claim if result { @keeps_from_all_in(bounds, distance) }
 
-  around = Strip.around(bounds.corners(), @ahead)
-  prove every position: Position {
-    if bounds.holds(position) { around.holds(position) }
-  } by {
-    around.holds_all_in(bounds, position)
-  }
-
-  @is_beyond(around, distance)
+  @is_beyond(Strip.around_all_in(bounds, @ahead), distance)
 }
 
 fn Strip.is_beyond(self, other: Strip, distance: Size) -> Bool {
