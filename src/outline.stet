@@ -80,19 +80,18 @@ pub fn Outline.spans(self, across: Int) -> List<Span> {
   claim are_separate(result)
   claim @reaches(across) or result.is_empty()
 
-  // A wide margin reaches the line from much of a coast, but most of those edges add nothing. So
-  // the first edge of each group is tried, and a group is dropped if all that it could add is
-  // known.
+  // A wide margin reaches the line from much of a coast, but most of those edges add nothing. So a
+  // group is dropped if all that it could add is known, and the first edge of each other is tried.
   var spans = List<Span>()
   unknown = @tree.pruned((edit groups) => {
     invariant @reaches(across) or spans.is_empty()
 
+    groups.retain(group => @could_add_to(spans, group.extent.bounds, across))
     for group in groups {
       if @edges[group.first].span_within(@reach, across) is some(span) { spans.push(span) }
     }
 
     spans = merged(spans)
-    groups.retain(group => @could_add_to(spans, group.extent.bounds, across))
   })
 
   var crossings = List<F64>()
