@@ -14,11 +14,23 @@ pub data Coverage { boundary_area: F64, covered: Tally, gaps: List<(Gap, Tally)>
 
 pub fn Coverage.new(plan: Plan) -> Coverage {
   boundary = Outline(plan.grid, plan.survey.boundary.edges(), reach: 0)
-  Coverage {
-    boundary_area: area_inside(boundary.edges),
-    covered: total(plan.lines.map(line => tally(plan, boundary, line.line, line.low, line.high))),
-    gaps: plan.gaps.map(gap => (gap, tally(plan, boundary, gap.line, gap.low, gap.high))),
-  }
+  covered = plan.lines.chunks_by(piece => piece.line).flat_map(pieces => {
+    edges = edges_by(plan.grid, boundary, pieces[0].line)
+    pieces.map(piece => tally(plan, edges, piece.line, piece.low, piece.high))
+  })
+
+  gaps = plan.gaps.chunks_by(gap => gap.line).flat_map(line_gaps => {
+    edges = edges_by(plan.grid, boundary, line_gaps[0].line)
+    line_gaps.map(gap => (gap, tally(plan, edges, gap.line, gap.low, gap.high)))
+  })
+
+  Coverage { boundary_area: area_inside(boundary.edges), covered: total(covered), gaps }
+}
+
+// No other edge adds anything to the area of a line's cells.
+fn edges_by(grid: Grid, boundary: Outline, line: Int) -> List<Edge> {
+  (across, half_width) = (grid.line_offset(line), grid.line_spacing.ceil_div(2))
+  boundary.edges_near(across - half_width, across + half_width)
 }
 
 pub fn Coverage.lost(self, is_counted: fn(Loss) -> Bool) -> Tally {
@@ -93,10 +105,8 @@ pub fn unsailed(plan: Plan, extent: Cells) -> List<Cells> {
   parts.filter(cells => cells.rear < cells.front and cells.port < cells.starboard)
 }
 
-fn tally(plan: Plan, boundary: Outline, line: Int, low: Int, high: Int) -> Tally {
+fn tally(plan: Plan, edges: [Edge], line: Int, low: Int, high: Int) -> Tally {
   cells = Cells(plan.grid, line, low, high)
-  (across, half_width) = (plan.grid.line_offset(line), plan.grid.line_spacing.ceil_div(2))
-  edges = boundary.edges_near(across - half_width, across + half_width)
   area = edges.sum(edge => cells.area_behind(edge)).abs()
   Tally { points: high - low + 1, area: area / square_millimetres_per_square_metre }
 }

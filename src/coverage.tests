@@ -26,10 +26,10 @@ test "water that's nearest to a line outside the boundary is fringe" {
 
 test "cells that tile the grid add up to the boundary's area" (seed: u32) {
   plan = Plan(random_survey(seed))
-  boundary = Outline(plan.grid, plan.survey.boundary.edges(), reach: 0)
+  edges = Outline(plan.grid, plan.survey.boundary.edges(), reach: 0).edges
   var tiled = 0.0
   for line in 950..1050 {
-    for low in 900..1100 by 10 { tiled += tally(plan, boundary, line, low, low + 9).area }
+    for low in 900..1100 by 10 { tiled += tally(plan, edges, line, low, low + 9).area }
   }
 
   expect (tiled - Coverage(plan).boundary_area).abs() < 0.001
@@ -41,8 +41,7 @@ test "a gap's area is just what trying every edge of the boundary gives" (seed: 
   plan = Plan(Survey { ..drawn, line_spacing: drawn.line_spacing + each(0, 1) })
   edges = Outline(plan.grid, plan.survey.boundary.edges(), reach: 0).edges
   for (gap, lost) in Coverage(plan).gaps {
-    cells = Cells(plan.grid, gap.line, gap.low, gap.high)
-    expect lost.area == edges.sum(edge => cells.area_behind(edge)).abs() / 1e6
+    expect lost == tally(plan, edges, gap.line, gap.low, gap.high)
   }
 }
 
