@@ -182,21 +182,3 @@ proof fn is_as_long_as_both_shadows(
   square_keeps_order(length * direction_unit, along.abs())
   square_keeps_order(width * direction_unit, across.abs())
 }
-
-// A shadow is furthest out at one of a rectangle's corners.
-proof fn Strip.holds_all_in(self, bounds: Bounds, position: Position) {
-  require bounds.holds(position), every corner in bounds.corners() { @holds(corner) }
-
-  claim @holds(position)
-
-  product_is_between(@ahead.east, bounds.west, position.east, bounds.east)
-  product_is_between(@ahead.north, bounds.west, position.east, bounds.east)
-  product_is_between(@ahead.east, bounds.south, position.north, bounds.north)
-  product_is_between(@ahead.north, bounds.south, position.north, bounds.north)
-}
-
-proof fn product_is_between(factor: Int, low: Int, number: Int, high: Int) {
-  require low <= number <= high
-
-  claim min(factor * low, factor * high) <= factor * number <= max(factor * low, factor * high)
-}

@@ -68,15 +68,6 @@ pub fn Bounds.joined(self, other: Bounds) -> Bounds {
   }
 }
 
-pub fn Bounds.corners(self) -> [Position; 4] {
-  [
-    Position { east: @west, north: @south },
-    Position { east: @west, north: @north },
-    Position { east: @east, north: @north },
-    Position { east: @east, north: @south },
-  ]
-}
-
 pub fn Bounds.centre(self) -> Position {
   Position { east: (@west + @east) / 2, north: (@south + @north) / 2 }
 }

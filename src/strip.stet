@@ -33,14 +33,26 @@ fn Strip.around_all_in(bounds: Bounds, ahead: Direction) -> Strip {
     if bounds.holds(position) { result.holds(position) }
   }
 
-  around = Strip.around(bounds.corners(), ahead)
-  prove every position: Position {
-    if bounds.holds(position) { around.holds(position) }
-  } by {
-    around.holds_all_in(bounds, position)
+  (rear, front) = shadow_of(bounds, ahead)
+  (port, starboard) = shadow_of(bounds, ahead.to_starboard())
+  Strip { ahead, rear, front, port, starboard }
+}
+
+// It runs from one corner's shadow to the opposite one's.
+fn shadow_of(bounds: Bounds, axis: Direction) -> (Shadow, Shadow) {
+  claim every position: Position {
+    if bounds.holds(position) {
+      result.0 <= shadow(axis, position.east, position.north) <= result.1
+    }
   }
 
-  around
+  Bounds { west, east, south, north } = bounds
+  (first_east, last_east) = if axis.east < 0 { (east, west) } else { (west, east) }
+  (first_north, last_north) = if axis.north < 0 { (north, south) } else { (south, north) }
+  (
+    axis.measure(Position { east: first_east, north: first_north }),
+    axis.measure(Position { east: last_east, north: last_north }),
+  )
 }
 
 // Every leg in the strip is more than `distance` from the edge.
