@@ -20,10 +20,10 @@ def limit_time():
 
 def expect_quick(name, boundary, zones, spacings=(100, 100), expected_code=0, **options):
     with open("survey.json", "w") as file:
-        json.dump({
+        file.write(json.dumps({
             "name": name, "heading": 80, "line_spacing": spacings[0], "point_spacing": spacings[1],
             "cable_length": 150, "boundary": boundary, "zones": zones, **options,
-        }, file)
+        }))
     command = [os.environ["PROGRAM"], "survey.json", "plan", "--replace"]
     code = subprocess.run(command, preexec_fn=limit_time).returncode
     if code != expected_code:
