@@ -26,6 +26,7 @@ None.
    that piece's approach and run-out. The line gives up points there, and the survey isn't refused.
 16. Every zone in the map's view is drawn, with its margin to scale and its name, however small or
    thin it is. This comes before rules 12 and 14.
+17. Being faster changes no file. Obstacles keep the zones' order, and areas the edges' order.
 
 ## Other rules that a user would notice
 - An approach or a run-out is never shortened, since the cables wouldn't be straight. The line gives
@@ -45,6 +46,8 @@ None.
   line or an approach can be a little shorter, and a point can be just outside the boundary.
 - With fewer decimals, a point that's lost "in" a margin can be up to 72 cm outside it. A new zone can
   win such a point back, if it changes the piece that was rounded into the margin.
+- A point between a margin and the water that's closed for rounding isn't "in" the margin. It's lost
+  for want of an approach or a run-out, so it can split that zone's gap in the account.
 - Points that are closer together than the last decimal can be written at the same position.
 - A point within about 1 cm of the boundary is inside, so a line along an edge is kept whole.
 - A line ends wherever it leaves the boundary or meets a margin, even between two of its points.

@@ -12,7 +12,7 @@ This prints `Gannet Bank: 56 lines, 33,593 points, 36,603,920 m² uncovered (9.8
 |-|-|
 | `points/L1003_P1147.csv` | One sail line's points, in sailing order. It's named after its grid line and its first point. |
 | `bridge.csv` | Each sail line's heading, first and last point, count and length, where its approach starts, and where any run-out ends. |
-| `map.svg` | The boundary, zones, margins, lines, approaches and run-outs. Just the water that the account counts as uncovered is shaded: each gap, and the fringe of the boundary. Hover over one for its name. |
+| `map.svg` | The boundary, zones, margins, lines, approaches and run-outs. Just the water that the account counts as uncovered is shaded: each gap, and the fringe of the boundary. Hover over one, or over a zone or its margin, for its name. A zone that's too small to see is marked with a dot. |
 | `coverage.txt` | The area left uncovered: by reason, by zone, and gap by gap. |
 
 The folder has to be new or empty, and can't be `.`. With `--replace` it may hold an earlier plan,
@@ -29,6 +29,16 @@ limits. They're checked in this order, and no option lifts them.
 - The boundary, measured across the heading, can be at most 100,000 line spacings wide.
 - At most 20,000,000 grid points can be inside the boundary, as the account's "Inside the boundary"
   row counts them. Zones make no difference.
+
+Tens of thousands of zones, or hundreds of thousands of corners, are planned in seconds. These shapes
+can still take a minute or more, with nothing printed meanwhile:
+- One grid line that meets tens of thousands of zones, or of bays in the boundary or a zone. A row of
+  30,000 boulders along the heading takes about 15 s, or 100 s in whole metres with `either_way`.
+- A polygon with tens of thousands of long, slanting edges side by side, like a saw's teeth. Checking
+  that 40,000 of them don't cross takes about 100 s.
+- Thousands of long, thin zones that slant across the map, such as cables, among very many lines.
+- Everything at once, such as 100,000 lines in whole metres, beside a coast of 400,000 edges with a
+  margin of 22 km.
 
 ## Describing a survey
 A survey is a JSON file, like [this one](examples/gannet-bank.json). A position is `[east, north]`.
@@ -137,9 +147,10 @@ Proved, for any run that doesn't panic:
 Checked on every run, before anything is written:
 - No line, approach or run-out enters a zone or its margin. If one did, the program would panic. The
   check is in exact arithmetic, and is proved never to pass such a plan, even once its points are
-  rounded to the millimetre. With fewer decimals, it also takes the straight legs between written
-  positions, and is proved never to pass one that enters. That it's given every leg in the files,
-  and that the planner always passes the check, are only tested.
+  rounded to the millimetre. That proof covers the zones and edges that it passes over as too far
+  away. With fewer decimals, it also takes the straight legs between written positions, and is proved
+  never to pass one that enters. That it's given every leg in the files, and that the planner always
+  passes the check, are only tested.
 
 Only tested:
 - Where the boundary and the zones cut each line. Plans are compared with a point-by-point model,
@@ -147,10 +158,14 @@ Only tested:
 - Reading the survey, the areas, the account's text and the map. The map's shading is read back and
   compared with the plan, cell by cell, and so are zones and margins of every size.
 - That a survey which uses neither `run_out` nor `either_way` gets the same files as it did before
-  there were such fields, unless it asks for fewer decimals.
+  there were such fields, unless it asks for fewer decimals or its map has a polygon drawn as a dot.
 - That `"decimals": 3` changes nothing, that fewer only change the pieces of a grid line that would
   be rounded into a margin, and that a margin is widened by no more than rounding can move a position.
+  Without `either_way`, that a piece which stays clear is kept, unless it shares water with one that
+  is cut back.
 - That the folder holds one whole plan after a crash, a failing disk or two runs at once.
-- That zones and boundaries with hundreds of thousands of corners are planned in seconds, and that
-  such a boundary is refused in seconds if it's over a limit. With fewer decimals and a margin of
-  kilometres, such a zone can take minutes, which is a bug in REVIEWS.md.
+- That 60,000 zones, or a zone or boundary with 400,000 corners, are planned in seconds, even with
+  many lines, a wide margin and fewer decimals, and that such a boundary is refused in seconds if it's
+  over a limit.
+- That passing over far edges and zones changes no file. Spans, obstacles and areas are compared with
+  what trying every one gives, and whole plans with checksums from when the program did that.

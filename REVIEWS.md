@@ -1,4 +1,5 @@
 # Reviews
+Bugs 1 to 5 below are fixed, and each has a test. What's left for the owner to decide is as it was.
 
 ## 2027-01-08, at 6b3068a
 Two bugs, both with `decimals` below 3. Neither breaks SPEC.md's three rules.
