@@ -120,12 +120,7 @@ fn members_of(groups: [Size], count: Size) -> List<Size> {
   }
 
   var members = List<Size>()
-  for done, group in groups {
-    invariant if are_rising(groups) {
-      are_rising(members)
-        and every member in members { done > 0 and member < (groups[done - 1] + 1) * group_size }
-    }
-
+  for group in groups {
     for at in group * group_size..min((group + 1) * group_size, count) {
       invariant if are_rising(groups) {
         are_rising(members) and every member in members { member < at }

@@ -137,9 +137,6 @@ proof fn gaps_keep_apart(
       spec (east, north) = (places.east_apart(one, other), places.north_apart(one, other))
       places_span_the_gap(ahead, one, other, places)
       places_span_the_gap(abeam(ahead), one, other, places)
-      mul_monotonic(length * direction_unit, shadow_gap(ahead, one, other), places.steps)
-      mul_monotonic(width * direction_unit, shadow_gap(abeam(ahead), one, other), places.steps)
-      scaling_keeps_longer(length, width, distance, places.steps)
       is_as_long_as_both_shadows(
         ahead,
         east,
@@ -150,14 +147,6 @@ proof fn gaps_keep_apart(
       )
     }
   }
-}
-
-proof fn scaling_keeps_longer(east: Int, north: Int, length: Int, scale: Int) {
-  require is_longer(east, north, length), scale > 0
-
-  claim is_longer(east * scale, north * scale, length * scale)
-
-  mul_monotonic(length * length + 1, east * east + north * north, scale * scale)
 }
 
 proof fn is_as_long_as_both_shadows(
@@ -177,6 +166,8 @@ proof fn is_as_long_as_both_shadows(
 
   spec axis_squared = ahead.east * ahead.east + ahead.north * ahead.north
   spec squared = east * east + north * north
+
+  // This is Pythagoras' theorem, along the route and across it.
   prove along * along + across * across == axis_squared * squared
   mul_monotonic(axis_squared, direction_unit * direction_unit, squared)
   square_keeps_order(length * direction_unit, along.abs())

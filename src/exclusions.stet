@@ -74,11 +74,4 @@ proof fn less_is_apart_too(one: Segment, other: Segment, distance: Int, less: In
   require 0 <= less <= distance, stay_apart(one, other, distance)
 
   claim stay_apart(one, other, less)
-
-  prove every places: Places {
-    if places.are_on_segments() { places.are_beyond(one, other, less) }
-  } by {
-    mul_monotonic(less, distance, places.steps)
-    square_keeps_order(less * places.steps, distance * places.steps)
-  }
 }

@@ -61,11 +61,7 @@ fn Lane.cleared(self, take course: Course) -> Course {
 
     hazards = @pieces(course).flat_map(piece => @hazards(piece, course.grid))
     if hazards.is_empty() { return course }
-    for hazard in hazards {
-      invariant is_widening(course.obstacles, (old course).obstacles, @near)
-
-      hazard.close(edit course.obstacles, course.grid)
-    }
+    for hazard in hazards { hazard.close(edit course.obstacles, course.grid) }
   }
 }
 

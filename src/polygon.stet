@@ -130,11 +130,13 @@ pub fn Polygon.surrounds(self, position: Position) -> Bool {
 
   level = @tree.near(extent => not extent.bounds.south <= position.north < extent.bounds.north)
   var is_inside = false
+  spec var counted = 0
   for done, at in level {
-    invariant is_inside
-      == @has_odd_crossings(position, if done == 0 { 0 } else { level[done - 1] + 1 })
+    invariant counted == if done == 0 { 0 } else { level[done - 1] + 1 }
+    invariant is_inside == @has_odd_crossings(position, counted)
 
-    proof @none_cross(position, if done == 0 { 0 } else { level[done - 1] + 1 }, at)
+    proof @none_cross(position, counted, at)
+    spec counted = at + 1
     edge = edge_into(@corners, at)
     if edge.bounds().south <= position.north < edge.bounds().north {
       western_side = if edge.to.north > edge.from.north { 1 } else { -1 }
@@ -142,11 +144,7 @@ pub fn Polygon.surrounds(self, position: Position) -> Bool {
     }
   }
 
-  proof @none_cross(
-    position,
-    if level.is_empty() { 0 } else { level[level.size - 1] + 1 },
-    @corners.size,
-  )
+  proof @none_cross(position, counted, @corners.size)
   is_inside
 }
 
