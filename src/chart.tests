@@ -3,7 +3,9 @@ import ./coverage { Coverage }
 import ./model
 import ./picture { Picture, Pixel }
 import ./polygon { Polygon }
-import ./samples { arm, at, block, circle, crowded_survey, random_survey, reef, ring, strip }
+import ./samples {
+  arm, at, block, circle, crowded_survey, random_survey, reef, ring, ring_mm, strip,
+}
 import ./survey { Survey }
 
 // With this cable, the map spans 1,800 m, at 2 m to a pixel.
@@ -50,12 +52,11 @@ test "a wellhead half a metre across is marked, with a margin 4 km across" {
   )
 
   site = at(30_000, north)
-  corners = [(0, 0), (500, 0), (500, 500), (0, 500)].map(((eastward, northward)) => Position {
-    east: site.east + eastward,
-    north: site.north + northward,
-  })
+  square = ring_mm([(0, 0), (500, 0), (500, 500), (0, 500)].map(((eastward, northward)) => {
+    (site.east + eastward, site.north + northward)
+  }))
 
-  wellhead = Zone { name: "Wellhead", shape: :polygon(Polygon(corners[..])), margin: 2_000_000 }
+  wellhead = Zone { name: "Wellhead", shape: :polygon(square), margin: 2_000_000 }
   plan = Plan(well(wellhead))
   expect account.summary(plan, Coverage(plan)) == summary
 
@@ -298,11 +299,7 @@ test "water is shaded just if the account counts it as uncovered" (seed: u32) {
 
 test "cells end on half a millimetre when the spacings are odd" {
   // The map spans 900 mm, at one to a pixel. Line 1002 is at 301 mm east.
-  boundary = Polygon([(0, 0), (900, 0), (900, 800), (0, 800)].map(((east, north)) => Position {
-    east,
-    north,
-  }))
-
+  boundary = ring_mm([(0, 0), (900, 0), (900, 800), (0, 800)])
   survey = Survey {
     ..strip([]),
     boundary,

@@ -1,24 +1,21 @@
 import random
-
-fn ring(corners: [(Int, Int)]) -> Polygon {
-  Polygon(corners.map(((east, north)) => Position { east, north }))
-}
+import ./samples { ring_mm }
 
 test "repeated corners count once" {
-  expect ring([(0, 0), (9, 0), (9, 0), (0, 9), (0, 0)]).corners.size == 3
-  expect ring([(0, 0), (9, 0), (0, 0)]) fails Flaw.too_few_corners
-  expect ring([]) fails Flaw.too_few_corners
+  expect ring_mm([(0, 0), (9, 0), (9, 0), (0, 9), (0, 0)]).corners.size == 3
+  expect ring_mm([(0, 0), (9, 0), (0, 0)]) fails Flaw.too_few_corners
+  expect ring_mm([]) fails Flaw.too_few_corners
 }
 
 test "a corner may lie along a straight side" {
-  expect ring([(0, 0), (5, 0), (9, 0), (0, 9)]).edges().size == 4
+  expect ring_mm([(0, 0), (5, 0), (9, 0), (0, 9)]).edges().size == 4
 }
 
 test "edges may not cross, touch or double back" {
-  expect ring([(0, 0), (9, 9), (9, 0), (0, 9)]) fails :edges_meet(_, _)
-  expect ring([(0, 0), (8, 0), (8, 8), (4, 0), (0, 8)]) fails :edges_meet(_, _)
-  expect ring([(0, 0), (4, 4), (8, 0), (8, 8), (4, 4), (0, 8)]) fails :edges_meet(_, _)
-  expect ring([(0, 0), (5, 5), (9, 9)]) fails :edges_meet(_, _)
+  expect ring_mm([(0, 0), (9, 9), (9, 0), (0, 9)]) fails :edges_meet(_, _)
+  expect ring_mm([(0, 0), (8, 0), (8, 8), (4, 0), (0, 8)]) fails :edges_meet(_, _)
+  expect ring_mm([(0, 0), (4, 4), (8, 0), (8, 8), (4, 4), (0, 8)]) fails :edges_meet(_, _)
+  expect ring_mm([(0, 0), (5, 5), (9, 9)]) fails :edges_meet(_, _)
 }
 
 // Each ring is a fan around the lattice's middle, with one corner that may have strayed.
@@ -54,7 +51,7 @@ fn lattice_position(edit rng: random.Rng) -> Position {
 test "a U surrounds its arms and its base, but not its notch" {
   var corners: List<(Int, Int)> = [(0, 0), (6, 0), (6, 6), (4, 6), (4, 2), (2, 2), (2, 6), (0, 6)]
   if each(false, true) { corners.reverse() }
-  shape = ring(corners)
+  shape = ring_mm(corners)
 
   for (east, north) in [(1, 5), (5, 5), (3, 1), (1, 2)] {
     expect shape.surrounds(Position { east, north })
@@ -67,7 +64,7 @@ test "a U surrounds its arms and its base, but not its notch" {
 
 test "a comb with many teeth surrounds each of them, and no gap between two" {
   teeth = List.filled_by(500, at => 4 * at)
-  shape = ring(
+  shape = ring_mm(
     teeth.flat_map(east => [(east, 1), (east, 9 + east), (east + 2, 9 + east), (east + 2, 1)])
       + [(1998, -5), (0, -5)]
   )

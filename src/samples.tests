@@ -1,4 +1,5 @@
-// Surveys for other tests to start from. These helpers take whole metres.
+// Surveys for other tests to start from. These helpers take whole metres, or millimetres if their
+// names end in `_mm`.
 import random
 import ./decimals { Decimals }
 import ./geometry { Metres, Position }
@@ -7,8 +8,19 @@ import ./survey { Shape, Survey, Zone }
 
 pub fn at(east: Int, north: Int) -> Position { Position { east: east * 1000, north: north * 1000 } }
 
+pub fn at_mm(east: Int, north: Int) -> Position { Position { east, north } }
+
 pub fn ring(corners: [(Int, Int)]) -> Polygon {
-  Polygon(corners.map(((east, north)) => at(east, north))) catch _ { panic("not a simple ring") }
+  simple_ring(corners.map(((east, north)) => at(east, north)))
+}
+
+// It fails with the polygon's flaw, if it has one.
+pub fn ring_mm(corners: [(Int, Int)]) -> Polygon {
+  Polygon(corners.map(((east, north)) => at_mm(east, north)))
+}
+
+fn simple_ring(corners: [Position]) -> Polygon {
+  Polygon(corners) catch _ { panic("not a simple ring") }
 }
 
 pub fn circle(east: Int, north: Int, radius: Int, margin: Int) -> Zone {
@@ -165,16 +177,14 @@ pub fn detailed_survey(seed: u32) -> Survey {
 fn island(edit rng: random.Rng, centre: Position, size: Int) -> Polygon {
   count = 3 + rng.below(1000)
   (bays, depth, roughness) = (rng.below(12), rng.below(3), rng.below(3))
-  Polygon(List.filled_by(count, corner => {
+  simple_ring(List.filled_by(count, corner => {
     angle = (F64(corner) * 360.0 / F64(count)).to_radians()
     share = 0.6 + 0.1 * (F64(depth) * (F64(bays) * angle).sin() + F64(roughness) * rng.float())
     Position {
       east: centre.east + snapped(F64(size) * share * angle.sin(), 1),
       north: centre.north + snapped(F64(size) * share * angle.cos(), 1),
     }
-  })) catch _ {
-    panic("not a simple ring")
-  }
+  }))
 }
 
 // The strip's middle line runs so close beside a quay that rounding takes it into some berths, but
@@ -188,16 +198,14 @@ pub fn quay_survey(seed: u32, decimals: Decimals) -> Survey {
     jetty = north + 20_000 + rng.below(70_000) + rng.below(2) * rng.below(200_000)
     end = jetty + 1 + rng.below(9000)
     if end >= 1_100_000 { break }
-    corners.extend(
-      [(berth, north), (berth, jetty), (170_000, jetty), (170_000, end)].map(to_position)
-    )
+    corners.extend([at_mm(berth, north), at_mm(berth, jetty)])
+    corners.extend([at_mm(170_000, jetty), at_mm(170_000, end)])
     north = end
   }
 
-  corners.extend([(120_000, north), (120_000, 1_100_000)].map(to_position))
-  quay = Polygon(corners) catch _ { panic("not a simple ring") }
+  corners.extend([at_mm(120_000, north), at_mm(120_000, 1_100_000)])
   Survey {
-    ..strip([Zone { name: "Quay", shape: :polygon(quay), margin: 0 }]),
+    ..strip([Zone { name: "Quay", shape: :polygon(simple_ring(corners)), margin: 0 }]),
     origin: Position { east: 50_000 + step * 4 / 10, north: rng.below(25_000) },
     alternate: rng.below(2) == 0,
     point_spacing: 100 + rng.below(9000),
@@ -208,18 +216,12 @@ pub fn quay_survey(seed: u32, decimals: Decimals) -> Survey {
   }
 }
 
-fn to_position(millimetres: (Int, Int)) -> Position {
-  Position { east: millimetres.0, north: millimetres.1 }
-}
-
 fn shrunk(position: Position, scale: Int) -> Position {
   Position { east: position.east / scale, north: position.north / scale }
 }
 
 fn shrunk_ring(polygon: Polygon, scale: Int) -> Polygon {
-  Polygon(polygon.corners.map(corner => shrunk(corner, scale))) catch _ {
-    panic("not a simple ring")
-  }
+  simple_ring(polygon.corners.map(corner => shrunk(corner, scale)))
 }
 
 fn shrunk_zone(zone: Zone, scale: Int) -> Zone {

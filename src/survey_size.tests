@@ -2,7 +2,7 @@ import ./coverage { Coverage }
 import ./geometry { Position }
 import ./plan { Plan }
 import ./polygon { Polygon }
-import ./samples { at, block, random_survey, ring }
+import ./samples { at, block, random_survey, ring, ring_mm }
 
 test "the points are counted exactly as the account counts them" (seed: u32) {
   plan = Plan(random_survey(seed))
@@ -31,11 +31,7 @@ test "exactly 100,000 line spacings is allowed and a millimetre more isn't, wher
 
 test "points that are just outside the boundary count, since they're planned" {
   // The boundary holds 4,000 lines of 4,990 points, and there are ten more of each on every side.
-  boundary = Polygon([(0, 0), (4989, 0), (4989, 3999), (0, 3999)].map(((east, north)) => Position {
-    east,
-    north,
-  }))
-
+  boundary = ring_mm([(0, 0), (4989, 0), (4989, 3999), (0, 3999)])
   survey = Survey { ..block([]), boundary, line_spacing: 1, point_spacing: 1 }
   expect check(survey) fails :too_many_points
 }
