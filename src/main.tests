@@ -8,31 +8,26 @@ import server/scenarios {
   write_file,
 }
 import ./chart
+import ./decimals { Decimals }
 import ./geometry { Metres, Position }
 import ./grid { Grid }
 import ./listings
-import ./samples { arm, at, block, circle, detailed_survey, random_survey, reef, ring, to_json }
+import ./samples {
+  arm, at, at_mm, block, circle, detailed_survey, random_survey, reef, ring, ring_mm, strip,
+  to_json, to_json_with, to_json_without,
+}
 import ./survey { Length, Survey, Zone }
 
-const open_water = `{"name": "Strip", "heading": 0, "line_spacing": 100, "point_spacing": 25,`
-  + ` "cable_length": 100, "boundary": [[0, 0], [200, 0], [200, 500], [0, 500]], "zones": []}`
+// Two lines run north, at 50 and 150 m east, each with points 1001 to 1021.
+fn small_strip(zones: [Zone]) -> Survey {
+  Survey { ..strip(zones), boundary: ring([(0, 0), (200, 0), (200, 500), (0, 500)]) }
+}
 
-const rig = `[{"name": "Rig", "margin": 30, "circle": {"centre": [150, 0], "radius": 20}}]`
+fn rig() -> Zone { circle(150, 0, radius: 20, margin: 30) }
 
 fn with_tool(scene: fn()) {
-  with_rig = open_water.replace("[]", rig)
-  closed = with_rig.replace("30", "3000")
-  scenarios.run(
-    main,
-    autostart: false,
-    files: [
-      ("open.json", open_water),
-      ("rig.json", with_rig),
-      ("closed.json", closed),
-      ("bad.json", "\{}"),
-    ],
-    scene,
-  )
+  (open, with_rig) = (to_json(small_strip([])), to_json(small_strip([rig()])))
+  scenarios.run(main, autostart: false, files: [("open.json", open), ("rig.json", with_rig)], scene)
 }
 
 test "a survey becomes a bridge list and a point file for each line" with scenarios {
@@ -49,9 +44,12 @@ test "a survey becomes a bridge list and a point file for each line" with scenar
 
 test "no name puts a character in the map that XML forbids" with scenarios {
   (escape, forbidden) = each((`\ufffe`, "\u{fffe}"), (`\uffff`, "\u{ffff}"))
+  survey = each(Survey { ..small_strip([rig()]), name: escape }, small_strip([
+    Zone { ..rig(), name: escape },
+  ]))
+
   with_tool(() => {
-    write_file("odd.json", open_water.replace("[]", rig).replace(each("Strip", "Rig"), escape))
-    expect run_command("odd.json plan").exit_code == 0
+    expect run_survey(survey).exit_code == 0
     expect read_file("plan/map.svg")?.contains(forbidden) == false
   })
 }
@@ -60,6 +58,7 @@ test "a survey that can't be read writes nothing" with scenarios {
   with_tool(() => {
     expect run_command("x plan")
       == CommandResult { exit_code: 2, stderr: "preplot: \"x\": no such file or folder\n" }
+    write_file("bad.json", "\{}")
     expect run_command("bad.json plan")
       == CommandResult { exit_code: 2, stderr: "preplot: \"name\": is needed\n" }
     expect read_file("plan/bridge.csv") is none
@@ -195,6 +194,7 @@ test "a survey is too wide just if it's over 100,000 spacings across its heading
 
 test "a plan with no lines is saved, but isn't a success" with scenarios {
   with_tool(() => {
+    write_file("closed.json", to_json(small_strip([Zone { ..rig(), margin: 3_000_000 }])))
     expect run_command("closed.json plan")
       == CommandResult { exit_code: 1, stderr: "preplot: no usable line fits this survey\n" }
     expect read_file("plan/bridge.csv")?.count("\n") == 1
@@ -315,8 +315,7 @@ fn saved_rows(name: Str) -> List<List<Text>> {
 // Plans a survey over whatever plan is there, and returns the rows of all its point files, once
 // they've been compared with its bridge list.
 fn replan(survey: Survey) -> List<List<Text>> {
-  write_file("survey.json", to_json(survey))
-  exit_code = run_command("survey.json plan --replace").exit_code
+  exit_code = run_survey(survey).exit_code
   bridge = saved_rows("bridge.csv")
   expect exit_code == if bridge.is_empty() { 1 } else { 0 }
 
@@ -471,29 +470,38 @@ test "a stretch's two pieces can have lost points between them" with scenarios {
 
 test "a run-out below zero is refused" with scenarios {
   with_tool(() => {
-    write_file("back.json", open_water.replace(`"zones"`, `"run_out": -1, "zones"`))
+    write_file("back.json", to_json_with(small_strip([]), "run_out", "-1"))
     expect run_command("back.json plan")
       == CommandResult { exit_code: 2, stderr: "preplot: \"run_out\": must be 0 to 100000000\n" }
     expect read_file("plan/bridge.csv") is none
   })
 }
 
-const tenths = `{"name": "Tenths", "heading": 90, "line_spacing": 100, "point_spacing": 18.75,`
-  + ` "boundary": [[430000, 6300000], [431000, 6300000], [431000, 6300300], [430000, 6300300]],`
-  + ` "cable_length": 300, "decimals": 1}`
-
-fn with_decimals(value: Str) -> Text { tenths.replace(`"decimals": 1`, "\"decimals\": {value}") }
+// Three lines run east, far from [0, 0], and most of their points fall between tenths of a metre.
+fn offshore(decimals: Decimals) -> Survey {
+  (west, east, south, north) = (430_000, 431_000, 6_300_000, 6_300_300)
+  Survey {
+    ..strip([]),
+    name: "Offshore",
+    boundary: ring([(west, south), (east, south), (east, north), (west, north)]),
+    heading: 90.0,
+    point_spacing: 18_750,
+    cable_length: 300_000,
+    min_line_length: 300_000,
+    decimals,
+  }
+}
 
 test "positions are written in tenths or whole metres, but lengths and the origin aren't"
     with scenarios {
-  (name, decimals, easts, north) = each(
-    ("Tenths", "1", "430000.0 430018.8 430037.5 430056.3", "6300250.0"),
-    ("Metres", "0", "430000 430019 430038 430056", "6300250"),
+  (decimals, easts, north) = each(
+    (1, "430000.0 430018.8 430037.5 430056.3", "6300250.0"),
+    (0, "430000 430019 430038 430056", "6300250"),
   )
 
   with_tool(() => {
-    expect run_source(with_decimals(decimals).replace("Tenths", name))
-      == CommandResult { stdout: "{name}: 3 lines, 162 points, 0 m² uncovered (0.00%)\n" }
+    expect run_survey(offshore(decimals))
+      == CommandResult { stdout: "Offshore: 3 lines, 162 points, 0 m² uncovered (0.00%)\n" }
     rows = saved_rows("points/L1001_P1001.csv")
     expect rows[..4].map(row => row[2]).join(" ") == easts and rows.all(row => row[3] == north)
     expect saved_rows("bridge.csv")[0][2..7] == ["90.000", "1001", "1054", "54", "993.750"]
@@ -502,11 +510,21 @@ test "positions are written in tenths or whole metres, but lengths and the origi
 }
 
 test "a position below zero is rounded away from it, or loses its sign" with scenarios {
-  signs = `{"name": "Signs", "heading": 0, "line_spacing": 100, "point_spacing": 25,`
-    + ` "boundary": [[-50.04, -24.75], [149.96, -24.75], [149.96, 475.25], [-50.04, 475.25]],`
-    + ` "cable_length": 100, "origin": [-0.04, -12.25], "decimals": 1}`
+  signs = Survey {
+    ..strip([]),
+    name: "Signs",
+    boundary: ring_mm([
+      (-50_040, -24_750),
+      (149_960, -24_750),
+      (149_960, 475_250),
+      (-50_040, 475_250),
+    ]),
+    origin: at_mm(-40, -12_250),
+    decimals: 1,
+  }
+
   with_tool(() => {
-    expect run_source(signs)
+    expect run_survey(signs)
       == CommandResult { stdout: "Signs: 2 lines, 40 points, 0 m² uncovered (0.00%)\n" }
     expect saved_rows("points/L1001_P1001.csv")[..2]
       == [["1001", "1001", "0.0", "-12.3"], ["1001", "1002", "0.0", "12.8"]]
@@ -515,12 +533,20 @@ test "a position below zero is rounded away from it, or loses its sign" with sce
 }
 
 test "approaches and run-outs are rounded too" with scenarios {
-  source = `{"name": "Rig", "boundary": [[0, 0], [3000, 0], [3000, 300], [0, 300]], "heading": 90,`
-    + ` "line_spacing": 100, "point_spacing": 25, "cable_length": 300, "run_out": 106.125,`
-    + ` "either_way": true, "decimals": 2,`
-    + ` "zones": [{"name": "Rig", "margin": 40, "circle": {"centre": [1430, 150], "radius": 12}}]}`
+  survey = Survey {
+    ..strip([circle(1430, 150, radius: 12, margin: 40)]),
+    name: "Rig",
+    boundary: ring([(0, 0), (3000, 0), (3000, 300), (0, 300)]),
+    heading: 90.0,
+    either_way: true,
+    cable_length: 300_000,
+    run_out: 106_125,
+    min_line_length: 300_000,
+    decimals: 2,
+  }
+
   with_tool(() => {
-    expect run_source(source)
+    expect run_survey(survey)
       == CommandResult { stdout: "Rig: 4 lines, 350 points, 32,500 m² uncovered (3.61%)\n" }
     row = saved_rows("bridge.csv")[1]
     expect (row[0], row[7], row[13]) == ("L1002_P1001", "-300.00", "1356.13")
@@ -542,16 +568,38 @@ test "a line gives up a point that whole metres would put on a margin" with scen
   })
 }
 
-// The line runs at east 10.4, beside the quay's edge at 9.8 and then, beyond a jetty, at 10.1.
-const quay = `{"name": "Quay", "heading": 0, "line_spacing": 100, "point_spacing": 25,`
-  + ` "cable_length": 100, "origin": [10.4, 0], "boundary": [[0, 0], [50, 0], [50, 6000], [0, 6000]],`
-  + ` "decimals": 0, "zones": [{"name": "Quay", "margin": 0, "polygon": [[-50, 0], [30, 0], [30, 10],`
-  + ` [9.8, 10], [9.8, 5010], [30, 5010], [30, 5020], [10.1, 5020], [10.1, 6000], [-50, 6000]]}]}`
+// One line runs north beside a quay's first berth and then, beyond a jetty, beside its second. The
+// arguments are millimetres east.
+fn quay(line: Int, first_berth: Int, second_berth: Int) -> Survey {
+  shape = ring_mm([
+    (-50_000, 0),
+    (30_000, 0),
+    (30_000, 10_000),
+    (first_berth, 10_000),
+    (first_berth, 5_010_000),
+    (30_000, 5_010_000),
+    (30_000, 5_020_000),
+    (second_berth, 5_020_000),
+    (second_berth, 6_000_000),
+    (-50_000, 6_000_000),
+  ])
+
+  Survey {
+    ..strip([Zone { name: "Quay", shape: :polygon(shape), margin: 0 }]),
+    name: "Quay",
+    boundary: ring([(0, 0), (50, 0), (50, 6000), (0, 6000)]),
+    origin: at_mm(line, 0),
+  }
+}
+
+fn quay_in_metres() -> Survey {
+  Survey { ..quay(line: 10_400, first_berth: 9800, second_berth: 10_100), decimals: 0 }
+}
 
 test "whole metres keep a piece that stays clear, though the next is rounded into the same zone"
     with scenarios {
   with_tool(() => {
-    expect run_source(quay)
+    expect run_survey(quay_in_metres())
       == CommandResult { stdout: "Quay: 1 line, 196 points, 55,000 m² uncovered (18.33%)\n" }
     expect saved_rows("bridge.csv").map(row => row.join(","))
       == ["L1001_P1006,1001,0.000,1006,1201,196,4875.000,10,25,10,125,10,5000"]
@@ -564,9 +612,9 @@ test "whole metres keep a piece that stays clear, though the next is rounded int
 }
 
 test "tenths keep such a piece too, with its run-out" with scenarios {
-  source = quay.replace("10.4", "10.04").replace("9.8", "9.97").replace("10.1", "10.01")
+  survey = quay(line: 10_040, first_berth: 9970, second_berth: 10_010)
   with_tool(() => {
-    expect run_source(source.replace(`"decimals": 0`, `"decimals": 1, "run_out": 50`))
+    expect run_survey(Survey { ..survey, decimals: 1, run_out: 50_000 })
       == CommandResult { stdout: "Quay: 1 line, 194 points, 57,500 m² uncovered (19.17%)\n" }
     expect saved_rows("bridge.csv").map(row => row.join(",")) == [
       "L1001_P1006,1001,0.000,1006,1199,194,4825.000,10.0,25.0,10.0,125.0,10.0,4950.0,10.0,5000.0",
@@ -574,13 +622,15 @@ test "tenths keep such a piece too, with its run-out" with scenarios {
   })
 }
 
-test "three decimals give the files of a survey that doesn't ask" with scenarios {
-  source = with_decimals(`3, "alternate": true`).replace("Tenths", "Millimetres")
+test "three decimals, or any other default, give the files of a survey that doesn't ask"
+    with scenarios {
+  survey = Survey { ..offshore(decimals: 3), alternate: true }
+  unsaid = ["decimals", "either_way", "run_out", "min_line_length", "zones"]
   with_tool(() => {
-    expect run_source(source.replace(`"decimals": 3,`, "")).exit_code == 0
+    expect run_source(to_json_without(survey, unsaid)).exit_code == 0
     unasked = saved_files()
-    expect run_source(source)
-      == CommandResult { stdout: "Millimetres: 3 lines, 162 points, 0 m² uncovered (0.00%)\n" }
+    expect run_survey(survey)
+      == CommandResult { stdout: "Offshore: 3 lines, 162 points, 0 m² uncovered (0.00%)\n" }
     expect saved_files() == unasked
   })
 }
@@ -588,9 +638,9 @@ test "three decimals give the files of a survey that doesn't ask" with scenarios
 test "any other decimals are refused, and the earlier plan is kept" with scenarios {
   value = each("4", "-1", "1.5", `"1"`, "true", "null", "[1]", "99999999999999999999")
   with_tool(() => {
-    expect run_source(tenths).exit_code == 0
+    expect run_survey(offshore(decimals: 1)).exit_code == 0
     earlier = saved_files()
-    refused = run_source(with_decimals(value))
+    refused = run_source(to_json_with(offshore(decimals: 1), "decimals", value))
     expect (refused.exit_code, refused.stdout) == (2, "")
     expect refused.stderr.starts_with(`preplot: "decimals": `) and saved_files() == earlier
   })
@@ -744,7 +794,7 @@ fn saved_checksum() -> (Int, u32) {
 
 test "with three decimals, both pieces beside the quay are sailed" with scenarios {
   with_tool(() => {
-    expect run_source(quay.replace(`"decimals": 0`, `"decimals": 3`))
+    expect run_survey(Survey { ..quay_in_metres(), decimals: 3 })
       == CommandResult { stdout: "Quay: 2 lines, 232 points, 10,625 m² uncovered (3.54%)\n" }
     expect saved_checksum() == (10_575, 1_735_295_948)
   })

@@ -255,19 +255,41 @@ fn snapped(length: F64, step: Int) -> Int {
 }
 
 // The file that a navigator would write for a survey.
-pub fn to_json(survey: Survey) -> Text {
-  origin = survey.origin.map(position => "\"origin\": {position},") else ""
-  """
-    \{"name": "{survey.name}", "boundary": {survey.boundary.corners}, {origin}
-    "heading": {survey.heading}, "alternate": {survey.alternate}, "either_way": {survey.either_way},
-    "line_spacing": {Metres.units(survey.line_spacing)},
-    "point_spacing": {Metres.units(survey.point_spacing)},
-    "cable_length": {Metres.units(survey.cable_length)},
-    "run_out": {Metres.units(survey.run_out)},
-    "min_line_length": {Metres.units(survey.min_line_length)},
-    "decimals": {survey.decimals},
-    "zones": [{survey.zones.map(zone_to_json).join(", ")}]}
-    """
+pub fn to_json(survey: Survey) -> Text { json_object(json_fields(survey)) }
+
+// The same file, but with a field that no Survey could hold, such as a wrong or unknown one.
+pub fn to_json_with(survey: Survey, name: Str, value: Str) -> Text {
+  var fields = json_fields(survey)
+  fields[name] = value
+  json_object(fields)
+}
+
+pub fn to_json_without(survey: Survey, names: [Str]) -> Text {
+  var fields = json_fields(survey)
+  fields.retain((name, _) => not names.has(name))
+  json_object(fields)
+}
+
+fn json_fields(survey: Survey) -> Map<Text, Text> {
+  var fields = Map<Text, Text>()
+  fields["name"] = "\"{survey.name}\""
+  fields["boundary"] = "{survey.boundary.corners}"
+  if survey.origin is some(origin) { fields["origin"] = "{origin}" }
+  fields["heading"] = "{survey.heading}"
+  fields["alternate"] = "{survey.alternate}"
+  fields["either_way"] = "{survey.either_way}"
+  fields["line_spacing"] = "{Metres.units(survey.line_spacing)}"
+  fields["point_spacing"] = "{Metres.units(survey.point_spacing)}"
+  fields["cable_length"] = "{Metres.units(survey.cable_length)}"
+  fields["run_out"] = "{Metres.units(survey.run_out)}"
+  fields["min_line_length"] = "{Metres.units(survey.min_line_length)}"
+  fields["decimals"] = "{survey.decimals}"
+  fields["zones"] = "[{survey.zones.map(zone_to_json).join(", ")}]"
+  fields
+}
+
+fn json_object(fields: Map<Text, Text>) -> Text {
+  "\{{fields.map((name, value) => "\"{name}\": {value}").join(", ")}}"
 }
 
 fn zone_to_json(zone: Zone) -> Text {
