@@ -2,8 +2,16 @@ import ./model
 import ./samples { at, coarse_survey, quay_survey, random_survey, strip }
 import ./survey { Survey, Zone }
 
-fn rows(text: Str) -> List<List<Text>> {
+// The cells of each row of a listing, without its titles.
+pub fn rows(text: Str) -> List<List<Text>> {
   text.lines()[1..].map(row => row.split(',').map(cell => Text(cell)))
+}
+
+// A row of the bridge list has the first point, last point and count of its point file's rows.
+pub fn expect_agreement(entry: [Text], points: [List<Text>]) {
+  expect points[0] == [entry[1], entry[3], entry[9], entry[10]]
+  expect points[points.size - 1] == [entry[1], entry[4], entry[11], entry[12]]
+  expect "{points.size}" == entry[5]
 }
 
 fn whole(cell: Str) -> Int { cell.to_int() else panic("a cell holds a whole number") }
@@ -70,10 +78,7 @@ test "the text of the bridge list agrees with that of each point file" (seed: u3
   expect Set.of(entries.map(entry => entry[0])).size == entries.size
 
   for index, entry in entries {
-    listed = rows(point_file(plan.grid, plan.lines[index], plan.survey.decimals))
-    expect listed[0] == [entry[1], entry[3], entry[9], entry[10]]
-    expect listed[listed.size - 1] == [entry[1], entry[4], entry[11], entry[12]]
-    expect "{listed.size}" == entry[5]
+    expect_agreement(entry, rows(point_file(plan.grid, plan.lines[index], plan.survey.decimals)))
   }
 }
 

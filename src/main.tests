@@ -96,9 +96,13 @@ test "spacings in kilometres are refused, and the earlier plan is kept" with sce
   })
 }
 
-fn saved_files() -> List<(Text, Text?)> {
+fn saved_names() -> List<Text> {
   entries = main_host().run_function(() => io.walk("plan", _ => true) catch e { panic("{e}") })
-  entries.map(entry => (entry.name, read_file("plan/{entry.name}")))
+  entries.map(entry => Text(entry.name))
+}
+
+fn saved_files() -> List<(Text, Text?)> {
+  saved_names().map(name => (name, read_file("plan/{name}")))
 }
 
 test "a survey with few points can still be too wide" with scenarios {
@@ -234,7 +238,7 @@ test "a plan can be replaced after it has lost files, or gained Windows line end
     with scenarios {
   with_tool(() => {
     expect run_command("open.json plan").exit_code == 0
-    bridge = read_file("plan/bridge.csv") else panic("the plan was saved")
+    bridge = saved_text("bridge.csv")
     write_file("plan/bridge.csv", bridge.replace("\n", "\r\n"))
     main_host().run_function(() => {
       io.remove("plan/map.svg") catch e { panic("{e}") }
@@ -307,9 +311,15 @@ test "a link is the user's own, even with a plan's name" with scenarios {
   })
 }
 
-fn saved_rows(name: Str) -> List<List<Text>> {
-  text = read_file("plan/{name}") else panic("{name} wasn't saved")
-  text.lines()[1..].map(row => row.split(',').map(cell => Text(cell)))
+fn saved_text(name: Str) -> Text { read_file("plan/{name}") else panic("{name} wasn't saved") }
+
+fn saved_rows(name: Str) -> List<List<Text>> { listings.rows(saved_text(name)) }
+
+// The names of the point files, in the bridge list's order. The folder must have no others.
+fn saved_point_files() -> List<Text> {
+  names = saved_rows("bridge.csv").map(entry => "points/{entry[0]}.csv")
+  expect saved_names() == ["bridge.csv", "coverage.txt", "map.svg", "points"] + names.sorted()
+  names
 }
 
 // Plans a survey over whatever plan is there, and returns the rows of all its point files, once
@@ -319,16 +329,9 @@ fn replan(survey: Survey) -> List<List<Text>> {
   bridge = saved_rows("bridge.csv")
   expect exit_code == if bridge.is_empty() { 1 } else { 0 }
 
-  names = main_host().run_function(() => io.list_names("plan/points") catch e { panic("{e}") })
-  expect names == bridge.map(entry => "{entry[0]}.csv").sorted()
-
-  bridge.flat_map(entry => {
-    rows = saved_rows("points/{entry[0]}.csv")
-    expect rows[0] == [entry[1], entry[3], entry[9], entry[10]]
-    expect rows[rows.size - 1] == [entry[1], entry[4], entry[11], entry[12]]
-    expect "{rows.size}" == entry[5]
-    rows
-  })
+  files = saved_point_files().map(name => saved_rows(name))
+  for index, entry in bridge { listings.expect_agreement(entry, files[index]) }
+  files.flat_map(rows => rows)
 }
 
 test "when zones are added, the saved files agree and each surviving row is unchanged" (seed: u32)
@@ -354,7 +357,7 @@ fn saved_pieces() -> List<Text> {
 
 // Each gap's line, lowest point, highest point and reason.
 fn saved_gaps() -> List<Text> {
-  text = read_file("plan/coverage.txt") else panic("the account was saved")
+  text = saved_text("coverage.txt")
   (text.cut_text("Reason\n").1 else "").lines().map(row => {
     words = row.words().list()
     "{words[0]}: {words[1]} to {words[2]}, {words[5..].join(" ")}"
@@ -762,41 +765,39 @@ test "surveys from millimetres to the largest grid are planned without a panic" 
   }
 }
 
-fn all_files(plan: Plan) -> Text {
-  var files = listings.bridge_list(plan)
-  files.add(account.text(plan, Coverage(plan)))
-  files.add(chart.svg(plan).xml())
-  for line in plan.lines {
-    files.add(listings.point_file(plan.grid, line, plan.survey.decimals))
-  }
+// All the files of the saved plan, one after another.
+fn whole_plan() -> Text {
+  (["bridge.csv", "coverage.txt", "map.svg"] + saved_point_files()).map(saved_text).join("")
+}
 
-  files
+fn checksum(files: Str) -> (Int, u32) { (files.size, crc.crc32(0, files)) }
+
+fn hundred_plans(survey: fn(u32) -> Survey) -> Text {
+  List
+    .filled_by(100, seed => {
+      expect run_survey(survey(u32(seed))).exit_code <= 1
+      whole_plan()
+    })
+    .join("")
 }
 
 // The size and checksum are of what the program wrote before it had run-outs, or could sail either
 // way.
-test "surveys that use neither run_out nor either_way get the files that they always did" {
+test "surveys that use neither run_out nor either_way get the files that they always did"
+    with scenarios {
   set_time_limit(120s)
-  var files = ""
-  for seed in 0..100 {
-    files.add(all_files(Plan(Survey { ..random_survey(u32(seed)), run_out: 0, either_way: false })))
-  }
-
-  expect (files.size, crc.crc32(0, files)) == (1_439_366, 1_916_319_389)
+  with_tool(() => {
+    files = hundred_plans(seed => Survey { ..random_survey(seed), run_out: 0, either_way: false })
+    expect checksum(files) == (1_439_366, 1_916_319_389)
+  })
 }
 
-// The size and checksum of the saved plan. The tests below have those of the program as it was when
-// it tried every edge and zone on every line.
-fn saved_checksum() -> (Int, u32) {
-  files = saved_files().filter_map(((_, text)) => text).join("")
-  (files.size, crc.crc32(0, files))
-}
-
+// The rest are of the program as it was when it tried every edge and zone on every line.
 test "with three decimals, both pieces beside the quay are sailed" with scenarios {
   with_tool(() => {
     expect run_survey(Survey { ..quay_in_metres(), decimals: 3 })
       == CommandResult { stdout: "Quay: 2 lines, 232 points, 10,625 m² uncovered (3.54%)\n" }
-    expect saved_checksum() == (10_575, 1_735_295_948)
+    expect checksum(whole_plan()) == (10_575, 1_735_295_948)
   })
 }
 
@@ -835,7 +836,7 @@ test "a site with a hundred boulders keeps its files" with scenarios {
   with_tool(() => {
     expect run_survey(survey)
       == CommandResult { stdout: "Site: 188 lines, 12,890 points, 274,375 m² uncovered (25.41%)\n" }
-    expect saved_checksum() == (535_939, 1_549_368_401)
+    expect checksum(whole_plan()) == (535_939, 1_549_368_401)
   })
 }
 
@@ -860,7 +861,7 @@ test "a coast with a wide margin keeps its files, in tenths" with scenarios {
       stdout: "Coast: 400 lines, 114,902 points, 1,252,980,000 m² uncovered (52.21%)\n",
     }
 
-    expect saved_checksum() == (3_228_543, 21_803_100)
+    expect checksum(whole_plan()) == (3_228_543, 21_803_100)
   })
 }
 
@@ -887,13 +888,13 @@ test "a winding corridor keeps its files" with scenarios {
   with_tool(() => {
     expect run_survey(survey)
       == CommandResult { stdout: "Route: 300 lines, 9,600 points, 10,041 m² uncovered (0.84%)\n" }
-    expect saved_checksum() == (392_848, 3_976_293_342)
+    expect checksum(whole_plan()) == (392_848, 3_976_293_342)
   })
 }
 
-test "drawn surveys with detailed shapes and many zones keep their files" {
+test "drawn surveys with detailed shapes and many zones keep their files" with scenarios {
   set_time_limit(120s)
-  var files = ""
-  for seed in 0..100 { files.add(all_files(Plan(detailed_survey(u32(seed))))) }
-  expect (files.size, crc.crc32(0, files)) == (12_473_446, 1_233_359_278)
+  with_tool(() => {
+    expect checksum(hundred_plans(detailed_survey)) == (12_473_446, 1_233_359_278)
+  })
 }
