@@ -1,5 +1,5 @@
 import ./grid { Offset }
-import ./samples { at, circle, detailed_survey, random_survey, ring, strip }
+import ./samples { at, circle, detailed_survey, random_survey, strip }
 import ./survey { Survey }
 
 test "open water in a rectangle is all covered" {

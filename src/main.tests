@@ -1,12 +1,7 @@
 // These tests run the real main on a simulated machine.
 import crc
-import file_details
 import random
-import sim
-import server/scenarios {
-  CommandResult, check_all_or_nothing, check_concurrent, main_host, read_file, run_command,
-  write_file,
-}
+import server/scenarios { CommandResult, main_host, read_file, run_command, write_file }
 import ./chart
 import ./decimals { Decimals }
 import ./geometry { Metres, Position }
@@ -16,6 +11,7 @@ import ./samples {
   arm, at, at_mm, block, circle, detailed_survey, random_survey, reef, ring, ring_mm, strip,
   to_json, to_json_with, to_json_without,
 }
+import ./saved { saved_files, saved_gaps, saved_pieces, saved_point_files, saved_rows, saved_text }
 import ./survey { Length, Survey, Zone }
 
 // Two lines run north, at 50 and 150 m east, each with points 1001 to 1021.
@@ -25,10 +21,18 @@ fn small_strip(zones: [Zone]) -> Survey {
 
 fn rig() -> Zone { circle(150, 0, radius: 20, margin: 30) }
 
-fn with_tool(scene: fn()) {
+// Sets up a machine with the command, and the small strip as open.json and, with its rig, rig.json.
+pub fn with_tool(scene: fn()) {
   (open, with_rig) = (to_json(small_strip([])), to_json(small_strip([rig()])))
   scenarios.run(main, autostart: false, files: [("open.json", open), ("rig.json", with_rig)], scene)
 }
+
+pub fn run_source(source: Str) -> CommandResult {
+  write_file("survey.json", source)
+  run_command("survey.json plan --replace")
+}
+
+pub fn run_survey(survey: Survey) -> CommandResult { run_source(to_json(survey)) }
 
 test "a survey becomes a bridge list and a point file for each line" with scenarios {
   with_tool(() => {
@@ -72,13 +76,6 @@ fn oversized(problem: Str) -> CommandResult {
   }
 }
 
-fn run_source(source: Str) -> CommandResult {
-  write_file("survey.json", source)
-  run_command("survey.json plan --replace")
-}
-
-fn run_survey(survey: Survey) -> CommandResult { run_source(to_json(survey)) }
-
 test "spacings in kilometres are refused, and the earlier plan is kept" with scenarios {
   with_tool(() => {
     expect run_survey(arm())
@@ -94,15 +91,6 @@ test "spacings in kilometres are refused, and the earlier plan is kept" with sce
     expect refused.exit_code == 3 and refused.stderr.contains("already holds a plan")
     expect saved_files() == earlier
   })
-}
-
-fn saved_names() -> List<Text> {
-  entries = main_host().run_function(() => io.walk("plan", _ => true) catch e { panic("{e}") })
-  entries.map(entry => Text(entry.name))
-}
-
-fn saved_files() -> List<(Text, Text?)> {
-  saved_names().map(name => (name, read_file("plan/{name}")))
 }
 
 test "a survey with few points can still be too wide" with scenarios {
@@ -205,123 +193,6 @@ test "a plan with no lines is saved, but isn't a success" with scenarios {
   })
 }
 
-test "whatever fails, a new plan is whole or missing" with scenarios {
-  with_tool(() => check_all_or_nothing("rig.json plan"))
-}
-
-test "a plan is only replaced on request, and then none of its lines is left" with scenarios {
-  with_tool(() => {
-    expect run_command("open.json plan --replace").exit_code == 0
-    expect run_command("rig.json plan") == CommandResult {
-      exit_code: 3,
-      stderr: "preplot: can't save to plan: it already holds a plan, which --replace would replace\n",
-    }
-
-    expect read_file("plan/points/L1002_P1001.csv") is not none
-
-    expect run_command("rig.json plan --replace").exit_code == 0
-    expect read_file("plan/points/L1002_P1001.csv") is none
-    expect read_file("plan/points/L1002_P1008.csv") is not none
-  })
-}
-
-test "a plan is replaced whether or not it, or the new one, has run-outs" with scenarios {
-  (earlier, later) = (each(0, 400_000), each(0, 400_000))
-  with_tool(() => {
-    expect run_survey(Survey { ..arm(), run_out: earlier }).exit_code == 0
-    expect run_survey(Survey { ..block([]), run_out: later }).exit_code == 0
-    expect saved_rows("bridge.csv").map(row => row.size) == [if later > 0 { 15 } else { 13 }; 5]
-  })
-}
-
-test "a plan can be replaced after it has lost files, or gained Windows line endings"
-    with scenarios {
-  with_tool(() => {
-    expect run_command("open.json plan").exit_code == 0
-    bridge = saved_text("bridge.csv")
-    write_file("plan/bridge.csv", bridge.replace("\n", "\r\n"))
-    main_host().run_function(() => {
-      io.remove("plan/map.svg") catch e { panic("{e}") }
-      io.remove("plan/points/L1001_P1001.csv") catch e { panic("{e}") }
-    })
-
-    expect run_command("rig.json plan --replace").exit_code == 0
-  })
-}
-
-test "a folder with anything else in it is never replaced" with scenarios {
-  name = each("survey.json", "points/L1001_P1001_checked.csv", "logs/bridge.csv")
-  with_tool(() => {
-    expect run_command("open.json plan").exit_code == 0
-    write_file("plan/{name}", "mine")
-    refused = run_command("rig.json plan --replace")
-    expect refused.exit_code == 3 and refused.stderr.ends_with("which isn't part of a plan\n")
-    expect read_file("plan/{name}") == "mine"
-  })
-}
-
-test "a map of the user's own isn't taken for a plan" with scenarios {
-  command = each("rig.json plan", "rig.json plan --replace")
-  with_tool(() => {
-    write_file("plan/map.svg", "mine")
-    expect run_command(command) == CommandResult {
-      exit_code: 3,
-      stderr: "preplot: can't save to plan: it holds map.svg, which isn't part of a plan\n",
-    }
-
-    expect read_file("plan/map.svg") == "mine"
-  })
-}
-
-test "a file that no run wrote is never deleted, whatever it's called" with scenarios {
-  has_plan = each(false, true)
-  name = each(
-    "bridge.csv",
-    "coverage.txt",
-    "map.svg",
-    "points/L1001_P1001.csv",
-    "points/L1001_P1020.csv",
-    "points/L-7_P1001.csv",
-    "points/L01001_P+1001.csv",
-  )
-
-  text =
-    each("", "mine", "name,line\nL1001_P1001,1001\n", "line,point,east,north\n1,1,0.000,0.000\n")
-  with_tool(() => {
-    if has_plan { expect run_command("open.json plan").exit_code == 0 }
-
-    // Writing over one of the plan's files would only be editing the plan.
-    if read_file("plan/{name}") is none {
-      write_file("plan/{name}", text)
-      expect run_command("rig.json plan --replace").exit_code == 3
-      expect read_file("plan/{name}") == text
-    }
-  })
-}
-
-test "a link is the user's own, even with a plan's name" with scenarios {
-  with_tool(() => {
-    expect run_command("open.json plan").exit_code == 0
-    main_host().run_function(() => {
-      file_details.make_symlink("../../rig.json", "plan/points/L1_P1.csv") catch e { panic("{e}") }
-    })
-
-    refused = run_command("rig.json plan --replace")
-    expect refused.exit_code == 3 and refused.stderr.ends_with("which isn't part of a plan\n")
-  })
-}
-
-fn saved_text(name: Str) -> Text { read_file("plan/{name}") else panic("{name} wasn't saved") }
-
-fn saved_rows(name: Str) -> List<List<Text>> { listings.rows(saved_text(name)) }
-
-// The names of the point files, in the bridge list's order. The folder must have no others.
-fn saved_point_files() -> List<Text> {
-  names = saved_rows("bridge.csv").map(entry => "points/{entry[0]}.csv")
-  expect saved_names() == ["bridge.csv", "coverage.txt", "map.svg", "points"] + names.sorted()
-  names
-}
-
 // Plans a survey over whatever plan is there, and returns the rows of all its point files, once
 // they've been compared with its bridge list.
 fn replan(survey: Survey) -> List<List<Text>> {
@@ -349,20 +220,6 @@ test "when zones are added, the saved files agree and each surviving row is unch
 }
 
 fn far_origin(survey: Survey) -> Position { Grid(survey).point_position(3001, 3001) }
-
-// Each piece's line, first point and last point.
-fn saved_pieces() -> List<Text> {
-  saved_rows("bridge.csv").map(row => "{row[1]}: {row[3]} to {row[4]}")
-}
-
-// Each gap's line, lowest point, highest point and reason.
-fn saved_gaps() -> List<Text> {
-  text = saved_text("coverage.txt")
-  (text.cut_text("Reason\n").1 else "").lines().map(row => {
-    words = row.words().list()
-    "{words[0]}: {words[1]} to {words[2]}, {words[5..].join(" ")}"
-  })
-}
 
 // This closes 210 m on every side.
 fn site(name: Str, east: Int, north: Int) -> Zone {
@@ -646,80 +503,6 @@ test "any other decimals are refused, and the earlier plan is kept" with scenari
     refused = run_source(to_json_with(offshore(decimals: 1), "decimals", value))
     expect (refused.exit_code, refused.stdout) == (2, "")
     expect refused.stderr.starts_with(`preplot: "decimals": `) and saved_files() == earlier
-  })
-}
-
-test "a plan is replaced whatever decimals it was written with" with scenarios {
-  (earlier, later) = (each(0..=3), each(0..=3))
-  with_tool(() => {
-    expect run_survey(Survey { ..arm(), decimals: earlier }).exit_code == 0
-    expect run_survey(Survey { ..block([]), decimals: later }).exit_code == 0
-    expect saved_rows("bridge.csv")[0][8] == ["2000", "2000.0", "2000.00", "2000.000"][later]
-  })
-}
-
-test "whatever fails, a replaced plan is all old or all new" with scenarios {
-  with_tool(() => {
-    expect run_command("open.json plan").exit_code == 0
-    check_all_or_nothing("rig.json plan --replace")
-  })
-}
-
-test "two runs at once never mix their plans" with scenarios {
-  has_plan = each(false, true)
-  with_tool(() => {
-    if has_plan { expect run_command("open.json plan").exit_code == 0 }
-    check_concurrent("open.json plan --replace", "rig.json plan --replace", busy: ["busy"])
-  })
-}
-
-test "notes that are put in the folder during a run are kept" with scenarios {
-  with_tool(() => {
-    expect run_command("open.json plan").exit_code == 0
-    (run, _) = sim.pause_at_file_operation(
-      30,
-      1m,
-      () => run_command("rig.json plan --replace"),
-      _ => write_file("plan/notes.txt", "mine"),
-    )
-
-    expect read_file("plan/notes.txt") == "mine"
-    expect run == CommandResult {
-      exit_code: 3,
-      stderr: "preplot: can't save to plan: it holds notes.txt, which isn't part of a plan\n",
-    }
-  })
-}
-
-// Whether the last file of rig.json's plan is anywhere on the disk yet.
-fn has_begun_last_file() -> Bool {
-  main_host().run_function(() => {
-    entries = io.walk(".", _ => true) catch e { panic("{e}") }
-    entries.any(entry => entry.name.ends_with("/L1002_P1008.csv"))
-  })
-}
-
-test "a file that arrives at any time before the plan's last one is kept" with scenarios {
-  set_time_limit(120s)
-  has_plan = each(false, true)
-  name = each("notes.txt", "points/L1001_P1020.csv")
-  operation = each(1..=60)
-  with_tool(() => {
-    if has_plan { expect run_command("open.json plan").exit_code == 0 }
-    (run, was_late) = sim.pause_at_file_operation(
-      operation,
-      1m,
-      () => run_command("rig.json plan --replace"),
-      _ => {
-        write_file("plan/{name}", "mine")
-        has_begun_last_file()
-      },
-    )
-
-    if operation == 60 { expect was_late == true }  // So no earlier operation was left out.
-    if was_late != true {
-      expect read_file("plan/{name}") == "mine" and run.exit_code == 3
-    }
   })
 }
 
