@@ -27,6 +27,11 @@ pub fn circle(east: Int, north: Int, radius: Int, margin: Int) -> Zone {
   Zone { name: "Rig", shape: :circle(at(east, north), radius * 1000), margin: margin * 1000 }
 }
 
+// This closes 210 m on every side.
+pub fn site(name: Str, east: Int, north: Int) -> Zone {
+  Zone { ..circle(east, north, radius: 100, margin: 110), name }
+}
+
 pub fn reef(corners: [(Int, Int)], margin: Int) -> Zone {
   Zone { name: "Reef", shape: :polygon(ring(corners)), margin: margin * 1000 }
 }
