@@ -89,6 +89,34 @@ pub fn arm() -> Survey {
   Survey { ..block([]), name: "Arm", boundary, origin: at(0, 500) }
 }
 
+// One line runs north beside a quay's first berth and then, beyond a jetty, beside its second. The
+// arguments are millimetres east.
+pub fn quay(line: Int, first_berth: Int, second_berth: Int) -> Survey {
+  shape = ring_mm([
+    (-50_000, 0),
+    (30_000, 0),
+    (30_000, 10_000),
+    (first_berth, 10_000),
+    (first_berth, 5_010_000),
+    (30_000, 5_010_000),
+    (30_000, 5_020_000),
+    (second_berth, 5_020_000),
+    (second_berth, 6_000_000),
+    (-50_000, 6_000_000),
+  ])
+
+  Survey {
+    ..strip([Zone { name: "Quay", shape: :polygon(shape), margin: 0 }]),
+    name: "Quay",
+    boundary: ring([(0, 0), (50, 0), (50, 6000), (0, 6000)]),
+    origin: at_mm(line, 0),
+  }
+}
+
+pub fn quay_in_metres() -> Survey {
+  Survey { ..quay(line: 10_400, first_berth: 9800, second_berth: 10_100), decimals: 0 }
+}
+
 // A ragged boundary among overlapping zones. Half of these surveys have every length on a 25 m
 // lattice and a square heading, so that lines meet corners and follow edges exactly.
 pub fn random_survey(seed: u32) -> Survey {
