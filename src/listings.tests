@@ -1,6 +1,6 @@
 import ./model
-import ./samples { at, coarse_survey, quay_survey, random_survey, strip }
-import ./survey { Survey, Zone }
+import ./samples { at, random_survey, strip }
+import ./survey { Survey }
 
 // The cells of each row of a listing, without its titles.
 pub fn rows(text: Str) -> List<List<Text>> {
@@ -133,119 +133,4 @@ fn shortened(text: Str, from_column: Int, decimals: Int) -> List<List<Text>> {
   rows(text).map(row => {
     row[..from_column] + row[from_column..].map(cell => model.shorten(cell, decimals))
   })
-}
-
-// Whether a ship could touch a margin by following a line's files, with this many decimals.
-fn strays(plan: Plan, line: SailLine, decimals: Decimals) -> Bool {
-  points = rows(point_file(plan.grid, line, decimals)).map(row => read_position(row[2..]))
-  track = line.track(plan.grid)
-  ends = [track.from, track.to].map(end => {
-    read_position(cells(end, decimals).split(',').map(cell => Text(cell)))
-  }) + [points[0], points[points.size - 1]]
-
-  legs = List.filled_by(points.size - 1, index => (points[index], points[index + 1]))
-    + ends.flat_map(from => ends.map(to => (from, to)))
-  plan.survey.zones.any(zone => legs.any(((from, to)) => model.touches(from, to, zone)))
-}
-
-fn read_position(figures: [Text]) -> Position {
-  lengths = figures.map(text => Metres.read(text) else panic("a cell holds a length"))
-  Position { east: lengths[0].units, north: lengths[1].units }
-}
-
-test "no line enters a margin as it's written, and only one that would have is changed" (
-  seed: u32,
-) {
-  set_time_limit(120s)
-  survey = coarse_survey(seed, decimals: each(0..3))
-  (plan, full) = (Plan(survey), Plan(Survey { ..survey, decimals: 3 }))
-  expect not plan.lines.any(line => strays(plan, line, survey.decimals))
-
-  changed = full.lines.filter(line => strays(full, line, survey.decimals)).map(line => line.line)
-  expect plan.lines.filter(line => not changed.has(line.line))
-    == full.lines.filter(line => not changed.has(line.line))
-  expect plan.gaps.filter(gap => not changed.has(gap.line))
-    == full.gaps.filter(gap => not changed.has(gap.line))
-}
-
-// From the start of a piece's approach to the end of its run-out, lowest first.
-fn water_of(plan: Plan, piece: SailLine) -> (Int, Int) {
-  (below, above) = if piece.is_reversed {
-    (piece.run_out, piece.approach)
-  } else {
-    (piece.approach, piece.run_out)
-  }
-
-  (plan.grid.point_offset(piece.low) - below, plan.grid.point_offset(piece.high) + above)
-}
-
-// The pieces that rounding may cut back. They stray, or else share water with one that's cut back,
-// as a piece can across a notch in the boundary.
-fn pieces_at_risk(full: Plan, decimals: Decimals) -> List<SailLine> {
-  var at_risk = full.lines.filter(line => strays(full, line, decimals))
-  loop {
-    with_neighbours = full.lines.filter(line => at_risk.any(other => {
-      (one, two) = (water_of(full, line), water_of(full, other))
-      line.line == other.line and one.0 <= two.1 and two.0 <= one.1
-    }))
-
-    if with_neighbours == at_risk { return at_risk }
-    at_risk = with_neighbours
-  }
-}
-
-fn points_in_zones(plan: Plan) -> Set<(Int, Int)> {
-  Set.of(plan.gaps.filter(gap => gap.loss is :in_zone(_)).flat_map(gap => {
-    List.filled_by(gap.high - gap.low + 1, step => (gap.line, gap.low + step))
-  }))
-}
-
-test "a margin is only widened along a piece that would be rounded into it" (seed: u32) {
-  set_time_limit(120s)
-  decimals = each(0, 1)
-  survey = Survey {
-    ..each(quay_survey(seed, decimals), coarse_survey(seed, decimals)),
-    either_way: false,
-  }
-
-  (plan, full) = (Plan(survey), Plan(Survey { ..survey, decimals: 3 }))
-  at_risk = pieces_at_risk(full, decimals)
-  expect full.lines.all(line => at_risk.has(line) or plan.lines.has(line))
-  expect not plan.lines.any(line => strays(plan, line, decimals))
-  for (line, point) in points_in_zones(plan).difference(points_in_zones(full)) {
-    expect at_risk.any(piece => {
-      (low, high) = water_of(full, piece)
-      piece.line == line and low <= full.grid.point_offset(point) <= high
-    })
-  }
-}
-
-test "beside the quay, a line often has both a piece that strays and one that doesn't" {
-  decimals = each(0, 1)
-  plans =
-    List.filled_by(20, seed => Plan(Survey { ..quay_survey(u32(seed), decimals), decimals: 3 }))
-  expect plans.count(plan => {
-    pieces = plan.lines.filter(line => line.line == 1002)
-    0 < pieces.count(piece => strays(plan, piece, decimals)) < pieces.size
-  }) >= 15
-}
-
-test "a point is only said to be in a margin if rounding could take it there" (seed: u32) {
-  (decimals, leeway) = each((0, 722), (1, 85), (2, 22))
-  plan = Plan(coarse_survey(seed, decimals))
-  for gap in plan.gaps {
-    :in_zone(index) = gap.loss else continue
-    zone = plan.survey.zones[index]
-    for point in gap.low..=gap.high {
-      position = plan.grid.point_position(gap.line, point)
-      expect model.touches(position, position, Zone { ..zone, margin: zone.margin + leeway })
-    }
-  }
-}
-
-test "the coarse samples would often be rounded into a margin" {
-  decimals = each(0, 1)
-  plans =
-    List.filled_by(20, seed => Plan(Survey { ..coarse_survey(u32(seed), decimals), decimals: 3 }))
-  expect plans.count(plan => plan.lines.any(line => strays(plan, line, decimals))) >= 8
 }

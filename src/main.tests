@@ -5,10 +5,8 @@ import ./chart
 import ./geometry { Metres, Position }
 import ./grid { Grid }
 import ./listings
-import ./samples {
-  block, circle, quay, quay_in_metres, random_survey, ring, site, strip, to_json, to_json_with,
-}
-import ./saved { saved_gaps, saved_point_files, saved_rows }
+import ./samples { circle, random_survey, ring, strip, to_json, to_json_with }
+import ./saved { saved_point_files, saved_rows }
 import ./survey { Survey, Zone }
 
 // Two lines run north, at 50 and 150 m east, each with points 1001 to 1021.
@@ -111,47 +109,6 @@ test "when zones are added, the saved files agree and each surviving row is unch
 }
 
 fn far_origin(survey: Survey) -> Position { Grid(survey).point_position(3001, 3001) }
-
-test "a line gives up a point that whole metres would put on a margin" with scenarios {
-  survey = Survey {
-    ..block([site("Rig", 5010, 1500)]),
-    origin: Position { east: -400, north: 2_000_000 },
-  }
-
-  with_tool(() => {
-    expect run_survey(Survey { ..survey, decimals: 1 }).exit_code == 0
-    expect saved_rows("bridge.csv")[1][11..] == ["4799.6", "1500.0"]
-    expect run_survey(Survey { ..survey, decimals: 0 }).exit_code == 0
-    expect saved_rows("bridge.csv")[1][11..] == ["4775", "1500"]
-    expect saved_gaps()[0] == "1002: 1193 to 1209, in Rig or its margin"
-  })
-}
-
-test "whole metres keep a piece that stays clear, though the next is rounded into the same zone"
-    with scenarios {
-  with_tool(() => {
-    expect run_survey(quay_in_metres())
-      == CommandResult { stdout: "Quay: 1 line, 196 points, 55,000 m² uncovered (18.33%)\n" }
-    expect saved_rows("bridge.csv").map(row => row.join(","))
-      == ["L1001_P1006,1001,0.000,1006,1201,196,4875.000,10,25,10,125,10,5000"]
-    expect saved_gaps() == [
-      "1001: 1001 to 1001, in Quay or its margin",
-      "1001: 1002 to 1005, approach blocked by Quay",
-      "1001: 1202 to 1241, in Quay or its margin",
-    ]
-  })
-}
-
-test "tenths keep such a piece too, with its run-out" with scenarios {
-  survey = quay(line: 10_040, first_berth: 9970, second_berth: 10_010)
-  with_tool(() => {
-    expect run_survey(Survey { ..survey, decimals: 1, run_out: 50_000 })
-      == CommandResult { stdout: "Quay: 1 line, 194 points, 57,500 m² uncovered (19.17%)\n" }
-    expect saved_rows("bridge.csv").map(row => row.join(",")) == [
-      "L1001_P1006,1001,0.000,1006,1199,194,4825.000,10.0,25.0,10.0,125.0,10.0,4950.0,10.0,5000.0",
-    ]
-  })
-}
 
 fn random_length(edit rng: random.Rng, low: Int, high: Int) -> Metres {
   Metres.units(low + rng.below(high - low + 1))

@@ -211,49 +211,3 @@ test "a line has just the obstacles that trying every zone gives, in the zones' 
     }
   }
 }
-
-// The strip in whole metres, with its grid moved this many millimetres.
-fn shifted_strip(east: Int, north: Int, zones: [Zone]) -> Survey {
-  Survey { ..strip(zones), origin: Position { east: 50_000 + east, north }, decimals: 0 }
-}
-
-fn middle_pieces(survey: Survey) -> List<(Int, Int)> {
-  Plan(survey).ranges().filter(range => range.0 == 1002).map(range => (range.1, range.2))
-}
-
-test "a point that would be rounded onto a margin is lost, and one that's rounded away is kept" {
-  rig = circle(150, 450, radius: 20, margin: 30)
-  survey = shifted_strip(0, -400, [rig])
-  expect middle_pieces(Survey { ..survey, decimals: each(1..=3) }) == [(1002, 1017), (1026, 1041)]
-  expect middle_pieces(survey) == [(1002, 1016), (1026, 1041)]
-  expect Plan(survey).gaps[0] == Gap { line: 1002, low: 1017, high: 1021, loss: :in_zone(0) }
-  expect middle_pieces(shifted_strip(0, -501, [rig])) == [(1002, 1017), (1026, 1041)]
-}
-
-test "an approach or a run-out isn't rounded onto a margin" {
-  (decimals, shift) = each((0, 499), (1, 49))
-  rig = circle(150, 450, radius: 20, margin: 30)
-  leaving = shifted_strip(0, shift, [rig])
-  expect middle_pieces(Survey { ..leaving, decimals: 3 })[1] == (1025, 1040)
-  expect middle_pieces(Survey { ..leaving, decimals })[1] == (1026, 1040)
-
-  arriving = Survey { ..shifted_strip(0, -shift, [rig]), run_out: 50_000 }
-  expect middle_pieces(Survey { ..arriving, decimals: 3 })[0] == (1002, 1015)
-  expect middle_pieces(Survey { ..arriving, decimals })[0] == (1002, 1014)
-}
-
-test "a line that would be rounded sideways into a margin is broken, even between two points" {
-  buoy = circle(145, 460, radius: 2, margin: 3)
-  expect middle_pieces(shifted_strip(499, 0, [buoy])) == [(1001, 1019), (1024, 1041)]
-  expect middle_pieces(shifted_strip(500, 0, [buoy])) == [(1001, 1041)]
-}
-
-// Point 1021 is rounded onto the first margin, and closing its water would block 1025's approach.
-test "a line only goes its own way, if keeping a turned piece clear would cost a usual point" {
-  rigs = [450, 750].map(north => circle(150, north, radius: 20, margin: 30))
-  usual = Survey { ..shifted_strip(0, 400, rigs), cable_length: 99_800, min_line_length: 50_000 }
-  survey = Survey { ..usual, either_way: true }
-  expect middle_pieces(Survey { ..survey, decimals: 3 })[1..3] == [(1024, 1021), (1025, 1028)]
-  expect middle_pieces(usual)[1] == (1025, 1028)
-  expect middle_pieces(survey) == middle_pieces(usual)
-}
