@@ -1,9 +1,12 @@
-// Pins whole plans, so that a change which isn't meant to alter any file can't do so unnoticed.
+// Pins whole plans and refusals, so that a change to the code can't alter one unnoticed.
 import crc
+import random
 import server/scenarios { CommandResult }
 import ./geometry { Position }
 import ./main { run_survey, with_tool }
-import ./samples { block, circle, detailed_survey, quay_in_metres, random_survey, reef, ring }
+import ./samples {
+  block, circle, detailed_survey, quay_in_metres, random_survey, reef, ring, ring_mm, snapped,
+}
 import ./saved { saved_point_files, saved_text }
 import ./survey { Survey, Zone }
 
@@ -139,4 +142,30 @@ test "drawn surveys with detailed shapes and many zones keep their files" with s
   with_tool(() => {
     expect checksum(hundred_plans(detailed_survey)) == (12_473_446, 1_233_359_278)
   })
+}
+
+// Most of these rings have many clashes. Each is a circle with a few corners thrown anywhere.
+test "a ring that crosses itself is refused for the same two edges" {
+  var rng = random.new(1)
+  refusals = List.filled_by(300, _ => {
+    count = 4 + rng.below(Int(2).pow(1 + rng.below(10)))
+    var corners = List.filled_by(count, corner => {
+      angle = (F64(corner) * 360.0 / F64(count)).to_radians()
+      (snapped(9000.0 * angle.sin(), 1), snapped(9000.0 * angle.cos(), 1))
+    })
+
+    for _ in 0..=rng.below(9) {
+      corners[rng.below(count)] = (rng.below(24_000) - 12_000, rng.below(24_000) - 12_000)
+    }
+
+    _ = ring_mm(corners) catch flaw {
+      :edges_meet(one, other) = flaw else panic("a ring has enough corners")
+      return "{one.from} {one.to} {other.from} {other.to}\n"
+    }
+
+    "none\n"
+  })
+
+  expect refusals.count(refusal => refusal != "none\n") > 200
+  expect checksum(refusals.join("")) == (15_576, 697_662_415)
 }

@@ -6,7 +6,9 @@ import ./listings { point_file, rows }
 import ./main { run_survey, with_tool }
 import ./model
 import ./plan { Gap, Plan, SailLine }
-import ./samples { block, circle, coarse_survey, quay, quay_in_metres, quay_survey, site, strip }
+import ./samples {
+  block, circle, coarse_survey, quay, quay_in_metres, quay_survey, ring_mm, site, strip,
+}
 import ./saved { saved_gaps, saved_rows }
 import ./survey { Survey, Zone }
 
@@ -69,6 +71,28 @@ test "a line gives up a point that whole metres would put on a margin" with scen
     expect run_survey(Survey { ..survey, decimals: 0 }).exit_code == 0
     expect saved_rows("bridge.csv")[1][11..] == ["4775", "1500"]
     expect saved_gaps()[0] == "1002: 1193 to 1209, in Rig or its margin"
+  })
+}
+
+test "a line gives up such a point when its boundary is off the whole metres too" with scenarios {
+  survey = Survey {
+    ..block([site("Rig", 5010, 1500)]),
+    name: "Edge",
+    boundary: ring_mm([
+      (-400, -250_000),
+      (9_999_600, -250_000),
+      (9_999_600, 2_250_000),
+      (-400, 2_250_000),
+    ]),
+    origin: Position { east: -400, north: 2_000_000 },
+    decimals: 0,
+  }
+
+  with_tool(() => {
+    expect run_survey(survey)
+      == CommandResult { stdout: "Edge: 6 lines, 1,948 points, 712,500 m² uncovered (2.85%)\n" }
+    entry = saved_rows("bridge.csv")[1]
+    expect (entry[0], entry[4], entry[11]) == ("L1002_P1001", "1192", "4775")
   })
 }
 

@@ -5,8 +5,8 @@ import ./chart
 import ./geometry { Metres, Position }
 import ./grid { Grid }
 import ./listings
-import ./samples { circle, random_survey, ring, strip, to_json, to_json_with }
-import ./saved { saved_point_files, saved_rows }
+import ./samples { at, block, site, circle, random_survey, ring, strip, to_json, to_json_with }
+import ./saved { saved_gaps, saved_pieces, saved_point_files, saved_rows }
 import ./survey { Survey, Zone }
 
 // Two lines run north, at 50 and 150 m east, each with points 1001 to 1021.
@@ -41,6 +41,52 @@ test "a survey becomes a bridge list and a point file for each line" with scenar
   })
 }
 
+test "numbers below zero name the pieces, and an approach may start in a bay" with scenarios {
+  boundary =
+    ring([(0, 0), (300, 0), (300, 410), (100, 410), (100, 590), (300, 590), (300, 1000), (0, 1000)])
+  bay = Survey { ..strip([]), name: "Bay", boundary, heading: 180.0, origin: at(-109_950, -30_000) }
+  with_tool(() => {
+    expect run_survey(bay)
+      == CommandResult { stdout: "Bay: 5 lines, 109 points, 0 m² uncovered (0.00%)\n" }
+    bridge = saved_rows("bridge.csv")
+    expect bridge.map(entry => entry[0])
+      == ["L-101_P-239", "L-101_P-215", "L-100_P-239", "L-100_P-215", "L-99_P-239"]
+    expect bridge[1][7..9] == ["250.000", "500.000"]
+  })
+}
+
+test "lines along a slanted boundary are whole, and one that's sailed back has its own heading"
+    with scenarios {
+  slant = Survey {
+    ..strip([]),
+    name: "Slant",
+    boundary: ring([(0, 0), (160, -120), (760, 680), (600, 800)]),
+    origin: at(0, 0),
+    heading: 36.87,
+    alternate: true,
+  }
+
+  with_tool(() => {
+    expect run_survey(slant)
+      == CommandResult { stdout: "Slant: 3 lines, 123 points, 0 m² uncovered (0.00%)\n" }
+    expect saved_pieces() == ["1001: 1001 to 1041", "1002: 1041 to 1001", "1003: 1001 to 1041"]
+    expect saved_rows("bridge.csv")[1][..3] == ["L1002_P1041", "1002", "216.870"]
+  })
+}
+
+test "where two margins overlap, each point is charged to one of them" with scenarios {
+  zones = [site("Wreck", 5300, 1500), site("Rig", 5000, 1500)]
+  with_tool(() => {
+    expect run_survey(Survey { ..block(zones), name: "Overlap" })
+      == CommandResult { stdout: "Overlap: 6 lines, 1,936 points, 862,500 m² uncovered (3.45%)\n" }
+    expect saved_gaps() == [
+      "1002: 1193 to 1209, in Rig or its margin",
+      "1002: 1210 to 1221, in Wreck or its margin",
+      "1002: 1222 to 1261, approach blocked by Wreck",
+    ]
+  })
+}
+
 test "no name puts a character in the map that XML forbids" with scenarios {
   (escape, forbidden) = each((`\ufffe`, "\u{fffe}"), (`\uffff`, "\u{ffff}"))
   survey = each(Survey { ..small_strip([rig()]), name: escape }, small_strip([
@@ -64,21 +110,40 @@ test "a survey that can't be read writes nothing" with scenarios {
   })
 }
 
-test "a run-out below zero is refused" with scenarios {
+test "a run-out below zero, a crossed boundary or an unknown field is refused" with scenarios {
+  (field, value, problem) = each(
+    ("run_out", "-1", `"run_out": must be 0 to 100000000`),
+    (
+      "boundary",
+      "[[0, 0], [300, 1000], [300, 0], [0, 1000]]",
+      "the boundary crosses or touches itself, at the edges that leave [0.000, 0.000] and [300.000, 0.000]",
+    ),
+    (
+      "zone",
+      `[{"name": "Rig", "margin": 30, "circle": {"centre": [150, 500], "radius": 20}}]`,
+      "line 1: zone isn't allowed here. Did you mean zones?",
+    ),
+  )
+
   with_tool(() => {
-    write_file("back.json", to_json_with(small_strip([]), "run_out", "-1"))
-    expect run_command("back.json plan")
-      == CommandResult { exit_code: 2, stderr: "preplot: \"run_out\": must be 0 to 100000000\n" }
+    write_file("slip.json", to_json_with(strip([]), field, value))
+    expect run_command("slip.json plan")
+      == CommandResult { exit_code: 2, stderr: "preplot: {problem}\n" }
     expect read_file("plan/bridge.csv") is none
   })
 }
 
 test "a plan with no lines is saved, but isn't a success" with scenarios {
+  closed = each(
+    small_strip([Zone { ..rig(), margin: 3_000_000 }]),
+    strip([circle(150, 500, radius: 100, margin: 2000)]),
+  )
+
   with_tool(() => {
-    write_file("closed.json", to_json(small_strip([Zone { ..rig(), margin: 3_000_000 }])))
+    write_file("closed.json", to_json(closed))
     expect run_command("closed.json plan")
       == CommandResult { exit_code: 1, stderr: "preplot: no usable line fits this survey\n" }
-    expect read_file("plan/bridge.csv")?.count("\n") == 1
+    expect read_file("plan/bridge.csv")?.count("\n") == 1 and saved_point_files().is_empty()
   })
 }
 

@@ -6,8 +6,8 @@ import server/scenarios {
   write_file,
 }
 import ./main { run_survey, with_tool }
-import ./samples { arm, block }
-import ./saved { saved_rows, saved_text }
+import ./samples { arm, block, strip }
+import ./saved { saved_files, saved_rows, saved_text }
 import ./survey { Survey }
 
 test "a plan is only replaced on request, and then none of its lines is left" with scenarios {
@@ -67,6 +67,18 @@ test "a folder with anything else in it is never replaced" with scenarios {
     refused = run_command("rig.json plan --replace")
     expect refused.exit_code == 3 and refused.stderr.ends_with("which isn't part of a plan\n")
     expect read_file("plan/{name}") == "mine"
+  })
+}
+
+test "a folder with only the user's notes is kept as it is" with scenarios {
+  with_tool(() => {
+    write_file("plan/notes.txt", "Call the rig before line 1002.\n")
+    expect run_survey(strip([])) == CommandResult {
+      exit_code: 3,
+      stderr: "preplot: can't save to plan: it holds notes.txt, which isn't part of a plan\n",
+    }
+
+    expect saved_files() == [("notes.txt", "Call the rig before line 1002.\n")]
   })
 }
 

@@ -283,7 +283,7 @@ fn star(edit rng: random.Rng, east: Int, north: Int, size: Int, step: Int) -> Li
   })
 }
 
-fn snapped(length: F64, step: Int) -> Int {
+pub fn snapped(length: F64, step: Int) -> Int {
   step * ((length / F64(step)).round().to_int() else panic("a sample is small"))
 }
 
