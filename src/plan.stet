@@ -4,12 +4,12 @@ import ./decimals { Decimals, farthest_shift, rounded }
 import ./geometry { Position, Segment }
 import ./grid { Grid, Offset, boundary_tolerance }
 import ./listings
-import ./outline { Outline, Span, are_separate, is_aside }
-import ./scatter { Scatter }
+import ./margins { Margins }
+import ./outline { Outline, Span, are_separate }
 import ./stretches { Course, Loss, Obstacle, Section, times_held }
 import ./survey { Survey, Zone }
 
-part leeway, plan_rules
+part plan_rules, widening
 
 // Lines are planned this many millimetres beyond a margin, which is more than all the rounding on
 // the way into the grid's frame and back.
@@ -113,8 +113,8 @@ pub proof fn either_way_costs_no_point(usual: Plan, plan: Plan, piece: SailLine,
     }
   }
 
-  prove usual_frame.boundary == frame.boundary and usual_frame.zones == frame.zones
-  prove usual_frame.surroundings == frame.surroundings and usual_frame.extents == frame.extents
+  prove usual_frame.boundary == frame.boundary and usual_frame.margins == frame.margins
+  prove usual_frame.widened == frame.widened
   if plan.grid.line_offset(gap.line) returns across
       and frame.boundary.spans(across) returns passes {
     if usual_frame.course(gap.line) returns usual_course and frame.course(gap.line) returns course {
@@ -125,7 +125,7 @@ pub proof fn either_way_costs_no_point(usual: Plan, plan: Plan, piece: SailLine,
         outcome: :sailed(piece.is_reversed),
       }
 
-      // If rounding has closed different water for each, `with_leeway` has compared their points.
+      // If rounding has closed different water for each, `Lane.widen` has compared their points.
       if usual_course == Course { ..course, either_way: false } {
         course.loses_no_usual_point(lost, usual_course, sailed, passes)
       } else {
@@ -172,41 +172,41 @@ fn are_clear_as_written(lines: [SailLine], grid: Grid, survey: Survey) -> Bool {
 }
 
 // A survey with its boundary and zones turned to the grid.
-data Frame {
+type Frame {
   survey: read Survey,
   grid: Grid,
   boundary: Outline,
-  zones: List<Outline>,
-  surroundings: List<Outline>,  // All that fewer decimals could round into each zone.
-  extents: Scatter,  // Of each zone's surroundings if there are any, or else of the zone.
+  margins: Margins,
+  widened: Margins?,  // All the water that fewer decimals could round into each margin.
 }
+  claim (@widened is not none) == @survey.could_round_into_zone()
 
 fn Frame.new(survey: Survey, grid: Grid) -> Frame {
   // A loss names a zone by its index, so none may be dropped or moved.
-  claim result.zones.size == survey.zones.size
+  claim result.margins.outlines.size == survey.zones.size
   claim every at, zone in survey.zones {
-    result.zones[at].edges == Outline(grid, zone.edges(), reach: 0).edges
+    result.margins.outlines[at].edges == Outline(grid, zone.edges(), reach: 0).edges
   }
 
   // A zone's widened margin has its edges, and only reaches as much further as rounding needs.
-  claim result.surroundings.size <= survey.zones.size
-  claim every at, outline in result.surroundings {
-    outline.edges == result.zones[at].edges
-      and outline.reach
-        == survey.zones[at].reach() + margin_allowance + farthest_shift(survey.decimals)
+  claim if result.widened is some(widened) {
+    widened.outlines.size == survey.zones.size and every at, outline in widened.outlines {
+      outline.edges == result.margins.outlines[at].edges
+        and outline.reach
+          == survey.zones[at].reach() + margin_allowance + farthest_shift(survey.decimals)
+    }
   }
 
-  zones = survey.zones.map(zone => Outline(grid, zone.edges(), zone.reach() + margin_allowance))
-  surroundings = if survey.could_round_into_zone() { widened(zones, survey.decimals) } else { [] }
-  widest = if surroundings.is_empty() { zones[..] } else { surroundings[..] }
-  Frame {
-    survey,
-    grid,
-    boundary: Outline(grid, survey.boundary.edges(), boundary_tolerance),
-    extents: Scatter(widest.map(outline => outline.extent())),
-    surroundings,
-    zones,
+  boundary = Outline(grid, survey.boundary.edges(), boundary_tolerance)
+  margins =
+    Margins(survey.zones.map(zone => Outline(grid, zone.edges(), zone.reach() + margin_allowance)))
+  widened = if survey.could_round_into_zone() {
+    margins.widened_by(farthest_shift(survey.decimals))
+  } else {
+    none
   }
+
+  Frame { survey, grid, boundary, margins, widened }
 }
 
 fn Frame.lay_out(self) -> (List<SailLine>, List<Gap>) {
@@ -292,22 +292,29 @@ fn Frame.course(self, line: Int) -> Course {
   // Nothing is opened, and whatever more is closed for a zone lies where that zone's widened margin
   // was found to meet the line.
   claim if @course_on_grid(line) returns on_grid {
-    every zone: Size {
-      every along: Int {
-        closes(result.obstacles, zone, along) == closes(on_grid.obstacles, zone, along)
-          or (closes(result.obstacles, zone, along)
-            and zone < @surroundings.size
-            and @surroundings[zone].spans(@grid.line_offset(line)).any(span => span.holds(along)))
-      }
+    match @widened {
+      none => result == on_grid
+      some(widened) => is_widening(
+        result.obstacles,
+        on_grid.obstacles,
+        widened.obstacles_at(@grid.line_offset(line)),
+      )
     }
   }
 
   course = @course_on_grid(line)
-  if not @survey.could_round_into_zone() { return course }
+  widened = @widened else return course
 
   across = @grid.line_offset(line)
-  (passes, near) = (@boundary.spans(across), @obstacles_at(across, @surroundings))
-  Lane { line, passes, zones: @survey.zones, near, decimals: @survey.decimals }.with_leeway(course)
+  lane = Lane {
+    line,
+    passes: @boundary.spans(across),
+    widened: widened.obstacles_at(across),
+    zones: @survey.zones,
+    decimals: @survey.decimals,
+  }
+
+  lane.widen(course)
 }
 
 fn Frame.course_on_grid(self, line: Int) -> Course {
@@ -319,32 +326,19 @@ fn Frame.course_on_grid(self, line: Int) -> Course {
 
   // An obstacle is charged to the zone that it's a part of.
   claim every obstacle in result.obstacles {
-    obstacle.zone < @zones.size
-      and @zones[obstacle.zone].spans(@grid.line_offset(line)).has(obstacle.span)
+    obstacle.zone < @margins.outlines.size
+      and @margins.outlines[obstacle.zone].spans(@grid.line_offset(line)).has(obstacle.span)
   }
 
   Course {
     grid: @grid,
-    obstacles: @obstacles_at(@grid.line_offset(line), @zones),
+    obstacles: @margins.obstacles_at(@grid.line_offset(line)),
     is_reversed: @is_reversed(line),
     either_way: @survey.either_way,
     approach: @survey.cable_length,
     run_out: @survey.run_out,
     min_length: @survey.min_line_length,
   }
-}
-
-fn Frame.obstacles_at(self, across: Int, zones: [Outline]) -> List<Obstacle> {
-  claim every obstacle in result {
-    obstacle.zone < zones.size and zones[obstacle.zone].spans(across).has(obstacle.span)
-  }
-
-  var obstacles = List<Obstacle>()
-  for zone in @extents.near(extent => is_aside(extent.bounds, extent.reach, across, across)) {
-    for span in zones[zone].spans(across) { obstacles.push(Obstacle { zone, span }) }
-  }
-
-  obstacles
 }
 
 // A line is named after where it starts, so an obstacle elsewhere can't give its name to another.

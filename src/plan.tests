@@ -194,20 +194,15 @@ test "a line has just the obstacles that trying every zone gives, in the zones' 
   set_time_limit(120s)
   survey = detailed_survey(seed)
   frame = Frame(survey, Grid(survey))
-  outlines = if each(false, true) and survey.could_round_into_zone() {
-    frame.surroundings
-  } else {
-    frame.zones
-  }
-
-  for touched in outlines.first_items(20) {
+  margins = each(frame.margins, frame.widened else frame.margins)
+  for touched in margins.outlines.first_items(20) {
     for across in [touched.width().low, touched.width().high] {
       var expected = List<Obstacle>()
-      for zone, outline in outlines {
+      for zone, outline in margins.outlines {
         for span in outline.spans(across) { expected.push(Obstacle { zone, span }) }
       }
 
-      expect frame.obstacles_at(across, outlines) == expected
+      expect margins.obstacles_at(across) == expected
     }
   }
 }

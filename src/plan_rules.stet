@@ -68,13 +68,13 @@ spec fn closes(obstacles: [Obstacle], zone: Int, along: Int) -> Bool {
   any obstacle in obstacles { obstacle.zone == zone and obstacle.span.holds(along) }
 }
 
-// Each zone still closes all that it did, and whatever more it closes is in one of its `near`
+// Each zone still closes all that it did, and whatever more it closes is in one of its `widened`
 // parts.
-spec fn is_widening(obstacles: [Obstacle], earlier: [Obstacle], near: [Obstacle]) -> Bool {
+spec fn is_widening(obstacles: [Obstacle], earlier: [Obstacle], widened: [Obstacle]) -> Bool {
   every zone: Size {
     every along: Int {
       closes(obstacles, zone, along) == closes(earlier, zone, along)
-        or (closes(obstacles, zone, along) and closes(near, zone, along))
+        or (closes(obstacles, zone, along) and closes(widened, zone, along))
     }
   }
 }

@@ -208,14 +208,14 @@ test "a margin is only widened along a piece that would be rounded into it" (see
 }
 
 test "a point is only said to be in a margin if rounding could take it there" (seed: u32) {
-  (decimals, leeway) = each((0, 722), (1, 85), (2, 22))
+  (decimals, farthest) = each((0, 722), (1, 85), (2, 22))
   plan = Plan(coarse_survey(seed, decimals))
   for gap in plan.gaps {
     :in_zone(index) = gap.loss else continue
     zone = plan.survey.zones[index]
     for point in gap.low..=gap.high {
       position = plan.grid.point_position(gap.line, point)
-      expect model.touches(position, position, Zone { ..zone, margin: zone.margin + leeway })
+      expect model.touches(position, position, Zone { ..zone, margin: zone.margin + farthest })
     }
   }
 }

@@ -1,5 +1,6 @@
 // Keeps lines out of the zones once their positions are rounded to fewer decimals, which can move
-// them by far more than `margin_allowance`. A line is only changed if rounding would take it in.
+// them by far more than `margin_allowance`. A zone's widened margin is all the water that could be
+// rounded into its margin. That's only closed along a piece that really is rounded in.
 part of plan
 
 // Every straight leg that a ship could take from the files: from point to point, and between any
@@ -12,18 +13,14 @@ fn SailLine.as_written(self, grid: Grid, decimals: Decimals) -> List<Position> {
   points + [end, start, first, last, start, end, first]
 }
 
-fn widened(zones: [Outline], decimals: Decimals) -> List<Outline> {
-  zones.map(zone => Outline { ..zone, reach: zone.reach + farthest_shift(decimals) })
-}
-
-// One line of the grid, and the parts of it that are `near` enough to be rounded into a margin.
-data Lane { line: Int, passes: [Span], zones: [Zone], near: [Obstacle], decimals: Decimals }
+// One line of the grid, and the parts of it that are in a `widened` margin.
+data Lane { line: Int, passes: [Span], widened: [Obstacle], zones: [Zone], decimals: Decimals }
 
 // Returns the course, with enough more of it closed that its pieces are clear as they're written.
-fn Lane.with_leeway(self, course: Course) -> Course {
+fn Lane.widen(self, course: Course) -> Course {
   proved require are_separate(@passes)
   claim result == Course { ..course, obstacles: result.obstacles, either_way: result.either_way }
-  claim is_widening(result.obstacles, course.obstacles, @near)
+  claim is_widening(result.obstacles, course.obstacles, @widened)
   claim course.either_way or not result.either_way
   claim if @cleared(Course { ..course, either_way: false }) returns own {
     result == own
@@ -54,10 +51,10 @@ fn loses_any(sections: [Section], usual: [Section]) -> Bool {
 fn Lane.cleared(self, take course: Course) -> Course {
   proved require are_separate(@passes)
   claim result == Course { ..old course, obstacles: result.obstacles }
-  claim is_widening(result.obstacles, (old course).obstacles, @near)
+  claim is_widening(result.obstacles, (old course).obstacles, @widened)
 
   loop {
-    invariant is_widening(course.obstacles, (old course).obstacles, @near)
+    invariant is_widening(course.obstacles, (old course).obstacles, @widened)
 
     hazards = @pieces(course).flat_map(piece => @hazards(piece, course.grid))
     if hazards.is_empty() { return course }
@@ -75,15 +72,18 @@ fn Lane.pieces(self, course: Course) -> List<SailLine> {
   })
 }
 
-// One of those parts, and how much of it is `used` by a piece that does enter the margin.
-data Hazard { zone: Size, near: Span, used: Span }
-  where near.low <= used.low and used.high <= near.high
+// A part of the line that's in a `widened` margin, and how much of that is `used` by a piece.
+data Hazard { zone: Size, widened: Span, used: Span }
+  where widened.low <= used.low and used.high <= widened.high
 
+// The hazards of the zones whose margins this piece enters, as it's written.
 fn Lane.hazards(self, piece: SailLine, grid: Grid) -> List<Hazard> {
-  claim every hazard in result { @near.has(Obstacle { zone: hazard.zone, span: hazard.near }) }
+  claim every hazard in result {
+    @widened.has(Obstacle { zone: hazard.zone, span: hazard.widened })
+  }
 
-  suspects = @near.filter_map(near => {
-    Hazard { zone: near.zone, near: near.span, used: try near.span.overlap(piece.span(grid)) }
+  suspects = @widened.filter_map(part => {
+    Hazard { zone: part.zone, widened: part.span, used: try part.span.overlap(piece.span(grid)) }
   })
 
   if suspects.is_empty() { return [] }
@@ -95,7 +95,7 @@ fn Lane.hazards(self, piece: SailLine, grid: Grid) -> List<Hazard> {
 // If the zone has an obstacle there already, with no point between it and the water that's used,
 // that one grows, so that the account has a single gap.
 fn Hazard.close(self, edit obstacles: List<Obstacle>, grid: Grid) {
-  claim is_widening(obstacles, old obstacles, [Obstacle { zone: @zone, span: @near }])
+  claim is_widening(obstacles, old obstacles, [Obstacle { zone: @zone, span: @widened }])
 
   // The zone gains the points that the piece used, and no zone gains or loses any other.
   claim every zone: Size {
@@ -108,7 +108,7 @@ fn Hazard.close(self, edit obstacles: List<Obstacle>, grid: Grid) {
 
   for edit obstacle in obstacles {
     if obstacle.zone == @zone
-        and obstacle.span.overlap(@near) is not none
+        and obstacle.span.overlap(@widened) is not none
         and not has_point_between(obstacle.span, @used, grid) {
       obstacle.span = Span {
         low: min(obstacle.span.low, @used.low),
