@@ -258,8 +258,8 @@ fn Frame.lay_line(self, line: Int, edit lines: List<SailLine>, edit gaps: List<G
     }
   }
 
-  (approach, run_out) = (@survey.cable_length, @survey.run_out)
-  sections = @course(line).divide_all(@boundary.spans(@grid.line_offset(line)))
+  course = @course(line)
+  sections = course.divide_all(@boundary.spans(@grid.line_offset(line)))
   for at, section in sections {
     invariant are_explained(lines, gaps, self)
     invariant every other: Int {
@@ -270,11 +270,9 @@ fn Frame.lay_line(self, line: Int, edit lines: List<SailLine>, edit gaps: List<G
       }
     }
 
-    (low, high) = (section.low, section.high)
     match section.outcome {
-      :sailed(is_reversed) =>
-        lines.push(SailLine { line, low, high, is_reversed, approach, run_out })
-      :lost(loss) => gaps.push(Gap { line, low, high, loss })
+      :sailed(is_reversed) => lines.push(SailLine(line, course, section, is_reversed))
+      :lost(loss) => gaps.push(Gap { line, low: section.low, high: section.high, loss })
     }
   }
 }
@@ -339,6 +337,11 @@ fn Frame.course_on_grid(self, line: Int) -> Course {
     run_out: @survey.run_out,
     min_length: @survey.min_line_length,
   }
+}
+
+fn SailLine.new(line: Int, course: Course, section: Section, is_reversed: Bool) -> SailLine {
+  (low, high) = (section.low, section.high)
+  SailLine { line, low, high, is_reversed, approach: course.approach, run_out: course.run_out }
 }
 
 // A line is named after where it starts, so an obstacle elsewhere can't give its name to another.

@@ -39,6 +39,15 @@ test "a track goes on to the end of its run-out, which may leave the boundary" {
   expect plan.lines[1].track(plan.grid) == Segment { from: at(150, 1100), to: at(150, -40) }
 }
 
+test "as it's written, a line has a leg between any two of the bridge list's positions" {
+  plan = Plan(Survey { ..strip([]), run_out: 40_000 })
+  route = plan.lines[0].as_written(plan.grid, decimals: 0)
+  legs = List.filled_by(route.size - 1, index => (route[index], route[index + 1]))
+  ends = [-100, 0, 1000, 1040].map(north => at(50, north))
+  (one, other) = (ends[each(0..4)], ends[each(0..4)])
+  expect one == other or legs.has((one, other)) or legs.has((other, one))
+}
+
 test "a notch in the boundary breaks a line, even between two points" {
   boundary = ring([(0, 0), (300, 0), (300, 505), (200, 510), (300, 515), (300, 1000), (0, 1000)])
   expect Plan(Survey { ..strip([]), boundary }).ranges()[2..]

@@ -10,6 +10,10 @@ fn SailLine.as_written(self, grid: Grid, decimals: Decimals) -> List<Position> {
   (start, end) = (rounded(track.from, decimals), rounded(track.to, decimals))
   points = listings.points(grid, self).map(point => rounded(point.position, decimals))
   (first, last) = (points[0], points[points.size - 1])
+
+  // A route only has a leg from each position to the next. So from `last`, it goes once around the
+  // bridge list's four positions, and then takes both diagonals, which are last to start and end to
+  // first. Getting from one diagonal to the other repeats the leg between start and end.
   points + [end, start, first, last, start, end, first]
 }
 
@@ -65,10 +69,9 @@ fn Lane.cleared(self, take course: Course) -> Course {
 fn Lane.pieces(self, course: Course) -> List<SailLine> {
   proved require are_separate(@passes)
 
-  (approach, run_out) = (course.approach, course.run_out)
   course.divide_all(@passes).filter_map(section => {
-    Section { low, high, outcome: :sailed(is_reversed) } = section else return none
-    SailLine { line: @line, low, high, is_reversed, approach, run_out }
+    :sailed(is_reversed) = section.outcome else return none
+    SailLine(@line, course, section, is_reversed)
   })
 }
 
