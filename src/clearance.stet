@@ -1,5 +1,10 @@
-// An exact check that a track keeps out of a zone. It works in the survey's own coordinates, so it
-// doesn't depend on the rotation and the square roots that placed the track.
+// An exact check that a route keeps out of a survey's zones. A route is a line's track, or all the
+// legs between its written positions. The check works in the survey's own coordinates, so it
+// doesn't depend on the rotation and the square roots that placed the route.
+//
+// Two tests decide: the route starts outside each polygon, and `are_apart` passes each leg with
+// each edge. The `is_clear_of_` steps in route.stet lead down to them. Whatever is named `near_` or
+// `is_far_` is a shortcut, which may spare those tests but never refuses a route.
 import ./box_tree { Extent }
 import ./geometry { Bounds, Direction, Position, Segment, Shadow, direction_unit }
 import ./grid { Grid, rounds_to }
@@ -7,7 +12,7 @@ import ./polygon { Polygon }
 import ./scatter { Scatter }
 import ./survey { Zone }
 
-part clearance_lemmas, crossing_lemmas, exclusions, rounding_lemmas, route, strip
+part clearance_lemmas, crossing_lemmas, exclusions, rounding_lemmas, route, shortcuts, strip
 
 // A place on each of two segments, `one` and `other` steps along them, out of `steps` in all.
 spec data Places { one: Int, other: Int, steps: Int }

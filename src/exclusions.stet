@@ -1,4 +1,4 @@
-// Checks a route against all of a survey's zones, by trying only those that are near it.
+// All of a survey's zones, and the shortcut that passes over those that are far from a route.
 part of clearance
 
 // The zones, and the `room` that a route has to leave beyond their margins.
@@ -21,24 +21,25 @@ pub fn Exclusions.new(zones: [Zone], room: Size) -> Exclusions {
   Exclusions { zones, room, extents: Scatter(extents) }
 }
 
-pub fn Exclusions.allow(self, route: Route) -> Bool {
-  claim if result {
-    every zone in @zones { legs_keep_out(route.positions, zone, @room) }
+// The indexes of the zones that are left, once those far from the route's strip are dropped.
+fn Route.near_zones(self, exclusions: Exclusions) -> List<Size> {
+  claim every at in result { at < exclusions.zones.size }
+  claim every at, zone in exclusions.zones {
+    result.has(at) or legs_keep_out(@positions, zone, exclusions.room)
   }
 
-  near = @extents.near(extent => route.strip.misses_all_in(extent.bounds, extent.reach))
-  prove every at, zone in @zones {
+  prove every at, zone in exclusions.zones {
     every outer: Extent {
-      if outer.holds(@extents.items[at])
-          and route.strip.keeps_from_all_in(outer.bounds, outer.reach) {
-        legs_keep_out(route.positions, zone, @room)
+      if outer.holds(exclusions.extents.items[at])
+          and @strip.keeps_from_all_in(outer.bounds, outer.reach) {
+        legs_keep_out(@positions, zone, exclusions.room)
       }
     }
   } by {
-    route.far_zone_is_clear(zone, @room, @extents.items[at], outer)
+    @far_zone_is_clear(zone, exclusions.room, exclusions.extents.items[at], outer)
   }
 
-  near.all(at => route.is_clear(@zones[at], @room))
+  exclusions.extents.near(extent => @strip.is_far_from_all_in(extent.bounds, extent.reach))
 }
 
 proof fn Route.far_zone_is_clear(self, zone: Zone, room: Size, extent: Extent, outer: Extent) {

@@ -142,7 +142,7 @@ pub fn Plan.new(survey: Survey) -> Plan {
 
   grid = Grid(survey)
   (lines, gaps) = Frame(survey, grid).lay_out()
-  if not are_clear(lines, grid, survey.zones) {
+  if not are_clear_on_grid(lines, grid, survey.zones) {
     panic("a line was planned through an exclusion zone")
   }
 
@@ -153,22 +153,30 @@ pub fn Plan.new(survey: Survey) -> Plan {
   Plan { survey, grid, lines, gaps }
 }
 
-fn are_clear(lines: [SailLine], grid: Grid, zones: [Zone]) -> Bool {
-  exclusions = Exclusions(zones, clearance.rounding_room)
-  lines.all(line => is_clear(line.track(grid), grid, exclusions))
-}
-
-fn is_clear(track: Segment, grid: Grid, exclusions: Exclusions) -> Bool {
+fn are_clear_on_grid(lines: [SailLine], grid: Grid, zones: [Zone]) -> Bool {
   claim if result {
-    every zone in exclusions.zones { clearance.keeps_out(track, zone, exclusions.room) }
+    every line in lines {
+      every zone in zones {
+        clearance.keeps_out(line.track(grid), zone, clearance.rounding_room)
+      }
+    }
   }
 
-  exclusions.allow(Route([track.from, track.to], grid.ahead))
+  exclusions = Exclusions(zones, clearance.rounding_room)
+  for line in lines {
+    track = line.track(grid)
+    if not Route([track.from, track.to], grid.ahead).is_clear_of_zones(exclusions) { return false }
+    prove every zone in zones { clearance.keeps_out(track, zone, clearance.rounding_room) }
+  }
+
+  true
 }
 
 fn are_clear_as_written(lines: [SailLine], grid: Grid, survey: Survey) -> Bool {
   exclusions = Exclusions(survey.zones, room: 0)
-  lines.all(line => exclusions.allow(Route(line.as_written(grid, survey.decimals), grid.ahead)))
+  lines.all(
+    line => Route(line.as_written(grid, survey.decimals), grid.ahead).is_clear_of_zones(exclusions)
+  )
 }
 
 // A survey with its boundary and zones turned to the grid.

@@ -1,4 +1,4 @@
-// A quick way to tell that a route is far from an edge, or from all that's in a rectangle.
+// A rectangle around a route, by which the shortcuts tell that an edge or a zone is far from it.
 part of clearance
 
 // A rectangle that's turned to run `ahead`.
@@ -68,13 +68,13 @@ spec fn Strip.keeps_from_all_in(self, bounds: Bounds, distance: Int) -> Bool {
   }
 }
 
-fn Strip.misses(self, edge: Segment, distance: Size) -> Bool {
+fn Strip.is_far_from(self, edge: Segment, distance: Size) -> Bool {
   claim if result { @keeps_from(edge, distance) }
 
   @is_beyond(Strip.around([edge.from, edge.to], @ahead), distance)
 }
 
-fn Strip.misses_all_in(self, bounds: Bounds, distance: Size) -> Bool {
+fn Strip.is_far_from_all_in(self, bounds: Bounds, distance: Size) -> Bool {
   claim never panics
   claim if result { @keeps_from_all_in(bounds, distance) }
 

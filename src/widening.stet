@@ -91,8 +91,9 @@ fn Lane.hazards(self, piece: SailLine, grid: Grid) -> List<Hazard> {
 
   if suspects.is_empty() { return [] }
 
-  route = Route(piece.as_written(grid, @decimals), grid.ahead)
-  suspects.filter(suspect => not route.is_clear(@zones[suspect.zone], room: 0))
+  written = piece.as_written(grid, @decimals)
+  route = Route(written, grid.ahead)
+  suspects.filter(suspect => not route.is_clear_of_zone(@zones[suspect.zone], room: 0))
 }
 
 // If the zone has an obstacle there already, with no point between it and the water that's used,
