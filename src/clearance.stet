@@ -56,7 +56,7 @@ spec fn stay_apart(one: Segment, other: Segment, distance: Int) -> Bool {
 pub const rounding_room = 2
 
 spec fn clears_edges(track: Segment, polygon: Polygon, distance: Int) -> Bool {
-  every at in 0..polygon.corners.size { stay_apart(track, polygon.edge_to(at), distance) }
+  every at in 0..polygon.corners.size { stay_apart(track, polygon.edge_from(at), distance) }
 }
 
 // Both ends of a track are outside a zone, and all of it is more than `room` beyond the margin.

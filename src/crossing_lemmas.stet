@@ -16,14 +16,14 @@ proof fn follow_the_ring(track: Segment, polygon: Polygon, distance: Int, count:
   require distance >= 0, clears_edges(track, polygon, distance), 0 <= count <= polygon.corners.size
   decreases count
 
-  spec start = polygon.corners[polygon.corners.size - 1]
-  spec reached = if count == 0 { start } else { polygon.corners[count - 1] }
+  spec start = polygon.corners[0]
+  spec reached = if count == polygon.corners.size { start } else { polygon.corners[count] }
   claim (polygon.has_odd_crossings(track.from, count) == polygon.has_odd_crossings(track.to, count))
     == (is_in_strip(start, track) == is_in_strip(reached, track))
 
   if count > 0 {
     follow_the_ring(track, polygon, distance, count - 1)
-    edge_enters_across_a_ray(track, polygon.edge_to(count - 1), distance)
+    edge_enters_across_a_ray(track, polygon.edge_from(count - 1), distance)
   }
 }
 

@@ -9,10 +9,10 @@ pub type Polygon {
 } where corners.size >= 3
   claim every corner in @corners { @bounds.holds(corner) }
 
-  // The tree has the edge that ends at each corner.
+  // The tree has the edge that leaves each corner.
   claim @tree.items().size == @corners.size
   claim every at, item in @tree.items() {
-    item == Extent { bounds: edge_into(@corners, at).bounds() }
+    item == Extent { bounds: edge_leaving(@corners, at).bounds() }
   }
 
 pub type Flaw = too_few_corners | edges_meet(Segment, Segment)
@@ -24,8 +24,10 @@ pub fn Polygon.new(take corners: List<Position>) -> Polygon {
   if corners.size > 1 and corners[0] == corners[corners.size - 1] { _ = corners.pop() }
   if corners.size < 3 { fail Flaw.too_few_corners }
 
-  tree =
-    BoxTree(List.filled_by(corners.size, at => Extent { bounds: edge_into(corners, at).bounds() }))
+  tree = BoxTree(List.filled_by(corners.size, at => Extent {
+    bounds: edge_leaving(corners, at).bounds(),
+  }))
+
   polygon = Polygon { bounds: Bounds.around(corners), corners, tree }
   edges = polygon.edges()
   check_within(edges, Chain(edges, 0, edges.size))
@@ -38,8 +40,7 @@ pub fn Polygon.edges(self) -> List<Segment> {
   claim every at in 1..result.size { result[at - 1].to == result[at].from }
   claim result[result.size - 1].to == result[0].from
 
-  count = @corners.size
-  List.filled_by(count, at => Segment { from: @corners[at], to: @corners[(at + 1) % count] })
+  List.filled_by(@corners.size, at => edge_leaving(@corners, at))
 }
 
 // The edges from `first` up to `end`, and the rectangle that holds them.
@@ -90,26 +91,26 @@ fn doubles_back(edge: Segment, next: Segment) -> Bool {
     or next.meets(Segment { from: edge.from, to: edge.from })
 }
 
-// The edge that ends at the corner with this index.
-pub spec fn Polygon.edge_to(self, at: Int) -> Segment {
+// The edge that leaves the corner with this index.
+pub spec fn Polygon.edge_from(self, at: Int) -> Segment {
   require 0 <= at < @corners.size
 
-  Segment { from: @corners[if at == 0 { @corners.size - 1 } else { at - 1 }], to: @corners[at] }
+  Segment { from: @corners[at], to: @corners[if at + 1 == @corners.size { 0 } else { at + 1 }] }
 }
 
 // The edges that are left once all that `is_far` has been ruled out.
 pub fn Polygon.edges_near(self, is_far: fn(Extent) -> Bool) -> List<Segment> {
   claim every at in 0..@corners.size {
-    result.has(@edge_to(at)) or Extent { bounds: @edge_to(at).bounds() }.is_ruled_out(is_far)
+    result.has(@edge_from(at)) or Extent { bounds: @edge_from(at).bounds() }.is_ruled_out(is_far)
   }
 
-  @tree.near(is_far).map(at => edge_into(@corners, at))
+  @tree.near(is_far).map(at => edge_leaving(@corners, at))
 }
 
-fn edge_into(corners: [Position], at: Size) -> Segment {
+fn edge_leaving(corners: [Position], at: Size) -> Segment {
   require at < corners.size
 
-  Segment { from: corners[if at == 0 { corners.size - 1 } else { at - 1 }], to: corners[at] }
+  Segment { from: corners[at], to: corners[if at + 1 == corners.size { 0 } else { at + 1 }] }
 }
 
 // Whether an odd number of the first `count` edges are due east of `position`.
@@ -117,7 +118,7 @@ pub spec fn Polygon.has_odd_crossings(self, position: Position, count: Int) -> B
   require 0 <= count <= @corners.size
 
   if count == 0 { return false }
-  @has_odd_crossings(position, count - 1) != @edge_to(count - 1).is_due_east_of(position)
+  @has_odd_crossings(position, count - 1) != @edge_from(count - 1).is_due_east_of(position)
 }
 
 // A ray from inside a ring crosses it an odd number of times. On an edge, it may go either way.
@@ -137,7 +138,7 @@ pub fn Polygon.surrounds(self, position: Position) -> Bool {
 
     proof @none_cross(position, counted, at)
     spec counted = at + 1
-    edge = edge_into(@corners, at)
+    edge = edge_leaving(@corners, at)
     if edge.bounds().south <= position.north < edge.bounds().north {
       western_side = if edge.to.north > edge.from.north { 1 } else { -1 }
       if edge.side_of(position) == western_side { is_inside = not is_inside }
@@ -150,7 +151,7 @@ pub fn Polygon.surrounds(self, position: Position) -> Bool {
 
 proof fn Polygon.none_cross(self, position: Position, first: Int, end: Int) {
   require 0 <= first <= end <= @corners.size
-  require every at in first..end { not @edge_to(at).is_due_east_of(position) }
+  require every at in first..end { not @edge_from(at).is_due_east_of(position) }
   decreases end - first
 
   claim @has_odd_crossings(position, end) == @has_odd_crossings(position, first)
@@ -163,8 +164,8 @@ pub proof fn Polygon.only_encloses_its_bounds(self, position: Position, count: I
   require not @bounds.holds(position), 0 <= count <= @corners.size
   decreases count
 
-  spec start = @corners[@corners.size - 1]
-  spec reached = if count == 0 { start } else { @corners[count - 1] }
+  spec start = @corners[0]
+  spec reached = if count == @corners.size { start } else { @corners[count] }
   claim @has_odd_crossings(position, count)
     == (position.east < @bounds.west
       and (start.north > position.north) != (reached.north > position.north))

@@ -80,13 +80,17 @@ pub proof fn beside_is_safe(position: Position, track: Segment, step: Int, steps
     }
     :polygon(polygon) => {
       prove every at in 0..polygon.corners.size {
-        stay_apart(way, polygon.edge_to(at), zone.margin)
-          and stay_apart(Segment { from: position, to: position }, polygon.edge_to(at), zone.margin)
+        stay_apart(way, polygon.edge_from(at), zone.margin)
+          and stay_apart(
+            Segment { from: position, to: position },
+            polygon.edge_from(at),
+            zone.margin,
+          )
       } by {
-        way_stays_apart(position, track, step, steps, polygon.edge_to(at), zone.margin)
+        way_stays_apart(position, track, step, steps, polygon.edge_from(at), zone.margin)
 
         // The position is where that way ends.
-        end_stays_apart(way, polygon.edge_to(at), zone.margin)
+        end_stays_apart(way, polygon.edge_from(at), zone.margin)
       }
 
       ends_are_on_one_side(way, polygon, zone.margin)

@@ -5,7 +5,7 @@ part of clearance
 // Drops whole groups of a polygon's edges, whose rectangles are far from the route's strip.
 fn Route.near_edges_of(self, polygon: Polygon, distance: Size) -> List<Segment> {
   claim every at in 0..polygon.corners.size {
-    result.has(polygon.edge_to(at)) or stays_from(@positions, polygon.edge_to(at), distance)
+    result.has(polygon.edge_from(at)) or stays_from(@positions, polygon.edge_from(at), distance)
   }
 
   polygon.edges_near(extent => @strip.is_far_from_all_in(extent.bounds, distance))
