@@ -47,6 +47,29 @@ pub spec fn BoxTree.items(self) -> [Extent] { @levels[0] }
 
 pub fn BoxTree.bounds(self) -> Bounds { Extent.around(@levels[@levels.size - 1]).bounds }
 
+// The rectangle that holds the items from `first` up to `end`. It takes whole groups where it can.
+pub fn BoxTree.bounds_of(self, first: Size, end: Size) -> Bounds {
+  require first < end
+
+  var bounds = @levels[0][first].bounds, low = first, high = end
+  for extents in @levels {
+    while low < high and (low % group_size != 0 or high - low <= group_size) {
+      bounds = bounds.joined(extents[low].bounds)
+      low += 1
+    }
+
+    while low < high and high % group_size != 0 {
+      high -= 1
+      bounds = bounds.joined(extents[high].bounds)
+    }
+
+    if low == high { break }
+    (low, high) = (low / group_size, high / group_size)
+  }
+
+  bounds
+}
+
 pub fn BoxTree.new(take items: List<Extent>) -> BoxTree {
   claim result.items() == old items
 

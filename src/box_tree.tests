@@ -22,6 +22,15 @@ test "a tree finds just the items that trying each one finds, in order" (seed: u
       .filter(at => not items[at].bounds.is_beyond(place, items[at].reach))
 }
 
+test "the bounds of some items in a row are those that joining each one gives" (seed: u32) {
+  var rng = random.new(seed)
+  items = random_extents(edit rng)
+  if items.is_empty() { return }
+  first = each(0, rng.below(items.size))
+  end = each(items.size, first + 1 + rng.below(items.size - first))
+  expect BoxTree(items).bounds_of(first, end) == Extent.around(items[first..end]).bounds
+}
+
 test "to find one item of 100,000, a tree only tries a few" {
   tree = BoxTree(List.filled_by(100_000, at => Extent {
     bounds: Bounds { west: at, east: at, south: 0, north: 0 },

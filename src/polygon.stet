@@ -29,8 +29,7 @@ pub fn Polygon.new(take corners: List<Position>) -> Polygon {
   }))
 
   polygon = Polygon { bounds: Bounds.around(corners), corners, tree }
-  edges = polygon.edges()
-  check_within(edges, Chain(edges, 0, edges.size))
+  polygon.check_within(Chain { first: 0, end: polygon.corners.size })
   polygon
 }
 
@@ -43,47 +42,45 @@ pub fn Polygon.edges(self) -> List<Segment> {
   List.filled_by(@corners.size, at => edge_leaving(@corners, at))
 }
 
-// The edges from `first` up to `end`, and the rectangle that holds them.
-data Chain { first: Int, end: Int, bounds: Bounds }
+// The edges from `first` up to `end`.
+data Chain { first: Size, end: Size }
 
 fn Chain.size(self) -> Int { @end - @first }
 
-fn Chain.new(edges: [Segment], first: Int, end: Int) -> Chain {
-  corners = edges[first..end].map(edge => edge.from) + [edges[end - 1].to]
-  Chain { first, end, bounds: Bounds.around(corners) }
-}
-
-fn Chain.halves(self, edges: [Segment]) -> [Chain; 2] {
+fn Chain.halves(self) -> [Chain; 2] {
   middle = @first + @size() / 2
-  [Chain(edges, @first, middle), Chain(edges, middle, @end)]
+  [Chain { ..self, end: middle }, Chain { ..self, first: middle }]
 }
 
-// Halves the ring again and again, so that a long coastline doesn't compare every pair of edges.
-fn check_within(edges: [Segment], chain: Chain) {
+// Halves the ring again and again, so that a long coastline doesn't compare every pair of edges. If
+// several pairs clash, the order of this search decides which one a refusal names.
+fn Polygon.check_within(self, chain: Chain) {
   if chain.size() == 1 { return }
-  [one, other] = chain.halves(edges)
-  check_within(edges, one)
-  check_within(edges, other)
-  check_between(edges, one, other)
+  [one, other] = chain.halves()
+  @check_within(one)
+  @check_within(other)
+  @check_between(one, other)
 }
 
-fn check_between(edges: [Segment], one: Chain, other: Chain) {
-  if one.bounds.is_beyond(other.bounds, 0) { return }
+fn Polygon.check_between(self, one: Chain, other: Chain) {
+  around_one = @tree.bounds_of(one.first, one.end)
+  if around_one.is_beyond(@tree.bounds_of(other.first, other.end), 0) { return }
 
   if one.size() > other.size() {
-    for half in one.halves(edges) { check_between(edges, half, other) }
+    for half in one.halves() { @check_between(half, other) }
   } else if other.size() > 1 {
-    for half in other.halves(edges) { check_between(edges, one, half) }
-  } else if edges_clash(edges, one.first, other.first) {
-    fail Flaw.edges_meet(edges[one.first], edges[other.first])
+    for half in other.halves() { @check_between(one, half) }
+  } else if edges_clash(@corners, one.first, other.first) {
+    fail Flaw.edges_meet(edge_leaving(@corners, one.first), edge_leaving(@corners, other.first))
   }
 }
 
 // Neighbouring edges may share their corner, and nothing else.
-fn edges_clash(edges: [Segment], one: Int, other: Int) -> Bool {
-  if (one + 1) % edges.size == other { return doubles_back(edges[one], edges[other]) }
-  if (other + 1) % edges.size == one { return doubles_back(edges[other], edges[one]) }
-  edges[one].meets(edges[other])
+fn edges_clash(corners: [Position], one: Size, other: Size) -> Bool {
+  (edge, other_edge) = (edge_leaving(corners, one), edge_leaving(corners, other))
+  if (one + 1) % corners.size == other { return doubles_back(edge, other_edge) }
+  if (other + 1) % corners.size == one { return doubles_back(other_edge, edge) }
+  edge.meets(other_edge)
 }
 
 fn doubles_back(edge: Segment, next: Segment) -> Bool {

@@ -31,10 +31,9 @@ test "a ring is refused just if comparing every pair of its edges finds a clash"
 
   count = corners.size
   if count < 3 or corners[0] == corners[count - 1] { return }
-  edges = List.filled_by(count, at => Segment { from: corners[at], to: corners[(at + 1) % count] })
   var has_clash = false
   for other in 0..count {
-    for one in 0..other { has_clash = has_clash or edges_clash(edges, one, other) }
+    for one in 0..other { has_clash = has_clash or edges_clash(corners, one, other) }
   }
 
   if has_clash {
