@@ -13,7 +13,10 @@ pub fn Margins.new(take outlines: List<Outline>) -> Margins {
 }
 
 pub fn Margins.widened_by(self, extra: Size) -> Margins {
-  Margins(@outlines.map(outline => Outline { ..outline, reach: outline.reach + extra }))
+  Margins {
+    outlines: @outlines.map(outline => Outline { ..outline, reach: outline.reach + extra }),
+    extents: @extents.widened_by(extra),
+  }
 }
 
 // The parts of the line at `across` that each zone closes, in the zones' order.

@@ -17,6 +17,12 @@ pub fn Scatter.new(take items: List<Extent>) -> Scatter {
   Scatter { tree: BoxTree(order.map(at => items[at])), order, items }
 }
 
+// The items reach further but stay where they are, so they needn't be sorted again.
+pub fn Scatter.widened_by(self, extra: Size) -> Scatter {
+  items = @items.map(item => Extent { ..item, reach: item.reach + extra })
+  Scatter { tree: BoxTree(@order.map(at => items[at])), order: @order, items }
+}
+
 // Interleaves the bits of east and north, so that sorting brings neighbours together.
 fn z_order(position: Position) -> i128 {
   var key: i128 = 0
