@@ -14,6 +14,9 @@ pub data Grid { origin: Position, ahead: Direction, line_spacing: Length, point_
 // Millimetres from the origin, along the heading and to starboard of it.
 pub data Offset { along: Int, across: Int }
 
+// A rectangle of offsets, including its sides.
+pub data GridBounds { rear: Int, front: Int, port: Int, starboard: Int }
+
 pub fn Grid.new(survey: Survey) -> Grid {
   angle = survey.heading.to_radians()
   ahead = Direction.toward(angle.sin(), angle.cos()) else panic("a heading points somewhere")
@@ -34,20 +37,25 @@ pub proof fn zones_move_no_point(survey: Survey, other: Survey, line: Int, point
   claim Grid(other).point_position(line, point) == Grid(survey).point_position(line, point)
 }
 
-// Centres as few lines as will cover these corners, and starts them level with the rearmost.
-fn Grid.origin_for(self, corners: [Position]) -> Position {
-  offsets = corners.map(corner => @offset_of(corner))
-  var rear = offsets[0].along, leftmost = offsets[0].across, rightmost = offsets[0].across
-  for offset in offsets {
-    rear = min(rear, offset.along)
-    leftmost = min(leftmost, offset.across)
-    rightmost = max(rightmost, offset.across)
+pub fn Grid.bounds_around(self, positions: [Position]) -> GridBounds {
+  first = @offset_of(positions[0])
+  var rear = first.along, front = rear, port = first.across, starboard = port
+  for position in positions {
+    Offset { along, across } = @offset_of(position)
+    (rear, front) = (min(rear, along), max(front, along))
+    (port, starboard) = (min(port, across), max(starboard, across))
   }
 
-  width = rightmost - leftmost
+  GridBounds { rear, front, port, starboard }
+}
+
+// Centres as few lines as will cover these corners, and starts them level with the rearmost.
+fn Grid.origin_for(self, corners: [Position]) -> Position {
+  GridBounds { rear, port, starboard, .. } = @bounds_around(corners)
+  width = starboard - port
   line_count = max((width - boundary_tolerance).ceil_div(@line_spacing), 1)
   spare = width - (line_count - 1) * @line_spacing
-  @position_of(Offset { along: rear, across: leftmost + spare / 2 })
+  @position_of(Offset { along: rear, across: port + spare / 2 })
 }
 
 pub fn Grid.line_offset(self, line: Int) -> Int { (line - origin_number) * @line_spacing }

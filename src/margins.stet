@@ -26,7 +26,7 @@ pub fn Margins.obstacles_at(self, across: Int) -> List<Obstacle> {
   }
 
   var obstacles = List<Obstacle>()
-  for zone in @extents.near(extent => is_aside(extent.bounds, extent.reach, across, across)) {
+  for zone in @extents.near(extent => is_aside(extent, extent.reach, across, across)) {
     for span in @outlines[zone].spans(across) { obstacles.push(Obstacle { zone, span }) }
   }
 

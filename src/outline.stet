@@ -1,7 +1,7 @@
 // Shapes turned into the grid's frame, and the parts of a line that they cover.
 import ./box_tree { BoxTree, Extent }
 import ./geometry { Bounds, Segment }
-import ./grid { Grid, Offset }
+import ./grid { Grid, GridBounds, Offset }
 
 // The offsets from `low` to `high`, including both.
 pub data Span { low: Int, high: Int } where low <= high
@@ -22,14 +22,25 @@ pub spec fn are_separate(spans: [Span]) -> Bool {
 
 pub data Edge { from: Offset, to: Offset }
 
-// In the grid's frame, north is along the heading and east is to starboard.
-fn Edge.bounds(self) -> Bounds {
-  Bounds {
-    west: min(@from.across, @to.across),
-    east: max(@from.across, @to.across),
-    south: min(@from.along, @to.along),
-    north: max(@from.along, @to.along),
+fn Edge.bounds(self) -> GridBounds {
+  GridBounds {
+    rear: min(@from.along, @to.along),
+    front: max(@from.along, @to.along),
+    port: min(@from.across, @to.across),
+    starboard: max(@from.across, @to.across),
   }
+}
+
+// A BoxTree holds a map's rectangles, so it's given the grid's as if the heading were north. Only
+// these two functions depend on that.
+fn to_tree(bounds: GridBounds) -> Extent {
+  GridBounds { rear, front, port, starboard } = bounds
+  Extent { bounds: Bounds { west: port, east: starboard, south: rear, north: front } }
+}
+
+fn from_tree(extent: Extent) -> GridBounds {
+  Bounds { west, east, south, north } = extent.bounds
+  GridBounds { rear: south, front: north, port: west, starboard: east }
 }
 
 // All that's inside a ring of edges, or within `reach` of one of them.
@@ -38,7 +49,7 @@ pub data Outline { edges: List<Edge>, tree: BoxTree, reach: Size }
 pub fn Outline.new(grid: Grid, segments: [Segment], reach: Size) -> Outline {
   edges =
     segments.map(edge => Edge { from: grid.offset_of(edge.from), to: grid.offset_of(edge.to) })
-  Outline { tree: BoxTree(edges.map(edge => Extent { bounds: edge.bounds() })), edges, reach }
+  Outline { tree: BoxTree(edges.map(edge => to_tree(edge.bounds()))), edges, reach }
 }
 
 // The offsets across the grid that this reaches.
@@ -65,12 +76,13 @@ pub spec fn Outline.reaches(self, across: Int) -> Bool {
 
 // The edges that reach this band of the grid, in their order.
 pub fn Outline.edges_near(self, port: Int, starboard: Int) -> List<Edge> {
-  @tree.near(extent => is_aside(extent.bounds, @reach, port, starboard)).map(at => @edges[at])
+  @tree.near(extent => is_aside(extent, @reach, port, starboard)).map(at => @edges[at])
 }
 
-// Whether all that's within `reach` of these bounds is to one side of a band of the grid.
-pub fn is_aside(bounds: Bounds, reach: Size, port: Int, starboard: Int) -> Bool {
-  i128(bounds.east) + reach < port or starboard < i128(bounds.west) - reach
+// Whether all that's within `reach` of an extent's rectangle is to one side of a band of the grid.
+pub fn is_aside(extent: Extent, reach: Size, port: Int, starboard: Int) -> Bool {
+  bounds = from_tree(extent)
+  i128(bounds.starboard) + reach < port or starboard < i128(bounds.port) - reach
 }
 
 pub fn Outline.extent(self) -> Extent { Extent { bounds: @tree.bounds(), reach: @reach } }
@@ -86,7 +98,7 @@ pub fn Outline.spans(self, across: Int) -> List<Span> {
   unknown = @tree.pruned((edit groups) => {
     invariant @reaches(across) or spans.is_empty()
 
-    groups.retain(group => @could_add_to(spans, group.extent.bounds, across))
+    groups.retain(group => @could_add_to(spans, from_tree(group.extent), across))
     for group in groups {
       if @edges[group.first].span_within(@reach, across) is some(span) { spans.push(span) }
     }
@@ -100,7 +112,7 @@ pub fn Outline.spans(self, across: Int) -> List<Span> {
 
     // Leaving out one end counts a corner once if the ring passes through the line there.
     edge = @edges[at]
-    if edge.bounds().west <= across < edge.bounds().east {
+    if edge.bounds().port <= across < edge.bounds().starboard {
       crossings.push(edge.along_at(F64(across)))
     }
 
@@ -113,14 +125,14 @@ pub fn Outline.spans(self, across: Int) -> List<Span> {
 }
 
 // Whether edges within these bounds could cross the line, or reach any of it outside `spans`.
-fn Outline.could_add_to(self, spans: [Span], bounds: Bounds, across: Int) -> Bool {
-  aside = max(bounds.west - across, across - bounds.east)
+fn Outline.could_add_to(self, spans: [Span], bounds: GridBounds, across: Int) -> Bool {
+  aside = max(bounds.port - across, across - bounds.starboard)
   if aside <= 0 { return true }
   if aside > @reach { return false }
 
   // The extra millimetre is far more than the floating-point error of any edge's span.
   beyond = half_chord(F64(@reach + 1), F64(aside))
-  most = span_around(F64(bounds.south) - beyond, F64(bounds.north) + beyond)
+  most = span_around(F64(bounds.rear) - beyond, F64(bounds.front) + beyond)
   known = spans.get(spans.partition_point(span => span.high < most.high)) else return true
   most.low < known.low
 }
@@ -136,7 +148,7 @@ pub fn Edge.along_at(self, across: F64) -> F64 {
 // The water near an edge is convex. It's bounded by a circle around each end, and by a copy of the
 // edge on either side, so the span runs between the outermost places where the line meets those.
 fn Edge.span_within(self, distance: Size, across: Int) -> Span? {
-  if across < @bounds().west - distance or across > @bounds().east + distance { return none }
+  if across < @bounds().port - distance or across > @bounds().starboard + distance { return none }
 
   reach = F64(distance)
   var meetings = List<F64>()
