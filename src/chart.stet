@@ -48,39 +48,28 @@ fn View.new(plan: Plan) -> View {
     }
   }
 
-  (west, east) = extremes(shown.map(position => position.east))
-  (south, north) = extremes(shown.map(position => position.north))
+  bounds = Bounds.around(shown)
   View {
-    centre: Position { east: (west + east) / 2, north: (south + north) / 2 },
-    pixels_per_millimetre: (map_size - 2.0 * padding) / F64(max(east - west, north - south)),
+    centre: bounds.centre(),
+    pixels_per_millimetre: (map_size - 2.0 * padding) / F64(bounds.longer_side()),
   }
-}
-
-// The smallest rectangle in the grid's frame that holds a plan's boundary.
-fn extent_of(plan: Plan) -> Cells {
-  corners = plan.survey.boundary.corners.map(corner => plan.grid.offset_of(corner))
-  (rear, front) = extremes(corners.map(corner => corner.along))
-  (port, starboard) = extremes(corners.map(corner => corner.across))
-  Cells { rear: F64(rear), front: F64(front), port: F64(port), starboard: F64(starboard) }
-}
-
-fn extremes(values: [Int]) -> (Int, Int) {
-  sorted = values.sorted()
-  (sorted[0], sorted[sorted.size - 1])
 }
 
 fn View.pixels(self, length: Int) -> F64 { F64(length) * @pixels_per_millimetre }
 
-fn View.x(self, position: Position) -> Text {
-  (map_size / 2.0 + @pixels(position.east - @centre.east)).to_fixed(2)
+// These take millimetres as floats, since a shape's corners can fall between them.
+fn View.x(self, east: F64) -> Text {
+  (map_size / 2.0 + (east - F64(@centre.east)) * @pixels_per_millimetre).to_fixed(2)
 }
 
-fn View.y(self, position: Position) -> Text {
-  (map_size / 2.0 - @pixels(position.north - @centre.north)).to_fixed(2)
+fn View.y(self, north: F64) -> Text {
+  (map_size / 2.0 - (north - F64(@centre.north)) * @pixels_per_millimetre).to_fixed(2)
 }
+
+fn View.point(self, east: F64, north: F64) -> Text { "{@x(east)},{@y(north)}" }
 
 fn View.points(self, positions: [Position]) -> Text {
-  positions.map(position => "{@x(position)},{@y(position)}").join(" ")
+  positions.map(position => @point(F64(position.east), F64(position.north))).join(" ")
 }
 
 pub fn svg(plan: Plan) -> Html {
@@ -117,19 +106,19 @@ pub fn svg(plan: Plan) -> Html {
 // Shades all that isn't sailed in as few paths as it can, since cracks show between shapes. The
 // gaps lie on top with their own titles, which leaves the paths' title to the fringe.
 fn View.uncovered(self, plan: Plan) -> List<Html> {
-  extent = extent_of(plan)
-  rings = coverage.unsailed(plan, extent).map(cells => "M{@corners(plan.grid, cells)}Z")
+  whole = Cells.around_boundary(plan)
+  rings = coverage.unsailed(plan, whole).map(cells => "M{@corners(plan.grid, cells)}Z")
   var shapes = List<Html>()
   for some_rings in rings.chunks(max_rings_in_path) {
     shapes.push("<path d='{some_rings.join("")}'><title>Fringe of the boundary</title></path>\n")
   }
 
-  for gap in plan.gaps { shapes.push(@gap(plan, gap, extent)) }
+  for gap in plan.gaps { shapes.push(@gap(plan, gap, whole)) }
   shapes
 }
 
-fn View.gap(self, plan: Plan, gap: Gap, extent: Cells) -> Html {
-  cells = Cells(plan.grid, gap.line, gap.low, gap.high).within(extent)
+fn View.gap(self, plan: Plan, gap: Gap, whole: Cells) -> Html {
+  cells = Cells(plan.grid, gap.line, gap.low, gap.high).within(whole)
   title =
     "Line {gap.line}, points {gap.low} to {gap.high}: {account.reason(plan.survey.zones, gap.loss)}"
   "<polygon points='{@corners(plan.grid, cells)}'><title>{title}</title></polygon>\n"
@@ -140,15 +129,12 @@ fn View.corners(self, grid: Grid, cells: Cells) -> Text {
   @ring(grid, [(rear, port), (front, port), (front, starboard), (rear, starboard)])
 }
 
-// A shape's corners can fall between millimetres, so they're given along the heading and across it,
-// and not as Positions.
+// The corners are given along the heading and across it, and aren't rounded to the millimetre.
 fn View.ring(self, grid: Grid, offsets: [(F64, F64)]) -> Text {
   offsets
     .map(((along, across)) => {
       (east, north) = grid.unrounded_position(along, across)
-      x = map_size / 2.0 + (east - F64(@centre.east)) * @pixels_per_millimetre
-      y = map_size / 2.0 - (north - F64(@centre.north)) * @pixels_per_millimetre
-      "{x.to_fixed(2)},{y.to_fixed(2)}"
+      @point(east, north)
     })
     .join(" ")
 }
@@ -160,8 +146,7 @@ fn View.zone(self, zone: Zone, margin: Int) -> Html {
   match zone.shape {
     :circle(centre, radius) => @disc(centre, radius + margin, title)
     :polygon(polygon) => {
-      Bounds { west, east, south, north } = polygon.bounds
-      if @pixels(max(east - west, north - south)) < smallest_polygon {
+      if @pixels(polygon.bounds.longer_side()) < smallest_polygon {
         return @disc(polygon.bounds.centre(), margin, title)
       }
 
@@ -173,7 +158,8 @@ fn View.zone(self, zone: Zone, margin: Int) -> Html {
 
 fn View.disc(self, centre: Position, radius: Int, title: Html) -> Html {
   drawn = max(@pixels(radius), 1.0).to_fixed(2)
-  "<circle cx='{@x(centre)}' cy='{@y(centre)}' r='{drawn}' stroke='none'>{title}</circle>\n"
+  (x, y) = (@x(F64(centre.east)), @y(F64(centre.north)))
+  "<circle cx='{x}' cy='{y}' r='{drawn}' stroke='none'>{title}</circle>\n"
 }
 
 fn View.approach(self, plan: Plan, line: SailLine) -> Html {
@@ -246,7 +232,7 @@ fn View.label(self, plan: Plan, line: SailLine) -> Html {
     (heading - 270.0, "start", 4)
   }
 
-  transform = "translate({@x(rear)} {@y(rear)}) rotate({angle.to_fixed(2)})"
+  transform = "translate({@x(F64(rear.east))} {@y(F64(rear.north))}) rotate({angle.to_fixed(2)})"
   "<text transform='{transform}' x='{x}' y='4' text-anchor='{anchor}'>{line.line}</text>\n"
 }
 

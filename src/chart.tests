@@ -180,7 +180,7 @@ test "the view holds every approach and run-out whole" (seed: u32) {
   view = View(plan)
   for track in plan.lines.map(line => line.track(plan.grid)) {
     for end in [track.from, track.to] {
-      expect [view.x(end), view.y(end)].all(
+      expect [view.x(F64(end.east)), view.y(F64(end.north))].all(
         text => text.to_float() is some(pixels) and 49.9 < pixels < 950.1
       )
     }
@@ -337,5 +337,5 @@ test "the fringe of nearly 100,000 lines is all drawn, with no attribute over 10
 
   map = svg(plan).text()
   expect map.lines().all(line => line.size < 10_000_000)
-  expect map.count("Z") == coverage.unsailed(plan, extent_of(plan)).size
+  expect map.count("Z") == coverage.unsailed(plan, Cells.around_boundary(plan)).size
 }

@@ -1,6 +1,6 @@
 // How much of the boundary a plan covers. Each point stands for the cell around it, which is one
 // line spacing wide and one point spacing long, and only what's inside the boundary counts.
-import ./grid { Grid }
+import ./grid { Grid, GridBounds }
 import ./outline { Edge, Outline }
 import ./plan { Gap, Plan }
 import ./stretches { Loss }
@@ -60,7 +60,7 @@ fn total(tallies: [Tally]) -> Tally {
   Tally { points: tallies.sum(part => part.points), area: tallies.sum(part => part.area) }
 }
 
-// A rectangle in the grid's frame.
+// A rectangle in the grid's frame. Unlike a GridBounds, its sides can fall between millimetres.
 pub data Cells { rear: F64, front: F64, port: F64, starboard: F64 }
 
 // The cells of one line's points `low` to `high`.
@@ -73,6 +73,13 @@ pub fn Cells.new(grid: Grid, line: Int, low: Int, high: Int) -> Cells {
   }
 }
 
+// The smallest rectangle that holds a plan's boundary.
+pub fn Cells.around_boundary(plan: Plan) -> Cells {
+  GridBounds { rear, front, port, starboard } =
+    plan.grid.bounds_around(plan.survey.boundary.corners)
+  Cells { rear: F64(rear), front: F64(front), port: F64(port), starboard: F64(starboard) }
+}
+
 pub fn Cells.within(self, other: Cells) -> Cells {
   Cells {
     rear: @rear.clamp(other.rear, other.front),
@@ -82,26 +89,25 @@ pub fn Cells.within(self, other: Cells) -> Cells {
   }
 }
 
-// All of `extent` that no sail line covers. Inside the boundary, that's the gaps and the fringe.
-pub fn unsailed(plan: Plan, extent: Cells) -> List<Cells> {
+// All of `whole` that no sail line covers. Inside the boundary, that's the gaps and the fringe.
+pub fn unsailed(plan: Plan, whole: Cells) -> List<Cells> {
   // A plan's lines run from port to starboard, and the pieces of each from the rear.
-  var parts = List<Cells>(), port = extent.port
+  var parts = List<Cells>(), port = whole.port
   for pieces in plan.lines.chunks_by(piece => piece.line) {
-    covered =
-      pieces.map(piece => Cells(plan.grid, piece.line, piece.low, piece.high).within(extent))
-    parts.push(Cells { ..extent, port, starboard: covered[0].port })
+    covered = pieces.map(piece => Cells(plan.grid, piece.line, piece.low, piece.high).within(whole))
+    parts.push(Cells { ..whole, port, starboard: covered[0].port })
     port = covered[0].starboard
 
-    var rear = extent.rear
+    var rear = whole.rear
     for cells in covered {
       parts.push(Cells { ..cells, rear, front: cells.rear })
       rear = cells.front
     }
 
-    parts.push(Cells { ..covered[0], rear, front: extent.front })
+    parts.push(Cells { ..covered[0], rear, front: whole.front })
   }
 
-  parts.push(Cells { ..extent, port })
+  parts.push(Cells { ..whole, port })
   parts.filter(cells => cells.rear < cells.front and cells.port < cells.starboard)
 }
 

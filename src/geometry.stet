@@ -72,6 +72,8 @@ pub fn Bounds.centre(self) -> Position {
   Position { east: (@west + @east) / 2, north: (@south + @north) / 2 }
 }
 
+pub fn Bounds.longer_side(self) -> Int { max(@east - @west, @north - @south) }
+
 // Whether one rectangle is more than `distance` east, west, north or south of the other.
 pub fn Bounds.is_beyond(self, other: Bounds, distance: Int) -> Bool {
   @west - other.east > distance
