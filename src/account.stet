@@ -7,6 +7,31 @@ import ./plan { Plan }
 import ./stretches { Loss }
 import ./survey { Survey, Zone }
 
+// How the account words each kind of loss: as a row of the totals, as a column of the zones' table
+// if it's a zone's doing, and as the reason for a gap.
+table Cause | row: Str                  | column: Str?        | reason: Str {
+  in_zone   | "in a zone or its margin" | "m² in zone"        | "in ZONE or its margin"
+  approach  | "no room for an approach" | "m² for approaches" | "approach blocked by ZONE"
+  run_out   | "no room for a run-out"   | "m² for run-outs"   | "run-out blocked by ZONE"
+  too_short | "too short to use"        | none                | "too short to use"
+}
+
+// A loss's cause, and the index of the zone that it's charged to, if there is one.
+data Charge { cause: Cause, zone: Size? }
+
+fn Charge.new(loss: Loss) -> Charge {
+  match loss {
+    :in_zone(zone) => Charge { cause: :in_zone, zone }
+    :no_approach(zone) => Charge { cause: :approach, zone }
+    :no_run_out(zone) => Charge { cause: :run_out, zone }
+    :too_short => Charge { cause: :too_short, zone: none }
+  }
+}
+
+fn causes_in(survey: Survey) -> List<Cause> {
+  Cause.all.filter(cause => cause != :run_out or survey.has_run_out())
+}
+
 pub fn text(plan: Plan, coverage: Coverage) -> Text {
   survey = plan.survey
   zones = survey.zones
@@ -47,15 +72,12 @@ fn totals(survey: Survey, coverage: Coverage) -> Text {
     ("Inside the boundary", coverage.whole()),
     ("Covered", coverage.covered),
     ("Uncovered", coverage.uncovered()),
-    ("  in a zone or its margin", coverage.lost(loss => loss is :in_zone(_))),
-    ("  no room for an approach", coverage.lost(loss => loss is :no_approach(_))),
   ]
 
-  if survey.has_run_out() {
-    parts.push(("  no room for a run-out", coverage.lost(loss => loss is :no_run_out(_))))
+  for cause in causes_in(survey) {
+    parts.push(("  {cause.row}", coverage.lost(loss => Charge(loss).cause == cause)))
   }
 
-  parts.push(("  too short to use", coverage.lost(loss => loss is :too_short)))
   parts.push(("  fringe of the boundary", coverage.fringe()))
 
   var rows: List<List<Text>> = [["Area", "Points", "m²", "Share"]]
@@ -67,15 +89,14 @@ fn totals(survey: Survey, coverage: Coverage) -> Text {
 }
 
 fn losses_by_zone(survey: Survey, coverage: Coverage) -> Text {
-  var titles: List<Text> = ["Zone", "m² in zone", "m² for approaches"]
-  if survey.has_run_out() { titles.push("m² for run-outs") }
+  var areas = Map<Charge, F64>()
+  for (gap, lost) in coverage.gaps { areas.get_or_insert(Charge(gap.loss), 0.0) += lost.area }
 
-  areas = coverage.areas_lost()
-  var rows: List<List<Text>> = [titles]
+  causes = causes_in(survey).filter(cause => cause.column is not none)
+  var rows: List<List<Text>> = [["Zone"] + causes.filter_map(cause => Text(try cause.column))]
   for index, zone in survey.zones {
-    var losses: List<Loss> = [:in_zone(index), :no_approach(index)]
-    if survey.has_run_out() { losses.push(:no_run_out(index)) }
-    rows.push([zone.name] + losses.map(loss => area(areas.get(loss) else 0.0)))
+    cells = causes.map(cause => area(areas.get(Charge { cause, zone: index }) else 0.0))
+    rows.push([zone.name] + cells)
   }
 
   unicode.format_table(rows, [:left, :right, :right, :right])
@@ -92,12 +113,8 @@ fn gap_list(zones: [Zone], coverage: Coverage) -> Text {
 }
 
 pub fn reason(zones: [Zone], loss: Loss) -> Text {
-  match loss {
-    :in_zone(zone) => "in {zones[zone].name} or its margin"
-    :no_approach(zone) => "approach blocked by {zones[zone].name}"
-    :no_run_out(zone) => "run-out blocked by {zones[zone].name}"
-    :too_short => "too short to use"
-  }
+  Charge { cause, zone } = Charge(loss)
+  if zone is some(index) { cause.reason.replace("ZONE", zones[index].name) } else { cause.reason }
 }
 
 pub fn length(millimetres: Int) -> Text {

@@ -119,3 +119,8 @@ test "each zone is charged with the run-outs that it blocks" {
     Buoy           0                  0            3,750
     """)
 }
+
+test "a zone's name is given as it is, whatever it holds" {
+  zones = [Zone { ..circle(0, 0, radius: 1, margin: 0), name: "ZONE 9, ZONE 10" }]
+  expect reason(zones, :in_zone(0)) == "in ZONE 9, ZONE 10 or its margin"
+}

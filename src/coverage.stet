@@ -37,13 +37,6 @@ pub fn Coverage.lost(self, is_counted: fn(Loss) -> Bool) -> Tally {
   total(@gaps.filter_map(((gap, lost)) => if is_counted(gap.loss) { lost } else { none }))
 }
 
-// The square metres that each loss has cost, if it has cost any point.
-pub fn Coverage.areas_lost(self) -> Map<Loss, F64> {
-  var areas = Map<Loss, F64>()
-  for (gap, lost) in @gaps { areas.get_or_insert(gap.loss, 0.0) += lost.area }
-  areas
-}
-
 // The slivers along the boundary, whose nearest point is outside it.
 pub fn Coverage.fringe(self) -> Tally {
   // If there are none, floating-point error could leave a hair less than nothing.
