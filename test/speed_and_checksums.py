@@ -1,20 +1,12 @@
 #!/usr/bin/env python3
-"""Checks that a boulder field, a coast and a corridor are planned in seconds, with the right files."""
+"""Checks that five very large surveys are planned in seconds, and with the very same files as ever."""
 import hashlib
-import json
 import math
 import os
 import random
-import resource
 import shutil
-import subprocess
 
-# Each survey needs a small part of this. It's processor time, so a busy machine doesn't count.
-MAX_SECONDS = 20
-
-
-def limit_time():
-    resource.setrlimit(resource.RLIMIT_CPU, (MAX_SECONDS, MAX_SECONDS))
+from timing import coast, expect_quick, failures
 
 
 def checksum():
@@ -26,12 +18,8 @@ def checksum():
     return digest.hexdigest()[:16]
 
 
-def expect_quick(survey, expected):
-    with open("survey.json", "w") as file:
-        json.dump(survey, file)
-    code = subprocess.run([os.environ["PROGRAM"], "survey.json", "plan"], preexec_fn=limit_time).returncode
-    if code != 0:
-        failures.append(f"{survey['name']}: {'out of time' if code < 0 else f'exit code {code}'}")
+def expect_files(survey, expected):
+    if not expect_quick(survey):
         return
     if checksum() != expected:
         failures.append(f"{survey['name']}: its files aren't {expected}")
@@ -51,8 +39,8 @@ def site(count):
     }
 
 
-def coast(edges, margin, decimals, line_spacing=100):
-    shore = [[60_000 * at / edges, (30_000 * edges + 60_000 * at) / edges] for at in range(edges + 1)]
+def beside_land(edges, margin, decimals, line_spacing=100):
+    shore = coast(edges, (0, 30_000), (60_000, 90_000))
     return {
         "name": "Coast", "heading": 0, "line_spacing": line_spacing, "point_spacing": 12.5,
         "cable_length": 6000, "decimals": decimals,
@@ -71,12 +59,10 @@ def corridor():
     }
 
 
-failures = []
-
 # The checksums are of what the program wrote when it tried every edge and zone on every line.
-expect_quick(site(30_000), "ae93b35c07056693")
-expect_quick(coast(30_000, 22_224, decimals=1), "dc90dfa00ab7713a")
-expect_quick(coast(100_000, 5556, decimals=0), "822a17ac19e4f31f")
-expect_quick(coast(400_000, 22_224, decimals=3, line_spacing=25), "d92f074f8cec51b1")
-expect_quick(corridor(), "fae2c0321e1f871b")
+expect_files(site(30_000), "ae93b35c07056693")
+expect_files(beside_land(30_000, 22_224, decimals=1), "dc90dfa00ab7713a")
+expect_files(beside_land(100_000, 5556, decimals=0), "822a17ac19e4f31f")
+expect_files(beside_land(400_000, 22_224, decimals=3, line_spacing=25), "d92f074f8cec51b1")
+expect_files(corridor(), "fae2c0321e1f871b")
 assert not failures, failures
