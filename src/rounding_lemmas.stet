@@ -163,6 +163,8 @@ proof fn place_stays_apart(
 
   // Moving from the way to the track changes the distance by a share of the rounding error.
   prove finer.east_apart(track, edge) == east * steps + places.one * east_error
+
+  // The same goes for north.
   prove finer.north_apart(track, edge) == north * steps + places.one * north_error
   share_is_smaller(places.one, places.steps, east_error, steps)
   share_is_smaller(places.one, places.steps, north_error, steps)
