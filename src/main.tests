@@ -1,11 +1,12 @@
-// These tests run the real main on a simulated machine.
+// Runs the real main on a simulated machine. The tests of one subject, such as saving or decimals,
+// are in that subject's file, and use the helpers here.
 import random
 import server/scenarios { CommandResult, read_file, run_command, write_file }
 import ./chart
 import ./geometry { Metres, Position }
 import ./grid { Grid }
 import ./listings
-import ./samples { at, block, site, circle, random_survey, ring, strip, to_json, to_json_with }
+import ./samples { at, block, circle, random_survey, ring, site, strip, to_json, to_json_with }
 import ./saved { saved_gaps, saved_pieces, saved_point_files, saved_rows }
 import ./survey { Survey, Zone }
 
